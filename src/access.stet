@@ -1,55 +1,100 @@
-// Who is calling, and which rows they may reach. A statement takes each table from one of these
-// functions, and the library adds the owner's condition, so a handler can't forget it.
+// Who is calling, and which rows they may reach. A statement takes each table from a method of its
+// caller, so a handler can't forget whose rows they are.
 
+import error
 import json { Json }
 import keys
 import sql { Row }
 import server/auth
-import server/http { MaybeStaff, SignedIn, Staff }
-import server/row_ids { Id }
+import server/db { Tx }
+import server/http { SignedIn }
+import server/row
+import server/row_ids
 import server/tables
+import server/verbs
+import ./language { Language }
 
-// ## Callers
-// A handler's first parameter is a SignedIn, a Staff or a MaybeStaff. For another check, such as a
-// third role or a customer's own key, give a type a line for `verbs.Caller`
-// (`stet doc ROUTES.own`).
+// ## Signing in
 
-// In order of rank, since the library knows a role by its number.
-pub type Role = member | staff
+pub type Role = admin | writer | reviewer | agency
 pub Role is Json
 pub Role is Row
 
-// The first migration adds this account, which is staff.
-const admin_id: Str = "1"
+// The first migration adds this account.
+pub const admin_id = 1
 
-data TokenOwner is Row { id: Int, role: Role }
+data TokenOwner is Row { id: Int }
 
-// The admin's token is a setting. Every other is stored, as its hash.
+// The first admin's token is a setting. Every other is stored, as its hash. Roles have no order of
+// rank, so the library is told none, and each kind of caller below tests the account's own.
 pub fn sign_in(request: http.SignInRequest, admin_token: keys.Key) -> auth.SignIn<Text> {
   proof = auth.verify_key("ADMIN_TOKEN", request.bearer(), admin_token) catch e {
     return auth.key_unavailable(e)
   }
 
   if proof is not none {
-    return auth.by_proof_lookup(proof, _ => :found(copy admin_id, Int(Role.staff)))
+    return auth.by_proof_lookup(proof, _ => :found("{admin_id}", 0))
   }
 
   auth.by_hash(request.bearer(), hash => {
     owner = Accounts.whole().find_by_token<TokenOwner>("token_hash", hash) else return :unknown
-    :found("{owner.id}", Int(owner.role))
+    :found("{owner.id}", 0)
   })
 }
 
+// ## Callers
+// A route that only reads takes a Viewer. One that writes takes the caller for its role, and only
+// those reach a table that can be written.
+
+data Profile is Row { id: Int, role: Role, agency_id: Int?, languages: List<Language> }
+
+fn profile_of(edit tx: Tx, by: SignedIn<Text>) -> Profile {
+  id = by.id.to_int() else panic("sign_in only returns numbers")
+  row.required(tx.find<Profile>(Accounts.rows(), id))
+}
+
+// Every write holds one lock until it commits, across all copies of the server, so what it has read
+// stays true. Prices depend on all the orders in a language, and one edit reaches every language,
+// so finer locks would gain little, and a serializable edit could be run again and again.
+fn admit_to_write(edit tx: Tx, by: SignedIn<Text>, roles: [Role]) -> Profile {
+  profile = profile_of(edit tx, by)
+  if not roles.has(profile.role) { fail error.forbidden() }
+  _ = row.required(tx.one<Int>("select id from {WriteLock.rows()} for update"))
+  profile
+}
+
+pub check Viewer { profile: Profile }
+
+pub Viewer is verbs.Caller<Text> {
+  checks = ["account"]
+
+  fn admit(take by: SignedIn<Text>, _: (), edit tx: Tx) -> Viewer {
+    Viewer { profile: profile_of(edit tx, by) }
+  }
+}
+
+fn Viewer.must_be(self, roles: [Role]) {
+  if not roles.has(@profile.role) { fail error.forbidden() }
+}
+
+pub check Admin {}
+
+pub Admin is verbs.Caller<Text> {
+  checks = ["admin"]
+
+  fn admit(take by: SignedIn<Text>, _: (), edit tx: Tx) -> Admin {
+    _ = admit_to_write(edit tx, by, [:admin])
+    Admin {}
+  }
+}
+
 // ## Tables
-// Each has a line that says whose its rows are. Here that's one member's or nobody's. For an
-// organization's, see `stet doc POSTGRES.tables`, and for several parties', `POSTGRES.several`.
+
+type WriteLock {}
+WriteLock is tables.Shared { name = "write_lock" }
 
 pub type Accounts {}
-
-Accounts is tables.OfMember {
-  name = "account"
-  member_column = "id"
-}
+Accounts is tables.Shared { name = "account" }
 
 pub type Agencies {}
 Agencies is tables.Shared { name = "agency" }
@@ -61,8 +106,22 @@ pub Agencies is row_ids.Table {
   fn column() -> row_ids.Column { Agencies.whole().ids_in("id") }
 }
 
-pub fn accounts_for_staff(staff: Staff<Text>) -> sql.Writable<Accounts, sql.Everyone> {
-  Accounts.whole().for_staff(staff)
+pub type Editable<T> = sql.Writable<T, sql.Everyone>
+
+// ## What each role may read
+
+pub fn Viewer.accounts(self) -> sql.Rows<Accounts> {
+  @must_be([:admin])
+  Accounts.rows().read_only()
 }
 
-pub fn agencies(_: Staff<Text>) -> sql.Writable<Agencies, sql.Everyone> { Agencies.rows() }
+pub fn Viewer.agencies(self) -> sql.Rows<Agencies> {
+  @must_be([:admin, :writer, :agency])
+  all = Agencies.rows().read_only()
+  if @profile.agency_id is some(own) { all.where("id = {own}") } else { all }
+}
+
+// ## What an admin may change
+
+pub fn Admin.accounts(self) -> Editable<Accounts> { Accounts.rows() }
+pub fn Admin.agencies(self) -> Editable<Agencies> { Agencies.rows() }

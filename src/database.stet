@@ -28,5 +28,17 @@ pub Migrations is db.Schema {
       "create_agency",
       "create table agency (id bigserial primary key, name text not null unique)",
     ),
+    db.step(
+      "add_roles",
+      """
+        alter table account
+          add agency_id bigint references agency,
+          add languages text[] not null default '\{}',
+          add constraint agency_role check ((role = 'agency') = (agency_id is not null));
+        update account set role = 'admin' where role = 'staff';
+        create table write_lock (id int primary key check (id = 1));
+        insert into write_lock values (1)
+        """,
+    ),
   ]
 }

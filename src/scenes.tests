@@ -1,5 +1,6 @@
 // Helpers for the tests that run the real server beside an empty database, on a simulated network
 // and clock.
+import json
 import keys { FakeKeys }
 import server/db { Schema }
 import server/scenarios { Reply, TestClient, as_user }
@@ -21,3 +22,25 @@ pub fn with_token(name: Str, token: Str) -> TestClient {
 }
 
 pub fn admin() -> TestClient { with_token("admin", admin_token) }
+
+fn add_account(name: Str, body: Str) -> TestClient {
+  id = admin().post("/accounts", body).int_at("id")
+  with_token(name, admin().post("/accounts/{id}/token", "").text_at("token"))
+}
+
+pub fn add_writer(name: Str) -> TestClient {
+  add_account(name, json.object().text("name", name).text("role", "writer").finish())
+}
+
+pub fn add_reviewer(name: Str, language: Str) -> TestClient {
+  account = json.object().text("name", name).text("role", "reviewer")
+  add_account(name, account.put("languages", [language]).finish())
+}
+
+pub data TestAgency { id: Int, client: TestClient }
+
+pub fn add_agency(name: Str) -> TestAgency {
+  id = admin().post("/agencies", json.object().text("name", name).finish()).int_at("id")
+  account = json.object().text("name", name).text("role", "agency").int("agency_id", id)
+  TestAgency { id, client: add_account(name, account.finish()) }
+}

@@ -1,0 +1,47 @@
+import keys
+import server/scenarios { anonymous }
+import ./scenes { add_agency, add_reviewer, add_writer, admin, with_server }
+
+with scenarios
+with Keys, keys.KeyChecks = scenes.test_keys()
+
+test "only an admin manages accounts" {
+  with_server(() => {
+    for other in [add_writer("wanda"), add_reviewer("rolf", "de"), add_agency("lingua").client] {
+      expect other.get("/accounts").status() == 403
+      expect other.post("/accounts", `{"name":"me","role":"admin"}`).status() == 403
+      expect other.post("/accounts/2/token", "").status() == 403
+      expect other.delete("/accounts/2/token").status() == 403
+    }
+
+    expect anonymous().get("/accounts").status() == 401
+    expect admin().get("/accounts").json_at("items.2.languages") == `["de"]`
+  })
+}
+
+test "a token stops working when it's replaced or revoked" {
+  with_server(() => {
+    (wanda, will) = (add_writer("wanda"), add_writer("will"))
+    expect wanda.get("/agencies").status() == 200 and will.get("/agencies").status() == 200
+    expect admin().post("/accounts/2/token", "").status() == 201
+    expect admin().delete("/accounts/3/token").status() == 204
+    expect wanda.get("/agencies").status() == 401 and will.get("/agencies").status() == 401
+    expect admin().delete("/accounts/1/token").status() == 409
+  })
+}
+
+test "an account has just what its role needs" {
+  with_server(() => {
+    for body in [
+      `{"name":"a","role":"agency"}`,
+      `{"name":"a","role":"writer","agency_id":1}`,
+      `{"name":"a","role":"reviewer"}`,
+      `{"name":"a","role":"reviewer","languages":["German"]}`,
+      `{"name":"a","role":"writer","languages":["de"]}`,
+    ] {
+      expect admin().post("/accounts", body).status() == 400
+    }
+
+    expect admin().post("/accounts", `{"name":"a","role":"agency","agency_id":9}`).status() == 404
+  })
+}
