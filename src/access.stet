@@ -106,6 +106,9 @@ pub Agencies is row_ids.Table {
   fn column() -> row_ids.Column { Agencies.whole().ids_in("id") }
 }
 
+pub type RateCards {}
+RateCards is tables.Shared { name = "rate_card" }
+
 pub type Editable<T> = sql.Writable<T, sql.Everyone>
 
 // ## What each role may read
@@ -121,7 +124,12 @@ pub fn Viewer.agencies(self) -> sql.Rows<Agencies> {
   if @profile.agency_id is some(own) { all.where("id = {own}") } else { all }
 }
 
+pub fn Viewer.rate_cards(self) -> sql.Rows<RateCards> {
+  RateCards.rows().read_only().where("agency_id in (select id from {@agencies()})")
+}
+
 // ## What an admin may change
 
 pub fn Admin.accounts(self) -> Editable<Accounts> { Accounts.rows() }
 pub fn Admin.agencies(self) -> Editable<Agencies> { Agencies.rows() }
+pub fn Admin.rate_cards(self) -> Editable<RateCards> { RateCards.rows() }

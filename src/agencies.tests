@@ -21,3 +21,33 @@ test "writers see every agency, an agency only itself, and a reviewer none" {
     expect add_reviewer("rolf", "de").get("/agencies").status() == 403
   })
 }
+
+test "an admin sets an agency's rates, which other agencies can't see" {
+  with_server(() => {
+    (lingua, verba) = (scenes.add_agency("lingua"), scenes.add_agency("verba"))
+    (path, rates) = ("/agencies/{lingua.id}/rates", `{"new":0.2,"similar":0.125,"repeat":0}`)
+    expect admin().put("{path}/pt-br", `{"new":9,"similar":8,"repeat":7}`).status() == 204
+    expect admin().put("{path}/pt-BR", rates).status() == 204
+    expect lingua.client.get(path).json_at("items")
+      == `[{"language":"pt-br","rates":{"new":0.2000,"similar":0.1250,"repeat":0.0000}}]`
+
+    expect lingua.client.put("{path}/de", rates).status() == 403
+    expect verba.client.get(path).status() == 404
+    expect admin().put("/agencies/9/rates/de", rates).status() == 404
+  })
+}
+
+test "rates that make no sense are refused" {
+  with_server(() => {
+    lingua = scenes.add_agency("lingua")
+    for rates in [
+      `{"new":0.2,"similar":0.2,"repeat":0.2}`,
+      `{"new":0.2,"similar":0.3,"repeat":0}`,
+      `{"new":0.2,"similar":0.1,"repeat":-0.1}`,
+      `{"new":0.20001,"similar":0.1,"repeat":0}`,
+      `{"new":1000001,"similar":0.1,"repeat":0}`,
+    ] {
+      expect admin().put("/agencies/{lingua.id}/rates/de", rates).status() == 400
+    }
+  })
+}

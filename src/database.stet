@@ -40,5 +40,17 @@ pub Migrations is db.Schema {
         insert into write_lock values (1)
         """,
     ),
+    db.step(
+      "create_rate_card",
+      """
+        create table rate_card (
+          agency_id bigint not null references agency,
+          language text not null,
+          new_rate numeric(11, 4) not null,
+          similar_rate numeric(11, 4) not null,
+          repeat_rate numeric(11, 4) not null,
+          primary key (agency_id, language))
+        """,
+    ),
   ]
 }
