@@ -88,6 +88,18 @@ pub Admin is verbs.Caller<Text> {
   }
 }
 
+// An admin may do all that a writer does.
+pub check Writer {}
+
+pub Writer is verbs.Caller<Text> {
+  checks = ["admin or writer"]
+
+  fn admit(take by: SignedIn<Text>, _: (), edit tx: Tx) -> Writer {
+    _ = admit_to_write(edit tx, by, [:admin, :writer])
+    Writer {}
+  }
+}
+
 // ## Tables
 
 type WriteLock {}
@@ -109,6 +121,24 @@ pub Agencies is row_ids.Table {
 pub type RateCards {}
 RateCards is tables.Shared { name = "rate_card" }
 
+pub type Manuals {}
+Manuals is tables.Shared { name = "manual" }
+
+pub Manuals is row_ids.Table {
+  Key = Int
+  fn column() -> row_ids.Column { Manuals.whole().ids_in("id") }
+}
+
+pub type Wordings {}
+
+Wordings is tables.Shared {
+  name = "wording"
+  fixed = ["hash", "text", "words"]
+}
+
+pub type Passages {}
+Passages is tables.Shared { name = "passage" }
+
 pub type Editable<T> = sql.Writable<T, sql.Everyone>
 
 // ## What each role may read
@@ -128,8 +158,23 @@ pub fn Viewer.rate_cards(self) -> sql.Rows<RateCards> {
   RateCards.rows().read_only().where("agency_id in (select id from {@agencies()})")
 }
 
+pub fn Viewer.manuals(self) -> sql.Rows<Manuals> {
+  @must_be([:admin, :writer, :reviewer])
+  Manuals.rows().read_only()
+}
+
+// These two are everyone's, so only join them to a manual or a line that the caller may see.
+pub fn Viewer.passages(self) -> sql.Rows<Passages> { Passages.rows().read_only() }
+pub fn Viewer.wordings(self) -> sql.Rows<Wordings> { Wordings.rows().read_only() }
+
 // ## What an admin may change
 
 pub fn Admin.accounts(self) -> Editable<Accounts> { Accounts.rows() }
 pub fn Admin.agencies(self) -> Editable<Agencies> { Agencies.rows() }
 pub fn Admin.rate_cards(self) -> Editable<RateCards> { RateCards.rows() }
+
+// ## What a writer may change
+
+pub fn Writer.manuals(self) -> Editable<Manuals> { Manuals.rows() }
+pub fn Writer.wordings(self) -> Editable<Wordings> { Wordings.rows() }
+pub fn Writer.passages(self) -> Editable<Passages> { Passages.rows() }

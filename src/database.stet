@@ -52,5 +52,25 @@ pub Migrations is db.Schema {
           primary key (agency_id, language))
         """,
     ),
+    db.step(
+      "create_manual",
+      """
+        create table manual (
+          id bigserial primary key,
+          title text not null,
+          revision int not null);
+        create table wording (
+          id bigserial primary key,
+          hash bytea not null unique,
+          text text not null,
+          words int not null);
+        create table passage (
+          manual_id bigint not null references manual,
+          key text not null,
+          position int not null,
+          wording_id bigint not null references wording,
+          primary key (manual_id, key))
+        """,
+    ),
   ]
 }

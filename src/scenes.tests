@@ -1,6 +1,6 @@
 // Helpers for the tests that run the real server beside an empty database, on a simulated network
 // and clock.
-import json
+import json { Json }
 import keys { FakeKeys }
 import server/db { Schema }
 import server/scenarios { Reply, TestClient, as_user }
@@ -43,4 +43,24 @@ pub fn add_agency(name: Str) -> TestAgency {
   id = admin().post("/agencies", json.object().text("name", name).finish()).int_at("id")
   account = json.object().text("name", name).text("role", "agency").int("agency_id", id)
   TestAgency { id, client: add_account(name, account.finish()) }
+}
+
+pub data TestPassage is Json { key: Text, text: Text }
+
+// Each is written as "key: text".
+pub fn passages(written: [Text]) -> List<TestPassage> {
+  written.map(each => {
+    (key, text) = each.cut_text(": ")
+    TestPassage { key, text: text else panic("a passage has a key") }
+  })
+}
+
+pub fn write_manual(writer: TestClient, written: [Text]) -> Int {
+  body = json.object().text("title", "Press").put("passages", passages(written))
+  writer.post("/manuals", body.finish()).int_at("id")
+}
+
+pub fn revise(writer: TestClient, manual: Int, written: [Text]) -> Reply {
+  body = json.object().int("based_on", writer.get("/manuals/{manual}").int_at("revision"))
+  writer.put("/manuals/{manual}/passages", body.put("passages", passages(written)).finish())
 }

@@ -1,0 +1,128 @@
+// Manuals, and the passages that writers keep editing.
+import error
+import json { Json }
+import sha256
+import sql { Row }
+import server/db { Page, Tx }
+import server/http { Created }
+import server/owned
+import server/row
+import server/row_ids { Id }
+import server/verbs { Verbs }
+import ./access { Manuals, Viewer, Writer }
+import ./wording { Wording }
+
+pub fn add_routes(edit router: http.Router<Text>) {
+  router.query("GET /manuals", list_manuals)
+  router.query("GET /manuals/:id", show_manual)
+  router.change("POST /manuals", add_manual)
+  router.change("PUT /manuals/:id/passages", revise)
+}
+
+pub data Manual is Json, Row { id: Id<Manuals>, title: Text, revision: Int }
+
+fn list_manuals(viewer: Viewer, edit tx: Tx, paging: owned.Wanted<100>) -> Page<Manual> {
+  tx.page<Manual>(viewer.manuals(), "id", paging.page())
+}
+
+data Passage is Json, Row { key: Text, text: Text }
+data WholeManual is Json { id: Id<Manuals>, title: Text, revision: Int, passages: List<Passage> }
+
+fn show_manual(viewer: Viewer, edit tx: Tx, id: Int) -> WholeManual {
+  manual = error.found(tx.find<Manual>(viewer.manuals(), id))
+  passages = tx.all<Passage>("""
+    select key, text from {viewer.passages()} join {viewer.wordings()} on wording.id = wording_id
+    where manual_id = {id} order by position
+    """)
+  WholeManual { id: manual.id, title: manual.title, revision: manual.revision, passages }
+}
+
+type Title = Text where 1 <= it.char_count() <= 200
+type PassageKey = Text where 1 <= it.char_count() <= 100
+
+data Draft is Json { key: PassageKey, text: Wording }
+type Drafts = List<Draft> where 1 <= it.size <= 10_000
+
+data NewManual is Json { title: Title, passages: Drafts }
+
+fn add_manual(writer: Writer, edit tx: Tx, new: NewManual) -> Created<Manual> {
+  sources = sources_of(writer, edit tx, new.passages)
+  manual = row.required(
+    tx.execute_one<Manual>(
+      "insert into {writer.manuals()} (title, revision) values ({new.title}, 1) returning *"
+    )
+  )
+  save_passages(writer, edit tx, manual.id.value, sources)
+  Created(manual)
+}
+
+data Revision is Json { based_on: Int, passages: Drafts }
+data Revised is Json { revision: Int }
+
+// The body replaces all of the passages, so one that's based on an old revision is refused. It
+// would undo another writer's edits, and cancel the translations of them.
+fn revise(writer: Writer, edit tx: Tx, id: Int, new: Revision) -> Revised {
+  manual = error.found(tx.find<Manual>(writer.manuals(), id))
+  if new.based_on != manual.revision {
+    fail error.conflict("That isn't the manual's latest revision.", code: "stale_revision")
+  }
+
+  before = current_sources(edit tx, writer.passages().read_only(), id)
+  after = sources_of(writer, edit tx, new.passages)
+  if after == before { return Revised { revision: manual.revision } }
+
+  revision = manual.revision + 1
+  tx.must_change("update {writer.manuals()} set revision = {revision} where id = {id}")
+  save_passages(writer, edit tx, id, after)
+  Revised { revision }
+}
+
+// One passage in one exact wording. Identical texts have the same wording_id, in every manual.
+pub data Source is Row { key: Text, wording_id: Int }
+
+pub fn current_sources(
+  edit tx: Tx,
+  passages: sql.Rows<access.Passages>,
+  manual_id: Int,
+) -> List<Source> {
+  tx.all<Source>(
+    "select key, wording_id from {passages} where manual_id = {manual_id} order by position"
+  )
+}
+
+data NewWording is Row { hash: List<u8>, text: Text, words: Int }
+data KnownWording is Row { hash: List<u8>, id: Int }
+
+// Stores each wording that's new.
+fn sources_of(writer: Writer, edit tx: Tx, drafts: [Draft]) -> List<Source> {
+  if Set.of(drafts.map(draft => draft.key)).size != drafts.size {
+    fail error.bad_request("Each passage needs a key of its own.", code: "duplicate_key")
+  }
+
+  wordings = drafts.map(draft => NewWording {
+    hash: copy sha256.sha256(draft.text.content)[..],
+    text: draft.text.content,
+    words: draft.text.word_count(),
+  })
+
+  _ = tx.insert_all(writer.wordings(), wordings, on_conflict: "(hash) do nothing")
+
+  hashes = wordings.map(each => each.hash)
+  known = tx.all<KnownWording>(
+    "select hash, id from {writer.wordings()} where hash = any({hashes}::bytea[])"
+  )
+  ids = Map.of(known, each => (each.hash, each.id))
+  List.filled_by(drafts.size, at => Source {
+    key: drafts[at].key,
+    wording_id: ids.get(hashes[at]) else panic("each wording has just been stored"),
+  })
+}
+
+data PassageRow is Row { manual_id: Int, position: Int, source: Source }
+
+fn save_passages(writer: Writer, edit tx: Tx, manual_id: Int, sources: [Source]) {
+  tx.execute("delete from {writer.passages()} where manual_id = {manual_id}")
+  rows =
+    List.filled_by(sources.size, at => PassageRow { manual_id, position: at, source: sources[at] })
+  _ = tx.insert_all(writer.passages(), rows)
+}
