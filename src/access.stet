@@ -139,6 +139,25 @@ Wordings is tables.Shared {
 pub type Passages {}
 Passages is tables.Shared { name = "passage" }
 
+pub type Orders {}
+
+Orders is tables.Shared {
+  name = "translation_order"
+  fixed = ["manual_id", "language", "agency_id"]
+}
+
+pub Orders is row_ids.Table {
+  Key = Int
+  fn column() -> row_ids.Column { Orders.whole().ids_in("id") }
+}
+
+pub type Lines {}
+
+Lines is tables.Shared {
+  name = "line"
+  fixed = ["order_id", "key", "wording_id"]
+}
+
 pub type Editable<T> = sql.Writable<T, sql.Everyone>
 
 // ## What each role may read
@@ -167,6 +186,16 @@ pub fn Viewer.manuals(self) -> sql.Rows<Manuals> {
 pub fn Viewer.passages(self) -> sql.Rows<Passages> { Passages.rows().read_only() }
 pub fn Viewer.wordings(self) -> sql.Rows<Wordings> { Wordings.rows().read_only() }
 
+pub fn Viewer.orders(self) -> sql.Rows<Orders> {
+  @must_be([:admin, :writer, :agency])
+  all = Orders.rows().read_only()
+  if @profile.agency_id is some(own) { all.where("agency_id = {own}") } else { all }
+}
+
+pub fn Viewer.lines(self) -> sql.Rows<Lines> {
+  Lines.rows().read_only().where("order_id in (select id from {@orders()})")
+}
+
 // ## What an admin may change
 
 pub fn Admin.accounts(self) -> Editable<Accounts> { Accounts.rows() }
@@ -178,3 +207,6 @@ pub fn Admin.rate_cards(self) -> Editable<RateCards> { RateCards.rows() }
 pub fn Writer.manuals(self) -> Editable<Manuals> { Manuals.rows() }
 pub fn Writer.wordings(self) -> Editable<Wordings> { Wordings.rows() }
 pub fn Writer.passages(self) -> Editable<Passages> { Passages.rows() }
+pub fn Writer.rate_cards(self) -> sql.Rows<RateCards> { RateCards.rows().read_only() }
+pub fn Writer.orders(self) -> Editable<Orders> { Orders.rows() }
+pub fn Writer.lines(self) -> Editable<Lines> { Lines.rows() }

@@ -72,5 +72,42 @@ pub Migrations is db.Schema {
           primary key (manual_id, key))
         """,
     ),
+    db.step(
+      "create_order",
+      """
+        create table translation_order (
+          id bigserial primary key,
+          manual_id bigint not null references manual,
+          language text not null,
+          agency_id bigint not null references agency,
+          new_rate numeric(11, 4) not null,
+          similar_rate numeric(11, 4) not null,
+          repeat_rate numeric(11, 4) not null,
+          is_open boolean not null default true,
+          first_total numeric(18, 2) not null default 0,
+          unique (id, manual_id, language));
+        create unique index one_open_order on translation_order (manual_id, language) where is_open;
+        create index order_by_agency on translation_order (agency_id, id);
+        create table line (
+          id bigserial primary key,
+          order_id bigint not null,
+          manual_id bigint not null,
+          language text not null,
+          key text not null,
+          wording_id bigint not null references wording,
+          kind text not null,
+          based_on bigint references wording,
+          price numeric(18, 2) not null check (price >= 0),
+          status text not null default 'ordered',
+          foreign key (order_id, manual_id, language)
+            references translation_order (id, manual_id, language));
+        create index line_by_order on line (order_id, id);
+        create index line_by_wording on line (language, wording_id) where status <> 'cancelled';
+        create unique index ordered_once on line (manual_id, language, key, wording_id)
+          where status <> 'cancelled';
+        create unique index full_rate_once on line (language, wording_id)
+          where status <> 'cancelled' and kind <> 'repeat'
+        """,
+    ),
   ]
 }

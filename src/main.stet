@@ -12,12 +12,14 @@ import ./access
 import ./accounts
 import ./agencies
 import ./database
+import ./orders
 import ./manuals
 
 fn add_routes(edit router: http.Router<Text>) {
   accounts.add_routes(edit router)
   agencies.add_routes(edit router)
   manuals.add_routes(edit router)
+  orders.add_routes(edit router)
   router.health("/healthz", () => true)
 }
 

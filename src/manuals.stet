@@ -10,6 +10,7 @@ import server/row
 import server/row_ids { Id }
 import server/verbs { Verbs }
 import ./access { Manuals, Viewer, Writer }
+import ./line { Source }
 import ./wording { Wording }
 
 pub fn add_routes(edit router: http.Router<Text>) {
@@ -76,9 +77,6 @@ fn revise(writer: Writer, edit tx: Tx, id: Int, new: Revision) -> Revised {
   save_passages(writer, edit tx, id, after)
   Revised { revision }
 }
-
-// One passage in one exact wording. Identical texts have the same wording_id, in every manual.
-pub data Source is Row { key: Text, wording_id: Int }
 
 pub fn current_sources(
   edit tx: Tx,

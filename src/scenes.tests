@@ -64,3 +64,42 @@ pub fn revise(writer: TestClient, manual: Int, written: [Text]) -> Reply {
   body = json.object().int("based_on", writer.get("/manuals/{manual}").int_at("revision"))
   writer.put("/manuals/{manual}/passages", body.put("passages", passages(written)).finish())
 }
+
+// A word costs 1.00 if it's new, 0.50 if it's similar and 0.10 if it's a repeat.
+pub fn TestAgency.set_rates(self, language: Str) {
+  rates = `{"new":1,"similar":0.5,"repeat":0.1}`
+  expect admin().put("/agencies/{@id}/rates/{language}", rates).status() == 204
+}
+
+// Everyone that a job in German needs.
+pub data Team { writer: TestClient, reviewer: TestClient, lingua: TestAgency }
+
+pub fn Team.new() -> Team {
+  lingua = add_agency("lingua")
+  lingua.set_rates("de")
+  Team { writer: add_writer("wanda"), reviewer: add_reviewer("rolf", "de"), lingua }
+}
+
+pub fn Team.order(self, manual: Int, language: Str, agency: TestAgency) -> Reply {
+  body = json.object().int("manual_id", manual).text("language", language)
+  @writer.post("/orders", body.int("agency_id", agency.id).finish())
+}
+
+pub data Job { manual: Int, order: Int }
+
+// Writes a manual, and orders it in German.
+pub fn Team.start(self, written: [Text]) -> Job {
+  manual = write_manual(@writer, written)
+  Job { manual, order: @order(manual, "de", @lingua).int_at("id") }
+}
+
+// Has a text for each item of a list in the reply, with these fields' values.
+pub fn describe(reply: Reply, list: Str, fields: [Str]) -> List<Text> {
+  List.filled_by(reply.int_at("{list}.size"), at => {
+    fields.map(field => reply.json_at("{list}.{at}.{field}").replace(`"`, "")).join(" ")
+  })
+}
+
+pub fn describe_lines(order: Int) -> List<Text> {
+  describe(admin().get("/orders/{order}/lines"), "items", ["key", "kind", "price", "status"])
+}

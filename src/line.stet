@@ -1,0 +1,12 @@
+// A line is one passage, in one exact wording, that's been ordered in one language. A passage has
+// at most one line for each wording and language, apart from those that were cancelled.
+import json { Json }
+import sql { Row }
+
+// One passage in one exact wording. Identical texts have the same wording_id, in every manual.
+pub data Source is Row { key: Text, wording_id: Int }
+
+// A line that's `delivered` is waiting for a reviewer, and one that's `rejected` for a correction.
+pub type Status = ordered | delivered | rejected | accepted | cancelled
+pub Status is Json
+pub Status is Row

@@ -1,0 +1,119 @@
+// An order asks one agency to translate one manual into one language.
+import error
+import json { Json }
+import sql { Row }
+import server/db { Page, Tx }
+import server/http { Created }
+import server/owned
+import server/row
+import server/row_ids { Id }
+import server/verbs { Verbs }
+import ./access { Lines, Orders, Viewer, Writer }
+import ./language { Language }
+import ./line { Source, Status }
+import ./manuals { Manual }
+import ./pricing { Library, Terms }
+import ./rates { Match, Money, Rates }
+
+pub fn add_routes(edit router: http.Router<Text>) {
+  router.change("POST /orders", place_order)
+  router.query("GET /orders", list_orders)
+  router.query("GET /orders/:id", show_order)
+  router.query("GET /orders/:id/lines", list_lines)
+}
+
+data Order is Json, Row {
+  id: Id<Orders>,
+  manual_id: Int,
+  language: Language,
+  agency_id: Int,
+  rates: Rates,
+  is_open: Bool,
+  first_total: Money,
+  total: Money,
+}
+
+fn with_totals(orders: sql.Rows<Orders>, lines: sql.Rows<Lines>) -> sql.Rows<Order> {
+  """
+    select translation_order.*, sums.* from {orders}, lateral (
+      select coalesce(sum(price) filter (where status <> 'cancelled'), 0) as total
+      from {lines} where order_id = translation_order.id) sums
+    """
+}
+
+data NewOrder is Json { manual_id: Int, language: Language, agency_id: Int }
+
+fn place_order(writer: Writer, edit tx: Tx, new: NewOrder) -> Created<Order> {
+  _ = error.found(tx.find<Manual>(writer.manuals(), new.manual_id))
+  rates = tx.one<Rates>("""
+    select * from {writer.rate_cards()}
+    where agency_id = {new.agency_id} and language = {new.language}
+    """)
+    else fail error.conflict("That agency has no rates for that language.", code: "no_rates")
+
+  // The order keeps these rates, even if the agency's change.
+  order = tx.execute_one<Terms>("""
+    insert into {writer.orders()}
+      (manual_id, language, agency_id, new_rate, similar_rate, repeat_rate)
+    values
+      ({new.manual_id}, {new.language}, {new.agency_id}, {rates.new}, {rates.similar}, {rates.repeat})
+    on conflict (manual_id, language) where is_open do nothing returning *
+    """)
+    else fail error.conflict("That language has an open order.", code: "already_ordered")
+
+  sources = manuals.current_sources(edit tx, writer.passages().read_only(), new.manual_id)
+  library = Library.around(writer, edit tx, sources.map(source => source.wording_id))
+  total = library.add_lines(writer, edit tx, order, sources).sum(added => added.price)
+  tx.must_change("update {writer.orders()} set first_total = {total} where id = {order.id}")
+
+  orders = with_totals(writer.orders().read_only(), writer.lines().read_only())
+  Created(row.required(tx.find<Order>(orders, order.id)))
+}
+
+data OrderFilter is http.Query { manual_id: Int? = none }
+
+fn list_orders(
+  viewer: Viewer,
+  edit tx: Tx,
+  filter: OrderFilter,
+  paging: owned.Wanted<100>,
+) -> Page<Order> {
+  var orders = viewer.orders()
+  if filter.manual_id is some(id) { orders = orders.where("manual_id = {id}") }
+  tx.page<Order>(with_totals(orders, viewer.lines()), "id", paging.page())
+}
+
+fn show_order(viewer: Viewer, edit tx: Tx, id: Int) -> Order {
+  error.found(tx.find<Order>(with_totals(viewer.orders(), viewer.lines()), id))
+}
+
+data LineView is Row {
+  id: Int,
+  key: Text,
+  source: Text,
+  words: Int,
+  kind: Match,
+  price: Money,
+  status: Status,
+}
+
+LineView is Json { writes_null = true }
+
+data LineFilter is http.Query { status: Status? = none }
+
+fn list_lines(
+  viewer: Viewer,
+  edit tx: Tx,
+  id: Int,
+  filter: LineFilter,
+  paging: owned.Wanted<500>,
+) -> Page<LineView> {
+  _ = error.found(tx.find<Terms>(viewer.orders(), id))
+  var lines = viewer.lines().where("order_id = {id}")
+  if filter.status is some(status) { lines = lines.where("status = {status}") }
+  views: sql.Rows<LineView> = """
+    select line.*, wording.text as source, wording.words
+    from {lines} join {viewer.wordings()} on wording.id = line.wording_id
+    """
+  tx.page<LineView>(views, "id", paging.page())
+}

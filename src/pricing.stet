@@ -1,0 +1,112 @@
+// Prices an order's lines against all that has been ordered in their language.
+import sql { Row }
+import server/db { Tx }
+import ./access { Writer }
+import ./language { Language }
+import ./line { Source }
+import ./matching { Entry }
+import ./rates { Match, Money, Rates, WordCount }
+import ./similarity
+
+// What pricing needs to know of an order.
+pub data Terms is Row { id: Int, manual_id: Int, language: Language, rates: Rates }
+
+data StoredWording is Row { id: Int, text: Text, words: WordCount }
+
+// Some wordings that need a price, and every other that's similar to one of them. That's the same
+// in all languages, so an edit searches the stored wordings once, however many orders it changes.
+pub type Library { wordings: Map<Int, StoredWording> }
+
+const search_batch = 2_000
+
+pub fn Library.around(writer: Writer, edit tx: Tx, wording_ids: [Int]) -> Library {
+  wanted = tx.all<StoredWording>(
+    "select id, text, words from {writer.wordings()} where id = any({wording_ids})"
+  )
+  var library = Library { wordings: Map.of(wanted, each => (each.id, each)) }
+  if wanted.is_empty() { return library }
+
+  var index = similarity.Index(), after = 0
+  for each in wanted { index.add(each.id, each.text) }
+  loop {
+    batch = tx.all<StoredWording>("""
+      select id, text, words from {writer.wordings()}
+      where id > {after} order by id limit {search_batch}
+      """)
+    after = batch.last()?.id else return library
+    for each in batch {
+      if not library.wordings.has(each.id) and index.find_similar(each.text) is not none {
+        library.wordings[each.id] = each
+      }
+    }
+  }
+}
+
+fn Library.wording(self, id: Int) -> read StoredWording {
+  @wordings.get(id) else panic("the library was made around each wording that's priced")
+}
+
+fn Library.entry(self, wording_id: Int, needs_price: Bool) -> Entry {
+  Entry { wording_id, text: @wording(wording_id).text, needs_price }
+}
+
+data FirstLine is Row { id: Int, wording_id: Int }
+
+// The earliest line for each of the library's wordings. Cancelled work was never paid for, so it
+// earns no discount.
+fn Library.first_lines(self, writer: Writer, edit tx: Tx, language: Language) -> List<FirstLine> {
+  tx.all<FirstLine>("""
+    select min(id) as id, wording_id from {writer.lines()}
+    where language = {language} and status <> 'cancelled' and wording_id = any({@wordings.keys()})
+    group by wording_id order by 1
+    """)
+}
+
+data NewLine is Row {
+  order_id: Int,
+  manual_id: Int,
+  language: Language,
+  source: Source,
+  kind: Match,
+  based_on: Int?,
+  price: Money,
+}
+
+pub data PricedLine is Row { id: Int, price: Money }
+
+// Adds a line to the order for each source. Their ids rise in that order, which is what makes one
+// earlier than another.
+pub fn Library.add_lines(
+  self,
+  writer: Writer,
+  edit tx: Tx,
+  order: Terms,
+  sources: [Source],
+) -> List<PricedLine> {
+  if sources.is_empty() { return [] }
+  earlier = @first_lines(writer, edit tx, order.language)
+  comparisons = matching.compare_in_order(
+    earlier.map(first => @entry(first.wording_id, false))
+      + sources.map(source => @entry(source.wording_id, true))
+  )
+
+  lines = List.filled_by(sources.size, at => {
+    found = comparisons[earlier.size + at] else panic("each source needs a price")
+    NewLine {
+      order_id: order.id,
+      manual_id: order.manual_id,
+      language: order.language,
+      source: sources[at],
+      kind: found.kind,
+      based_on: found.based_on,
+      price: order.rates.price(found.kind, @wording(sources[at].wording_id).words),
+    }
+  })
+
+  _ = tx.insert_all(writer.lines(), lines)
+
+  tx.all<PricedLine>("""
+    select id, price from {writer.lines()}
+    where order_id = {order.id} order by id desc limit {lines.size}
+    """)
+}
