@@ -100,6 +100,18 @@ pub Writer is verbs.Caller<Text> {
   }
 }
 
+// Someone who works for an agency.
+pub check Agent { pub agency_id: Int }
+
+pub Agent is verbs.Caller<Text> {
+  checks = ["agency"]
+
+  fn admit(take by: SignedIn<Text>, _: (), edit tx: Tx) -> Agent {
+    profile = admit_to_write(edit tx, by, [:agency])
+    Agent { agency_id: profile.agency_id else panic("a constraint gives that role an agency") }
+  }
+}
+
 // ## Tables
 
 type WriteLock {}
@@ -158,6 +170,16 @@ Lines is tables.Shared {
   fixed = ["order_id", "key", "wording_id"]
 }
 
+pub type Deliveries {}
+Deliveries is tables.Shared { name = "delivery" }
+
+pub type Translations {}
+
+Translations is tables.Shared {
+  name = "translation"
+  fixed = ["line_id", "text"]
+}
+
 pub type Editable<T> = sql.Writable<T, sql.Everyone>
 
 // ## What each role may read
@@ -182,9 +204,10 @@ pub fn Viewer.manuals(self) -> sql.Rows<Manuals> {
   Manuals.rows().read_only()
 }
 
-// These two are everyone's, so only join them to a manual or a line that the caller may see.
+// These three are everyone's, so only join them to a manual or a line that the caller may see.
 pub fn Viewer.passages(self) -> sql.Rows<Passages> { Passages.rows().read_only() }
 pub fn Viewer.wordings(self) -> sql.Rows<Wordings> { Wordings.rows().read_only() }
+pub fn Viewer.translations(self) -> sql.Rows<Translations> { Translations.rows().read_only() }
 
 pub fn Viewer.orders(self) -> sql.Rows<Orders> {
   @must_be([:admin, :writer, :agency])
@@ -210,3 +233,21 @@ pub fn Writer.passages(self) -> Editable<Passages> { Passages.rows() }
 pub fn Writer.rate_cards(self) -> sql.Rows<RateCards> { RateCards.rows().read_only() }
 pub fn Writer.orders(self) -> Editable<Orders> { Orders.rows() }
 pub fn Writer.lines(self) -> Editable<Lines> { Lines.rows() }
+
+// ## What an agency may change
+
+pub fn Agent.orders(self) -> sql.Rows<Orders> {
+  Orders.rows().read_only().where("agency_id = {@agency_id}")
+}
+
+pub fn Agent.lines(self) -> Editable<Lines> {
+  Lines.rows().restrict_to("order_id in (select id from {@orders()})")
+}
+
+pub fn Agent.deliveries(self) -> Editable<Deliveries> {
+  Deliveries.rows().restrict_to("order_id in (select id from {@orders()})")
+}
+
+pub fn Agent.translations(self) -> Editable<Translations> {
+  Translations.rows().restrict_to("line_id in (select id from {@lines()})")
+}

@@ -109,5 +109,20 @@ pub Migrations is db.Schema {
           where status <> 'cancelled' and kind <> 'repeat'
         """,
     ),
+    db.step(
+      "create_delivery",
+      """
+        create table delivery (
+          id bigserial primary key,
+          order_id bigint not null references translation_order,
+          delivered_at timestamptz not null default now());
+        create table translation (
+          id bigserial primary key,
+          delivery_id bigint not null references delivery,
+          line_id bigint not null references line,
+          text text not null);
+        create index translation_by_line on translation (line_id, id)
+        """,
+    ),
   ]
 }

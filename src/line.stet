@@ -2,6 +2,7 @@
 // at most one line for each wording and language, apart from those that were cancelled.
 import json { Json }
 import sql { Row }
+import ./rates { Money }
 
 // One passage in one exact wording. Identical texts have the same wording_id, in every manual.
 pub data Source is Row { key: Text, wording_id: Int }
@@ -10,3 +11,5 @@ pub data Source is Row { key: Text, wording_id: Int }
 pub type Status = ordered | delivered | rejected | accepted | cancelled
 pub Status is Json
 pub Status is Row
+
+pub data Line is Row { id: Int, order_id: Int, source: Source, status: Status, price: Money }

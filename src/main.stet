@@ -12,6 +12,7 @@ import ./access
 import ./accounts
 import ./agencies
 import ./database
+import ./deliveries
 import ./orders
 import ./manuals
 
@@ -20,6 +21,7 @@ fn add_routes(edit router: http.Router<Text>) {
   agencies.add_routes(edit router)
   manuals.add_routes(edit router)
   orders.add_routes(edit router)
+  deliveries.add_routes(edit router)
   router.health("/healthz", () => true)
 }
 

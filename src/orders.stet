@@ -95,6 +95,7 @@ data LineView is Row {
   kind: Match,
   price: Money,
   status: Status,
+  translation: Text?,  // the latest that was delivered
 }
 
 LineView is Json { writes_null = true }
@@ -112,8 +113,11 @@ fn list_lines(
   var lines = viewer.lines().where("order_id = {id}")
   if filter.status is some(status) { lines = lines.where("status = {status}") }
   views: sql.Rows<LineView> = """
-    select line.*, wording.text as source, wording.words
+    select line.*, wording.text as source, wording.words, latest.text as translation
     from {lines} join {viewer.wordings()} on wording.id = line.wording_id
+    left join lateral (
+      select * from {viewer.translations()} where line_id = line.id order by id desc limit 1
+    ) latest on true
     """
   tx.page<LineView>(views, "id", paging.page())
 }

@@ -103,3 +103,10 @@ pub fn describe(reply: Reply, list: Str, fields: [Str]) -> List<Text> {
 pub fn describe_lines(order: Int) -> List<Text> {
   describe(admin().get("/orders/{order}/lines"), "items", ["key", "kind", "price", "status"])
 }
+
+data TestTranslation is Json { line_id: Int, text: Text }
+
+pub fn TestAgency.deliver(self, order: Int, line_ids: [Int]) -> Reply {
+  batch = line_ids.map(line_id => TestTranslation { line_id, text: "Translation {line_id}" })
+  @client.post("/orders/{order}/deliveries", json.object().put("translations", batch).finish())
+}
