@@ -112,6 +112,17 @@ pub Agent is verbs.Caller<Text> {
   }
 }
 
+pub check Reviewer { pub id: Int, languages: List<Language> }
+
+pub Reviewer is verbs.Caller<Text> {
+  checks = ["reviewer"]
+
+  fn admit(take by: SignedIn<Text>, _: (), edit tx: Tx) -> Reviewer {
+    profile = admit_to_write(edit tx, by, [:reviewer])
+    Reviewer { id: profile.id, languages: profile.languages }
+  }
+}
+
 // ## Tables
 
 type WriteLock {}
@@ -219,6 +230,25 @@ pub fn Viewer.lines(self) -> sql.Rows<Lines> {
   Lines.rows().read_only().where("order_id in (select id from {@orders()})")
 }
 
+pub fn Viewer.lines_to_review(self) -> sql.Rows<Lines> {
+  @must_be([:reviewer])
+  Lines.rows().read_only().where("language = any({@profile.languages}::text[])")
+}
+
+pub data Accepted is Row { language: Language, wording_id: Int, source: Text, translation: Text }
+
+// The team's translation memory, whichever agency made it. An agency sees just the entry that earns
+// us a discount on one of its lines.
+pub fn Viewer.accepted_translations(self) -> sql.Rows<Accepted> {
+  """
+    select language, wording_id, wording.text as source, translation.text as translation
+    from {Lines.rows()}
+    join {@wordings()} on wording.id = wording_id
+    join {@translations()} on line_id = line.id and verdict = 'accepted'
+    where status = 'accepted'
+    """
+}
+
 // ## What an admin may change
 
 pub fn Admin.accounts(self) -> Editable<Accounts> { Accounts.rows() }
@@ -250,4 +280,14 @@ pub fn Agent.deliveries(self) -> Editable<Deliveries> {
 
 pub fn Agent.translations(self) -> Editable<Translations> {
   Translations.rows().restrict_to("line_id in (select id from {@lines()})")
+}
+
+// ## What a reviewer may change
+
+pub fn Reviewer.lines(self) -> Editable<Lines> {
+  Lines.rows().where("language = any({@languages}::text[])")
+}
+
+pub fn Reviewer.translations(self) -> Editable<Translations> {
+  Translations.rows().where("line_id in (select id from {@lines()})")
 }

@@ -124,5 +124,18 @@ pub Migrations is db.Schema {
         create index translation_by_line on translation (line_id, id)
         """,
     ),
+    db.step(
+      "add_reviews",
+      """
+        alter table translation
+          add verdict text,
+          add comment text,
+          add reviewer_id bigint references account,
+          add reviewed_at timestamptz;
+        create index translation_pending on translation (id) where verdict is null;
+        create unique index one_standing_translation on translation (line_id)
+          where verdict is distinct from 'rejected'
+        """,
+    ),
   ]
 }

@@ -12,6 +12,7 @@ import ./access
 import ./accounts
 import ./agencies
 import ./database
+import ./reviews
 import ./deliveries
 import ./orders
 import ./manuals
@@ -22,6 +23,7 @@ fn add_routes(edit router: http.Router<Text>) {
   manuals.add_routes(edit router)
   orders.add_routes(edit router)
   deliveries.add_routes(edit router)
+  reviews.add_routes(edit router)
   router.health("/healthz", () => true)
 }
 

@@ -31,12 +31,14 @@ data Order is Json, Row {
   is_open: Bool,
   first_total: Money,
   total: Money,
+  accepted: Money,
 }
 
 fn with_totals(orders: sql.Rows<Orders>, lines: sql.Rows<Lines>) -> sql.Rows<Order> {
   """
     select translation_order.*, sums.* from {orders}, lateral (
-      select coalesce(sum(price) filter (where status <> 'cancelled'), 0) as total
+      select coalesce(sum(price) filter (where status <> 'cancelled'), 0) as total,
+        coalesce(sum(price) filter (where status = 'accepted'), 0) as accepted
       from {lines} where order_id = translation_order.id) sums
     """
 }
@@ -96,6 +98,11 @@ data LineView is Row {
   price: Money,
   status: Status,
   translation: Text?,  // the latest that was delivered
+  comment: Text?,      // its reviewer's
+
+  // For a similar passage or a repeat, what it's based on, once that has been accepted.
+  earlier_source: Text?,
+  earlier_translation: Text?,
 }
 
 LineView is Json { writes_null = true }
@@ -113,11 +120,16 @@ fn list_lines(
   var lines = viewer.lines().where("order_id = {id}")
   if filter.status is some(status) { lines = lines.where("status = {status}") }
   views: sql.Rows<LineView> = """
-    select line.*, wording.text as source, wording.words, latest.text as translation
+    select line.*, wording.text as source, wording.words, latest.text as translation,
+      latest.comment, earlier.source as earlier_source, earlier.translation as earlier_translation
     from {lines} join {viewer.wordings()} on wording.id = line.wording_id
     left join lateral (
       select * from {viewer.translations()} where line_id = line.id order by id desc limit 1
     ) latest on true
+    left join lateral (
+      select * from {viewer.accepted_translations()} memory
+      where memory.language = line.language and memory.wording_id = line.based_on limit 1
+    ) earlier on true
     """
   tx.page<LineView>(views, "id", paging.page())
 }

@@ -110,3 +110,21 @@ pub fn TestAgency.deliver(self, order: Int, line_ids: [Int]) -> Reply {
   batch = line_ids.map(line_id => TestTranslation { line_id, text: "Translation {line_id}" })
   @client.post("/orders/{order}/deliveries", json.object().put("translations", batch).finish())
 }
+
+pub fn review(reviewer: TestClient, translation: Int, verdict: Str) -> Reply {
+  comment = if verdict == "rejected" { "Wrong term" } else { "" }
+  body = json.object().text("verdict", verdict).text("comment", comment)
+  reviewer.post("/translations/{translation}/review", body.finish())
+}
+
+fn Team.judge(self, line_ids: [Int], verdict: Str) {
+  pending = @reviewer.get("/translations/pending")
+  waiting = List.filled_by(pending.int_at("items.size"), at => pending.int_at("items.{at}.line_id"))
+  for line_id in line_ids {
+    at = waiting.find(line_id) else panic("line {line_id} isn't waiting for a review")
+    expect review(@reviewer, pending.int_at("items.{at}.id"), verdict).status() == 204
+  }
+}
+
+pub fn Team.accept(self, line_ids: [Int]) { @judge(line_ids, "accepted") }
+pub fn Team.reject(self, line_ids: [Int]) { @judge(line_ids, "rejected") }

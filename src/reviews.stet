@@ -1,0 +1,70 @@
+// Local reviewers accept or reject what agencies deliver.
+import error
+import json { Json }
+import sql { Row }
+import server/db { Page, Tx }
+import server/http
+import server/owned
+import server/verbs { Verbs }
+import ./access { Reviewer, Viewer }
+import ./language { Language }
+
+pub fn add_routes(edit router: http.Router<Text>) {
+  router.query("GET /translations/pending", list_pending)
+  router.change("POST /translations/:id/review", review)
+}
+
+data Pending is Json, Row {
+  id: Int,
+  line_id: Int,
+  manual_id: Int,
+  language: Language,
+  key: Text,
+  source: Text,  // the wording that was ordered, even if the manual's has changed since
+  translation: Text,
+}
+
+fn list_pending(viewer: Viewer, edit tx: Tx, paging: owned.Wanted<500>) -> Page<Pending> {
+  pending: sql.Rows<Pending> = """
+    select translation.id, line_id, manual_id, language, key,
+      wording.text as source, translation.text as translation
+    from {viewer.translations()}
+    join {viewer.lines_to_review()} on line.id = line_id
+    join {viewer.wordings()} on wording.id = wording_id
+    where verdict is null
+    """
+  tx.page<Pending>(pending, "id", paging.page())
+}
+
+type Verdict = accepted | rejected
+Verdict is Row
+
+type Comment = Text where it.char_count() <= 2_000
+data Review is Json { verdict: Verdict, comment: Comment = "" }
+
+data Delivered is Row { id: Int, line_id: Int, verdict: Verdict? }
+
+// A review names a translation and not its line, so it can't land on a later one that the reviewer
+// hasn't read.
+fn review(reviewer: Reviewer, edit tx: Tx, id: Int, new: Review) {
+  delivered = error.found(tx.find<Delivered>(reviewer.translations(), id))
+  if delivered.verdict is not none {
+    fail error.conflict("That translation has been reviewed.", code: "already_reviewed")
+  }
+
+  if new.verdict is :rejected and new.comment.is_blank() {
+    fail error.bad_request("A rejection needs a comment, for the agency.", code: "comment_needed")
+  }
+
+  tx.must_change("""
+    update {reviewer.translations()}
+    set verdict = {new.verdict}, comment = {new.comment}, reviewer_id = {reviewer.id},
+      reviewed_at = now()
+    where id = {id}
+    """)
+
+  // Each verdict is also the name of a line's status.
+  tx.must_change(
+    "update {reviewer.lines()} set status = {new.verdict} where id = {delivered.line_id}"
+  )
+}
