@@ -1,0 +1,58 @@
+// What an edit to a manual means for the work that's been ordered.
+import ./line { Line, Source }
+
+// A reworded passage is in both lists. One that has only moved is in neither.
+pub data Edit { dropped: List<Source>, introduced: List<Source> }
+
+pub fn Edit.between(before: [Source], after: [Source]) -> Edit {
+  claim every source: Source {
+    result.dropped.has(source) == (before.has(source) and not after.has(source))
+  }
+
+  claim every source: Source {
+    result.introduced.has(source) == (after.has(source) and not before.has(source))
+  }
+
+  (was, now) = (Set.of(before), Set.of(after))
+  Edit {
+    dropped: before.filter(source => not now.has(source)),
+    introduced: after.filter(source => not was.has(source)),
+  }
+}
+
+pub data Plan {
+  cancelled: List<Line>,
+  kept: List<Line>,      // outdated, but delivered in time
+  restored: List<Line>,  // kept by an earlier edit, and now current again
+  added: List<Source>,
+}
+
+// `lines` are the manual's in one language, for at least the passages that the edit touches.
+pub fn Edit.plan(self, lines: [Line]) -> Plan {
+  // Work that was delivered is never cancelled, whatever its reviewer has said so far.
+  claim every each in result.cancelled { each.status is :ordered and @dropped.has(each.source) }
+
+  // Nobody goes on translating, at our cost, a wording that's gone.
+  claim every each in lines {
+    if each.status is :ordered and @dropped.has(each.source) { result.cancelled.has(each) }
+  }
+
+  // Each new wording is ordered, unless it's been ordered already.
+  claim every source: Source {
+    result.added.has(source) == (@introduced.has(source) and not is_ordered(source, lines))
+  }
+
+  live = lines.filter(each => each.status is not :cancelled)
+  (dropped, introduced) = (Set.of(@dropped), Set.of(@introduced))
+  ordered = Set.of(live.map(each => each.source))
+  Plan {
+    cancelled: live.filter(each => dropped.has(each.source) and each.status is :ordered),
+    kept: live.filter(each => dropped.has(each.source) and each.status is not :ordered),
+    restored: live.filter(each => introduced.has(each.source)),
+    added: @introduced.filter(source => not ordered.has(source)),
+  }
+}
+
+spec fn is_ordered(source: Source, lines: [Line]) -> Bool {
+  any each in lines { each.source == source and each.status is not :cancelled }
+}
