@@ -191,6 +191,20 @@ Translations is tables.Shared {
   fixed = ["line_id", "text"]
 }
 
+pub type ChangeOrders {}
+
+ChangeOrders is tables.Shared {
+  name = "change_order"
+  fixed = ["amount"]
+}
+
+pub type ChangeItems {}
+
+ChangeItems is tables.Shared {
+  name = "change_item"
+  fixed = ["amount"]
+}
+
 pub type Editable<T> = sql.Writable<T, sql.Everyone>
 
 // ## What each role may read
@@ -230,6 +244,14 @@ pub fn Viewer.lines(self) -> sql.Rows<Lines> {
   Lines.rows().read_only().where("order_id in (select id from {@orders()})")
 }
 
+pub fn Viewer.change_orders(self) -> sql.Rows<ChangeOrders> {
+  ChangeOrders.rows().read_only().where("order_id in (select id from {@orders()})")
+}
+
+pub fn Viewer.change_items(self) -> sql.Rows<ChangeItems> {
+  ChangeItems.rows().read_only().where("change_order_id in (select id from {@change_orders()})")
+}
+
 pub fn Viewer.lines_to_review(self) -> sql.Rows<Lines> {
   @must_be([:reviewer])
   Lines.rows().read_only().where("language = any({@profile.languages}::text[])")
@@ -263,6 +285,8 @@ pub fn Writer.passages(self) -> Editable<Passages> { Passages.rows() }
 pub fn Writer.rate_cards(self) -> sql.Rows<RateCards> { RateCards.rows().read_only() }
 pub fn Writer.orders(self) -> Editable<Orders> { Orders.rows() }
 pub fn Writer.lines(self) -> Editable<Lines> { Lines.rows() }
+pub fn Writer.change_orders(self) -> Editable<ChangeOrders> { ChangeOrders.rows() }
+pub fn Writer.change_items(self) -> Editable<ChangeItems> { ChangeItems.rows() }
 
 // ## What an agency may change
 

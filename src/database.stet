@@ -137,5 +137,23 @@ pub Migrations is db.Schema {
           where verdict is distinct from 'rejected'
         """,
     ),
+    db.step(
+      "create_change_order",
+      """
+        create table change_order (
+          id bigserial primary key,
+          order_id bigint not null references translation_order,
+          number int not null,
+          amount numeric(18, 2) not null,
+          issued_at timestamptz not null default now(),
+          unique (order_id, number));
+        create table change_item (
+          change_order_id bigint not null references change_order,
+          line_id bigint not null references line,
+          action text not null,
+          amount numeric(18, 2) not null,
+          primary key (change_order_id, line_id))
+        """,
+    ),
   ]
 }

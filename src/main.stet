@@ -12,6 +12,7 @@ import ./access
 import ./accounts
 import ./agencies
 import ./database
+import ./change_orders
 import ./reviews
 import ./deliveries
 import ./orders
@@ -24,6 +25,7 @@ fn add_routes(edit router: http.Router<Text>) {
   orders.add_routes(edit router)
   deliveries.add_routes(edit router)
   reviews.add_routes(edit router)
+  change_orders.add_routes(edit router)
   router.health("/healthz", () => true)
 }
 

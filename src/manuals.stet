@@ -10,7 +10,9 @@ import server/row
 import server/row_ids { Id }
 import server/verbs { Verbs }
 import ./access { Manuals, Viewer, Writer }
+import ./change_orders { Issued }
 import ./line { Source }
+import ./source_edit { Edit }
 import ./wording { Wording }
 
 pub fn add_routes(edit router: http.Router<Text>) {
@@ -58,7 +60,7 @@ fn add_manual(writer: Writer, edit tx: Tx, new: NewManual) -> Created<Manual> {
 }
 
 data Revision is Json { based_on: Int, passages: Drafts }
-data Revised is Json { revision: Int }
+data Revised is Json { revision: Int, change_orders: List<Issued> = [] }
 
 // The body replaces all of the passages, so one that's based on an old revision is refused. It
 // would undo another writer's edits, and cancel the translations of them.
@@ -75,7 +77,8 @@ fn revise(writer: Writer, edit tx: Tx, id: Int, new: Revision) -> Revised {
   revision = manual.revision + 1
   tx.must_change("update {writer.manuals()} set revision = {revision} where id = {id}")
   save_passages(writer, edit tx, id, after)
-  Revised { revision }
+  issued = change_orders.follow_edit(writer, edit tx, id, Edit.between(before, after))
+  Revised { revision, change_orders: issued }
 }
 
 pub fn current_sources(

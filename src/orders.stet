@@ -97,6 +97,7 @@ data LineView is Row {
   kind: Match,
   price: Money,
   status: Status,
+  is_current: Bool,    // whether the manual still has this passage, in this wording
   translation: Text?,  // the latest that was delivered
   comment: Text?,      // its reviewer's
 
@@ -121,7 +122,12 @@ fn list_lines(
   if filter.status is some(status) { lines = lines.where("status = {status}") }
   views: sql.Rows<LineView> = """
     select line.*, wording.text as source, wording.words, latest.text as translation,
-      latest.comment, earlier.source as earlier_source, earlier.translation as earlier_translation
+      latest.comment, earlier.source as earlier_source, earlier.translation as earlier_translation,
+      exists (
+        select 1 from {viewer.passages()}
+        where passage.manual_id = line.manual_id and passage.key = line.key
+          and passage.wording_id = line.wording_id
+      ) as is_current
     from {lines} join {viewer.wordings()} on wording.id = line.wording_id
     left join lateral (
       select * from {viewer.translations()} where line_id = line.id order by id desc limit 1

@@ -1,0 +1,135 @@
+// A change order records how an order's work or price has changed since it was placed.
+import error
+import format
+import json { Json }
+import sql { Row }
+import server/db { Page, Tx }
+import server/http
+import server/owned
+import server/row
+import server/verbs { Verbs }
+import ./access { Viewer, Writer }
+import ./line { Line }
+import ./pricing { Library, Terms }
+import ./rates { Money }
+import ./source_edit { Edit }
+
+pub fn add_routes(edit router: http.Router<Text>) {
+  router.query("GET /orders/:id/change-orders", list_change_orders)
+  router.query("GET /change-orders/:id", show_change_order)
+}
+
+// ## Issuing them
+
+type Action = added | cancelled | kept | restored
+Action is Json
+Action is Row
+
+// `amount` is what it adds to the order's total.
+data Change { order_id: Int, line_id: Int, action: Action, amount: Money }
+
+fn change_to(changed: Line, action: Action, amount: Money) -> Change {
+  Change { order_id: changed.order_id, line_id: changed.id, action, amount }
+}
+
+pub data Issued is Json, Row { id: Int, order_id: Int, number: Int, amount: Money }
+
+// Brings each of the manual's open orders up to date with an edit.
+pub fn follow_edit(writer: Writer, edit tx: Tx, manual_id: Int, edited: Edit) -> List<Issued> {
+  orders = tx.all<Terms>(
+    "select * from {writer.orders()} where manual_id = {manual_id} and is_open order by id"
+  )
+  if orders.is_empty() { return [] }
+
+  keys = (edited.dropped + edited.introduced).map(source => source.key)
+  library = Library.around(writer, edit tx, edited.introduced.map(source => source.wording_id))
+  var issued = List<Issued>()
+  for order in orders {
+    plan = edited.plan(tx.all<Line>("""
+      select * from {writer.lines()}
+      where manual_id = {manual_id} and language = {order.language} and status <> 'cancelled'
+        and key = any({keys}::text[])
+      order by id
+      """))
+
+    // This comes first, so that a wording that's never translated earns its successor no discount.
+    var changes = cancel(writer, edit tx, plan.cancelled)
+    changes += plan.kept.map(kept => change_to(kept, :kept, 0))
+    changes += plan.restored.map(restored => change_to(restored, :restored, 0))
+    for added in library.add_lines(writer, edit tx, order, plan.added) {
+      changes.push(Change {
+        order_id: order.id,
+        line_id: added.id,
+        action: :added,
+        amount: added.price,
+      })
+    }
+
+    issued += issue(writer, edit tx, changes)
+  }
+
+  issued
+}
+
+fn cancel(writer: Writer, edit tx: Tx, lines: [Line]) -> List<Change> {
+  ids = lines.map(each => each.id)
+  tx.execute("update {writer.lines()} set status = 'cancelled' where id = any({ids})")
+  lines.map(each => change_to(each, :cancelled, -each.price))
+}
+
+data NewItem is Row { change_order_id: Int, line_id: Int, action: Action, amount: Money }
+
+// Issues one change order for each order that has changes.
+fn issue(writer: Writer, edit tx: Tx, changes: [Change]) -> List<Issued> {
+  var issued = List<Issued>()
+  for order_id, own in changes.group_by(change => change.order_id) {
+    earlier = row.required(
+      tx.one<Int>("select count(*) from {writer.change_orders()} where order_id = {order_id}")
+    )
+    added = row.required(tx.execute_one<Issued>("""
+      insert into {writer.change_orders()} (order_id, number, amount)
+      values ({order_id}, {earlier + 1}, {own.sum(change => change.amount)}) returning *
+      """))
+    _ = tx.insert_all(
+      writer.change_items(),
+      own.map(change => NewItem {
+        change_order_id: added.id,
+        line_id: change.line_id,
+        action: change.action,
+        amount: change.amount,
+      }),
+    )
+    issued.push(added)
+  }
+
+  issued
+}
+
+// ## Reading them
+
+data Summary is Json, Row { id: Int, order_id: Int, number: Int, amount: Money, issued_at: Moment }
+
+fn list_change_orders(
+  viewer: Viewer,
+  edit tx: Tx,
+  id: Int,
+  paging: owned.Wanted<100>,
+) -> Page<Summary> {
+  _ = error.found(tx.find<Terms>(viewer.orders(), id))
+  tx.page<Summary>(viewer.change_orders().where("order_id = {id}"), "number", paging.page())
+}
+
+data Item is Json, Row { line_id: Int, key: Text, source: Text, action: Action, amount: Money }
+data ChangeOrder is Json { summary: format.Flat<Summary>, items: List<Item> }
+
+fn show_change_order(viewer: Viewer, edit tx: Tx, id: Int) -> ChangeOrder {
+  summary = error.found(tx.find<Summary>(viewer.change_orders(), id))
+  items = tx.all<Item>("""
+    select line_id, key, text as source, action, amount
+    from {viewer.change_items()}
+    join {viewer.lines()} on line.id = line_id
+    join {viewer.wordings()} on wording.id = wording_id
+    where change_order_id = {id} order by line_id
+    """)
+  ChangeOrder { summary: format.Flat(summary), items }
+}

@@ -1,0 +1,87 @@
+import keys
+import tasks
+import server/scenarios { Reply }
+import ./scenes { Team, add_agency, admin, describe, describe_lines, revise, with_server }
+
+with scenarios
+with Keys, keys.KeyChecks = scenes.test_keys()
+
+fn items_of(reply: Reply, at: Int) -> List<Text> {
+  id = reply.int_at("change_orders.{at}.id")
+  describe(admin().get("/change-orders/{id}"), "items", ["key", "action", "amount"])
+}
+
+test "an edit cancels what hasn't been delivered, and keeps what has" {
+  with_server(() => {
+    team = Team()
+    job = team.start(["a: Open the red valve.", "b: Drain the oil tank.", "c: Wait.", "d: Stop."])
+    _ = team.lingua.deliver(job.order, [1])
+    revised = revise(team.writer, job.manual, [
+      "a: Open the blue valve.",
+      "b: Drain the water tank.",
+      "d: Stop.",
+      "e: Stop.",
+    ])
+
+    // The old b was never translated, so the new one isn't priced as similar to it.
+    expect items_of(revised, 0) == [
+      "a kept 0.00", "b cancelled -4.00", "c cancelled -1.00",
+      "a added 2.00", "b added 4.00", "e added 0.10",
+    ]
+
+    listed = team.lingua.client.get("/orders/{job.order}/change-orders")
+    expect describe(listed, "items", ["number", "amount"]) == ["1 1.10"]
+    order = team.writer.get("/orders/{job.order}")
+    expect order.json_at("first_total") == "10.00" and order.json_at("total") == "11.10"
+
+    late = team.lingua.deliver(job.order, [2, 4])
+    expect describe(late, "translations", ["outcome"]) == ["cancelled", "received"]
+    lines = team.lingua.client.get("/orders/{job.order}/lines?status=delivered")
+    expect describe(lines, "items", ["key", "is_current"]) == ["a false", "d true"]
+    expect add_agency("verba").client.get("/change-orders/1").status() == 404
+  })
+}
+
+test "going back to a wording that was delivered costs nothing" {
+  with_server(() => {
+    team = Team()
+    job = team.start(["a: Wait."])
+    _ = team.lingua.deliver(job.order, [1])
+    expect items_of(revise(team.writer, job.manual, ["a: Go."]), 0)
+      == ["a kept 0.00", "a added 1.00"]
+    expect items_of(revise(team.writer, job.manual, ["a: Wait."]), 0)
+      == ["a restored 0.00", "a cancelled -1.00"]
+  })
+}
+
+test "each language gets a change order at its order's rates, and a move gets none" {
+  with_server(() => {
+    team = Team()
+    job = team.start(["a: Wait."])
+    rates = `{"new":3,"similar":2,"repeat":1}`
+    for language in ["de", "fr"] { _ = admin().put("/agencies/1/rates/{language}", rates) }
+    _ = team.order(job.manual, "fr", team.lingua)
+
+    revised = revise(team.writer, job.manual, ["a: Wait.", "b: Go."])
+    expect describe(revised, "change_orders", ["order_id", "amount"]) == ["1 1.00", "2 3.00"]
+    expect revise(team.writer, job.manual, ["b: Go.", "a: Wait."]).json_at("change_orders") == "[]"
+  })
+}
+
+test "a delivery that races an edit is either kept or refused" {
+  with_server(() => {
+    team = Team()
+    job = team.start(["a: Wait."])
+    replies = simulate(only: [], () => tasks.map_index(2, i => {
+      if i == 0 {
+        team.lingua.deliver(job.order, [1])
+      } else {
+        revise(team.writer, job.manual, ["a: Go."])
+      }
+    }))
+
+    outcome = replies[0].text_at("translations.0.outcome")
+    status = if outcome == "received" { "delivered" } else { outcome }
+    expect describe_lines(job.order) == ["a new 1.00 {status}", "a new 1.00 ordered"]
+  })
+}
