@@ -21,7 +21,7 @@ pub fn add_routes(edit router: http.Router<Text>) {
 
 // ## Issuing them
 
-type Action = added | cancelled | kept | restored
+type Action = added | cancelled | kept | restored | repriced
 Action is Json
 Action is Row
 
@@ -42,7 +42,7 @@ pub fn follow_edit(writer: Writer, edit tx: Tx, manual_id: Int, edited: Edit) ->
   if orders.is_empty() { return [] }
 
   keys = (edited.dropped + edited.introduced).map(source => source.key)
-  library = Library.around(writer, edit tx, edited.introduced.map(source => source.wording_id))
+  library = library_for(writer, edit tx, edited)
   var issued = List<Issued>()
   for order in orders {
     plan = edited.plan(tx.all<Line>("""
@@ -53,7 +53,7 @@ pub fn follow_edit(writer: Writer, edit tx: Tx, manual_id: Int, edited: Edit) ->
       """))
 
     // This comes first, so that a wording that's never translated earns its successor no discount.
-    var changes = cancel(writer, edit tx, plan.cancelled)
+    var changes = cancel(writer, edit tx, library, order, plan.cancelled)
     changes += plan.kept.map(kept => change_to(kept, :kept, 0))
     changes += plan.restored.map(restored => change_to(restored, :restored, 0))
     for added in library.add_lines(writer, edit tx, order, plan.added) {
@@ -71,10 +71,35 @@ pub fn follow_edit(writer: Writer, edit tx: Tx, manual_id: Int, edited: Edit) ->
   issued
 }
 
-fn cancel(writer: Writer, edit tx: Tx, lines: [Line]) -> List<Change> {
+fn library_for(writer: Writer, edit tx: Tx, edited: Edit) -> Library {
+  dropped = edited.dropped.map(source => source.wording_id)
+  introduced = edited.introduced.map(source => source.wording_id)
+  discounted = pricing.wordings_based_on(writer, edit tx, dropped)
+  Library.around(writer, edit tx, introduced + discounted)
+}
+
+fn cancel(
+  writer: Writer,
+  edit tx: Tx,
+  library: Library,
+  order: Terms,
+  lines: [Line],
+) -> List<Change> {
+  if lines.is_empty() { return [] }
   ids = lines.map(each => each.id)
   tx.execute("update {writer.lines()} set status = 'cancelled' where id = any({ids})")
-  lines.map(each => change_to(each, :cancelled, -each.price))
+
+  var changes = lines.map(each => change_to(each, :cancelled, -each.price))
+  for each in library.reprice_after(writer, edit tx, order.language, lines) {
+    changes.push(Change {
+      order_id: each.order_id,
+      line_id: each.line_id,
+      action: :repriced,
+      amount: each.rise,
+    })
+  }
+
+  changes
 }
 
 data NewItem is Row { change_order_id: Int, line_id: Int, action: Action, amount: Money }

@@ -85,3 +85,31 @@ test "a delivery that races an edit is either kept or refused" {
     expect describe_lines(job.order) == ["a new 1.00 {status}", "a new 1.00 ordered"]
   })
 }
+
+test "when the passage with the full rate is cancelled, its first repeat takes that over" {
+  with_server(() => {
+    team = Team()
+    first = team.start(["a: Open the red valve.", "z: Stop."])
+    second = team.start(["b: Open the red valve.", "c: Open the red valve."])
+    _ = team.lingua.deliver(second.order, [3])
+
+    revised = revise(team.writer, first.manual, ["z: Stop."])
+    expect items_of(revised, 0) == ["a cancelled -4.00"]
+    expect items_of(revised, 1) == ["b repriced 3.60"]
+    expect describe_lines(second.order) == ["b new 4.00 delivered", "c repeat 0.40 ordered"]
+  })
+}
+
+test "passages that are only similar to each other don't both keep their discounts" {
+  with_server(() => {
+    team = Team()
+    rest: List<Text> = ["b: Open the blue valve.", "c: Open the green valve."]
+    job = team.start(["a: Open the red valve.", rest[0], rest[1]])
+    expect items_of(revise(team.writer, job.manual, rest), 0)
+      == ["a cancelled -4.00", "b repriced 2.00"]
+
+    // c's discount now rests on b.
+    expect items_of(revise(team.writer, job.manual, rest[1..]), 0)
+      == ["b cancelled -4.00", "c repriced 2.00"]
+  })
+}

@@ -155,5 +155,9 @@ pub Migrations is db.Schema {
           primary key (change_order_id, line_id))
         """,
     ),
+    db.step(
+      "index_line_basis",
+      "create index line_by_basis on line (based_on, language) where status <> 'cancelled'",
+    ),
   ]
 }

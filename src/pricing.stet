@@ -3,7 +3,7 @@ import sql { Row }
 import server/db { Tx }
 import ./access { Writer }
 import ./language { Language }
-import ./line { Source }
+import ./line { Line, Source }
 import ./matching { Entry }
 import ./rates { Match, Money, Rates, WordCount }
 import ./similarity
@@ -50,12 +50,12 @@ fn Library.entry(self, wording_id: Int, needs_price: Bool) -> Entry {
   Entry { wording_id, text: @wording(wording_id).text, needs_price }
 }
 
-data FirstLine is Row { id: Int, wording_id: Int }
+data LineWording is Row { id: Int, wording_id: Int }
 
 // The earliest line for each of the library's wordings. Cancelled work was never paid for, so it
 // earns no discount.
-fn Library.first_lines(self, writer: Writer, edit tx: Tx, language: Language) -> List<FirstLine> {
-  tx.all<FirstLine>("""
+fn Library.first_lines(self, writer: Writer, edit tx: Tx, language: Language) -> List<LineWording> {
+  tx.all<LineWording>("""
     select min(id) as id, wording_id from {writer.lines()}
     where language = {language} and status <> 'cancelled' and wording_id = any({@wordings.keys()})
     group by wording_id order by 1
@@ -109,4 +109,70 @@ pub fn Library.add_lines(
     select id, price from {writer.lines()}
     where order_id = {order.id} order by id desc limit {lines.size}
     """)
+}
+
+// ## Pricing again after a cancellation
+
+// The wordings of the lines that may need a new price if lines with these wordings are cancelled.
+pub fn wordings_based_on(writer: Writer, edit tx: Tx, wording_ids: [Int]) -> List<Int> {
+  tx.all<Int>("select distinct wording_id from {discounted_by(writer, wording_ids)}")
+}
+
+fn discounted_by(writer: Writer, wording_ids: [Int]) -> sql.Rows<access.Lines> {
+  writer.lines().read_only().where("based_on = any({wording_ids}) and status <> 'cancelled'")
+}
+
+data Discounted is Row {
+  id: Int,
+  order_id: Int,
+  wording_id: Int,
+  kind: Match,
+  based_on: Int?,
+  price: Money,
+  rates: Rates,
+}
+
+pub data Repriced { order_id: Int, line_id: Int, rise: Money }
+
+// Prices again the lines, in any order, whose discount was for work that has now been cancelled.
+// Otherwise an agency would translate a text from scratch, and be paid for a repeat.
+pub fn Library.reprice_after(
+  self,
+  writer: Writer,
+  edit tx: Tx,
+  language: Language,
+  cancelled: [Line],
+) -> List<Repriced> {
+  gone = cancelled.map(each => each.source.wording_id)
+  discounted = tx.all<Discounted>("""
+    select line.*, new_rate, similar_rate, repeat_rate
+    from {discounted_by(writer, gone)} join {writer.orders()} on translation_order.id = order_id
+    where line.language = {language}
+    """)
+  if discounted.is_empty() { return [] }
+
+  by_id = Map.of(discounted, each => (each.id, each))
+  var lines = @first_lines(writer, edit tx, language).filter(first => not by_id.has(first.id))
+  lines += discounted.map(each => LineWording { id: each.id, wording_id: each.wording_id })
+  lines.sort_by_int(each => each.id)
+  comparisons =
+    matching.compare_in_order(lines.map(each => @entry(each.wording_id, by_id.has(each.id))))
+
+  var repriced = List<Repriced>()
+  for at, each in lines {
+    was = by_id.get(each.id) else continue
+    found = comparisons[at] else panic("each discounted line needs a price")
+    if found.kind == was.kind and found.based_on == was.based_on { continue }
+
+    price = was.rates.price(found.kind, @wording(was.wording_id).words)
+    tx.must_change("""
+      update {writer.lines()} set kind = {found.kind}, based_on = {found.based_on}, price = {price}
+      where id = {was.id}
+      """)
+    if found.kind != was.kind {
+      repriced.push(Repriced { order_id: was.order_id, line_id: was.id, rise: price - was.price })
+    }
+  }
+
+  repriced
 }
