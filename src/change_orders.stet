@@ -54,8 +54,16 @@ pub fn follow_edit(writer: Writer, edit tx: Tx, manual_id: Int, edited: Edit) ->
 
     // This comes first, so that a wording that's never translated earns its successor no discount.
     var changes = cancel(writer, edit tx, library, order, plan.cancelled)
-    changes += plan.kept.map(kept => change_to(kept, :kept, 0))
-    changes += plan.restored.map(restored => change_to(restored, :restored, 0))
+
+    // A line from an order that has been closed is no concern of this one's agency.
+    for kept in plan.kept {
+      if kept.order_id == order.id { changes.push(change_to(kept, :kept, 0)) }
+    }
+
+    for restored in plan.restored {
+      if restored.order_id == order.id { changes.push(change_to(restored, :restored, 0)) }
+    }
+
     for added in library.add_lines(writer, edit tx, order, plan.added) {
       changes.push(Change {
         order_id: order.id,
@@ -69,6 +77,14 @@ pub fn follow_edit(writer: Writer, edit tx: Tx, manual_id: Int, edited: Edit) ->
   }
 
   issued
+}
+
+// Cancels some of an order's lines, though their source hasn't changed.
+pub fn withdraw(writer: Writer, edit tx: Tx, order: Terms, lines: [Line]) -> List<Issued> {
+  edited = Edit { dropped: lines.map(each => each.source), introduced: [] }
+  library = library_for(writer, edit tx, edited)
+  changes = cancel(writer, edit tx, library, order, lines)
+  issue(writer, edit tx, changes)
 }
 
 fn library_for(writer: Writer, edit tx: Tx, edited: Edit) -> Library {

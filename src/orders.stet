@@ -9,14 +9,17 @@ import server/row
 import server/row_ids { Id }
 import server/verbs { Verbs }
 import ./access { Lines, Orders, Viewer, Writer }
+import ./change_orders { Issued }
 import ./language { Language }
-import ./line { Source, Status }
+import ./line { Line, Source, Status }
 import ./manuals { Manual }
 import ./pricing { Library, Terms }
 import ./rates { Match, Money, Rates }
+import ./source_edit { Edit }
 
 pub fn add_routes(edit router: http.Router<Text>) {
   router.change("POST /orders", place_order)
+  router.change("POST /orders/:id/close", close_order)
   router.query("GET /orders", list_orders)
   router.query("GET /orders/:id", show_order)
   router.query("GET /orders/:id/lines", list_lines)
@@ -63,13 +66,57 @@ fn place_order(writer: Writer, edit tx: Tx, new: NewOrder) -> Created<Order> {
     """)
     else fail error.conflict("That language has an open order.", code: "already_ordered")
 
-  sources = manuals.current_sources(edit tx, writer.passages().read_only(), new.manual_id)
+  sources = sources_to_order(writer, edit tx, order)
+  if sources.is_empty() {
+    fail error.conflict("Every passage has been translated.", code: "nothing_to_order")
+  }
+
   library = Library.around(writer, edit tx, sources.map(source => source.wording_id))
   total = library.add_lines(writer, edit tx, order, sources).sum(added => added.price)
   tx.must_change("update {writer.orders()} set first_total = {total} where id = {order.id}")
 
   orders = with_totals(writer.orders().read_only(), writer.lines().read_only())
   Created(row.required(tx.find<Order>(orders, order.id)))
+}
+
+// Leaves out the passages that earlier orders have translated.
+fn sources_to_order(writer: Writer, edit tx: Tx, order: Terms) -> List<Source> {
+  current = manuals.current_sources(edit tx, writer.passages().read_only(), order.manual_id)
+  earlier = tx.all<Line>("""
+    select * from {writer.lines()}
+    where manual_id = {order.manual_id} and language = {order.language} and status <> 'cancelled'
+    """)
+  Edit.between([], current).plan(earlier).added
+}
+
+data Closed is Json { change_orders: List<Issued> }
+
+// Ends a job, so that edits no longer change it, and another agency can be given what's left.
+fn close_order(writer: Writer, edit tx: Tx, id: Int) -> Closed {
+  order = error.found(tx.find<Terms>(writer.orders(), id))
+  closed =
+    tx.execute_and_count("update {writer.orders()} set is_open = false where id = {id} and is_open")
+  if closed == 0 {
+    fail error.conflict("That order is closed.", code: "already_closed")
+  }
+
+  lines = tx.all<Line>("select * from {writer.lines()} where order_id = {id} order by id")
+  unfinished = cancelled_by_closing(lines)
+    else fail error.conflict("Some deliveries haven't been reviewed.", code: "review_pending")
+  Closed { change_orders: change_orders.withdraw(writer, edit tx, order, unfinished) }
+}
+
+// Returns none if the order can't be closed yet.
+fn cancelled_by_closing(lines: [Line]) -> List<Line>? {
+  claim (result is none) == lines.any(each => each.status is :delivered)
+
+  // Closing an order is no way to get out of paying for good work, or for work that may be good.
+  claim if result is some(cancelled) {
+    every each in cancelled { each.status is :ordered | :rejected }
+  }
+
+  if lines.any(each => each.status is :delivered) { return none }
+  lines.filter(each => each.status is :ordered | :rejected)
 }
 
 data OrderFilter is http.Query { manual_id: Int? = none }

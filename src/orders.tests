@@ -65,3 +65,40 @@ test "other agencies and reviewers don't see an order" {
     }
   })
 }
+
+test "closing an order cancels what wasn't accepted, and another agency can take that over" {
+  with_server(() => {
+    (team, verba) = (Team(), add_agency("verba"))
+    verba.set_rates("de")
+    job = team.start(["a: Wait.", "b: Go.", "c: Stop."])
+    close = "/orders/{job.order}/close"
+    _ = team.lingua.deliver(job.order, [1, 2])
+    team.accept([1])
+    expect team.writer.post(close, "").text_at("code") == "review_pending"
+    expect team.lingua.client.post(close, "").status() == 403
+
+    team.reject([2])
+    expect team.writer.post(close, "").json_at("change_orders.0.amount") == "-2.00"
+    expect team.writer.post(close, "").text_at("code") == "already_closed"
+    expect team.lingua.deliver(job.order, [2]).text_at("translations.0.outcome") == "cancelled"
+
+    next = team.order(job.manual, "de", verba).int_at("id")
+    expect describe_lines(next) == ["b new 1.00 ordered", "c new 1.00 ordered"]
+
+    // Only the open order follows an edit.
+    revised = scenes.revise(team.writer, job.manual, ["a: Wait here.", "b: Go.", "c: Stop."])
+    expect scenes.describe(revised, "change_orders", ["order_id", "amount"]) == ["{next} 2.00"]
+  })
+}
+
+test "a manual that's been translated isn't ordered again" {
+  with_server(() => {
+    team = Team()
+    job = team.start(["a: Wait."])
+    _ = team.lingua.deliver(job.order, [1])
+    team.accept([1])
+    expect team.writer.post("/orders/{job.order}/close", "").json_at("change_orders") == "[]"
+    expect team.order(job.manual, "de", team.lingua).text_at("code") == "nothing_to_order"
+    expect team.writer.get("/orders").int_at("items.size") == 1
+  })
+}
