@@ -159,5 +159,31 @@ pub Migrations is db.Schema {
       "index_line_basis",
       "create index line_by_basis on line (based_on, language) where status <> 'cancelled'",
     ),
+    db.step(
+      "create_invoice",
+      """
+        create table invoice (
+          id bigserial primary key,
+          agency_id bigint not null references agency,
+          number text not null,
+          total numeric(20, 2) not null,
+          payable numeric(20, 2) not null,
+          status text not null,
+          received_at timestamptz not null default now());
+        create index invoice_by_agency on invoice (agency_id, id);
+        create unique index approved_once on invoice (agency_id, number) where status = 'approved';
+        create table invoice_item (
+          invoice_id bigint not null references invoice,
+          position int not null,
+          line_id bigint not null,
+          amount numeric(18, 2) not null,
+          price numeric(18, 2),
+          finding text not null,
+          primary key (invoice_id, position));
+        alter table line
+          add invoice_id bigint references invoice,
+          add constraint only_accepted_is_billed check (invoice_id is null or status = 'accepted')
+        """,
+    ),
   ]
 }

@@ -12,4 +12,11 @@ pub type Status = ordered | delivered | rejected | accepted | cancelled
 pub Status is Json
 pub Status is Row
 
-pub data Line is Row { id: Int, order_id: Int, source: Source, status: Status, price: Money }
+pub data Line is Row {
+  id: Int,
+  order_id: Int,
+  source: Source,
+  status: Status,
+  price: Money,
+  invoice_id: Int? = none,  // the approved invoice that billed it
+}
