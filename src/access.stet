@@ -205,6 +205,21 @@ ChangeItems is tables.Shared {
   fixed = ["amount"]
 }
 
+pub type Invoices {}
+
+Invoices is tables.Shared {
+  name = "invoice"
+  fixed = ["agency_id", "total", "status"]
+}
+
+pub Invoices is row_ids.Table {
+  Key = Int
+  fn column() -> row_ids.Column { Invoices.whole().ids_in("id") }
+}
+
+pub type InvoiceItems {}
+InvoiceItems is tables.Shared { name = "invoice_item" }
+
 pub type Editable<T> = sql.Writable<T, sql.Everyone>
 
 // ## What each role may read
@@ -250,6 +265,14 @@ pub fn Viewer.change_orders(self) -> sql.Rows<ChangeOrders> {
 
 pub fn Viewer.change_items(self) -> sql.Rows<ChangeItems> {
   ChangeItems.rows().read_only().where("change_order_id in (select id from {@change_orders()})")
+}
+
+pub fn Viewer.invoices(self) -> sql.Rows<Invoices> {
+  Invoices.rows().read_only().where("agency_id in (select id from {@agencies()})")
+}
+
+pub fn Viewer.invoice_items(self) -> sql.Rows<InvoiceItems> {
+  InvoiceItems.rows().read_only().where("invoice_id in (select id from {@invoices()})")
 }
 
 pub fn Viewer.lines_to_review(self) -> sql.Rows<Lines> {
@@ -304,6 +327,14 @@ pub fn Agent.deliveries(self) -> Editable<Deliveries> {
 
 pub fn Agent.translations(self) -> Editable<Translations> {
   Translations.rows().restrict_to("line_id in (select id from {@lines()})")
+}
+
+pub fn Agent.invoices(self) -> Editable<Invoices> {
+  Invoices.rows().restrict_to("agency_id = {@agency_id}")
+}
+
+pub fn Agent.invoice_items(self) -> Editable<InvoiceItems> {
+  InvoiceItems.rows().restrict_to("invoice_id in (select id from {@invoices()})")
 }
 
 // ## What a reviewer may change

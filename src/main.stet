@@ -12,6 +12,7 @@ import ./access
 import ./accounts
 import ./agencies
 import ./database
+import ./invoices
 import ./change_orders
 import ./reviews
 import ./deliveries
@@ -26,6 +27,7 @@ fn add_routes(edit router: http.Router<Text>) {
   deliveries.add_routes(edit router)
   reviews.add_routes(edit router)
   change_orders.add_routes(edit router)
+  invoices.add_routes(edit router)
   router.health("/healthz", () => true)
 }
 

@@ -35,13 +35,15 @@ data Order is Json, Row {
   first_total: Money,
   total: Money,
   accepted: Money,
+  billed: Money,
 }
 
 fn with_totals(orders: sql.Rows<Orders>, lines: sql.Rows<Lines>) -> sql.Rows<Order> {
   """
     select translation_order.*, sums.* from {orders}, lateral (
       select coalesce(sum(price) filter (where status <> 'cancelled'), 0) as total,
-        coalesce(sum(price) filter (where status = 'accepted'), 0) as accepted
+        coalesce(sum(price) filter (where status = 'accepted'), 0) as accepted,
+        coalesce(sum(price) filter (where invoice_id is not null), 0) as billed
       from {lines} where order_id = translation_order.id) sums
     """
 }
@@ -144,6 +146,7 @@ data LineView is Row {
   kind: Match,
   price: Money,
   status: Status,
+  invoice_id: Int?,
   is_current: Bool,    // whether the manual still has this passage, in this wording
   translation: Text?,  // the latest that was delivered
   comment: Text?,      // its reviewer's

@@ -118,8 +118,11 @@ pub fn wordings_based_on(writer: Writer, edit tx: Tx, wording_ids: [Int]) -> Lis
   tx.all<Int>("select distinct wording_id from {discounted_by(writer, wording_ids)}")
 }
 
+// A line that's been billed is settled, so it's left out.
 fn discounted_by(writer: Writer, wording_ids: [Int]) -> sql.Rows<access.Lines> {
-  writer.lines().read_only().where("based_on = any({wording_ids}) and status <> 'cancelled'")
+  writer.lines()
+    .read_only()
+    .where("based_on = any({wording_ids}) and status <> 'cancelled' and invoice_id is null")
 }
 
 data Discounted is Row {

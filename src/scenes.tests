@@ -7,6 +7,7 @@ import server/scenarios { Reply, TestClient, as_user }
 import server/test_db
 import ./database
 import ./main
+import ./rates { Money }
 
 const admin_token: Str = "the admin's token for tests"
 
@@ -128,3 +129,12 @@ fn Team.judge(self, line_ids: [Int], verdict: Str) {
 
 pub fn Team.accept(self, line_ids: [Int]) { @judge(line_ids, "accepted") }
 pub fn Team.reject(self, line_ids: [Int]) { @judge(line_ids, "rejected") }
+
+data TestCharge is Json { line_id: Int, amount: Money }
+data TestInvoice is Json { number: Text, total: Money, lines: List<TestCharge> }
+
+pub fn TestAgency.invoice(self, number: Str, charges: [(Int, Money)]) -> Reply {
+  lines = charges.map(((line_id, amount)) => TestCharge { line_id, amount })
+  total = lines.sum(charge => charge.amount)
+  @client.post("/invoices", json.encode(TestInvoice { number, total, lines }))
+}
