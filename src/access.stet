@@ -275,6 +275,20 @@ pub fn Viewer.invoice_items(self) -> sql.Rows<InvoiceItems> {
   InvoiceItems.rows().read_only().where("invoice_id in (select id from {@invoices()})")
 }
 
+// Whoever may read a manual may see how far its translations have got. That includes reviewers, so
+// don't reply with these lines' prices.
+pub fn Viewer.live_lines_of(self, manual_id: Int) -> sql.Rows<Lines> {
+  @must_be([:admin, :writer, :reviewer])
+  Lines.rows().read_only().where("manual_id = {manual_id} and status <> 'cancelled'")
+}
+
+pub data OrderedLanguage is Row { language: Language }
+
+pub fn Viewer.languages_of(self, manual_id: Int) -> sql.Rows<OrderedLanguage> {
+  @must_be([:admin, :writer, :reviewer])
+  "select distinct language from {Orders.rows()} where manual_id = {manual_id}"
+}
+
 pub fn Viewer.lines_to_review(self) -> sql.Rows<Lines> {
   @must_be([:reviewer])
   Lines.rows().read_only().where("language = any({@profile.languages}::text[])")

@@ -185,5 +185,6 @@ pub Migrations is db.Schema {
           add constraint only_accepted_is_billed check (invoice_id is null or status = 'accepted')
         """,
     ),
+    db.step("index_order_manual", "create index order_by_manual on translation_order (manual_id)"),
   ]
 }

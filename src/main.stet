@@ -12,6 +12,7 @@ import ./access
 import ./accounts
 import ./agencies
 import ./database
+import ./shipping
 import ./invoices
 import ./change_orders
 import ./reviews
@@ -28,6 +29,7 @@ fn add_routes(edit router: http.Router<Text>) {
   reviews.add_routes(edit router)
   change_orders.add_routes(edit router)
   invoices.add_routes(edit router)
+  shipping.add_routes(edit router)
   router.health("/healthz", () => true)
 }
 
