@@ -33,10 +33,12 @@ pub fn add_writer(name: Str) -> TestClient {
   add_account(name, json.object().text("name", name).text("role", "writer").finish())
 }
 
-pub fn add_reviewer(name: Str, language: Str) -> TestClient {
+pub fn add_reviewer_of(name: Str, languages: [Text]) -> TestClient {
   account = json.object().text("name", name).text("role", "reviewer")
-  add_account(name, account.put("languages", [language]).finish())
+  add_account(name, account.put("languages", languages).finish())
 }
+
+pub fn add_reviewer(name: Str, language: Str) -> TestClient { add_reviewer_of(name, [language]) }
 
 pub data TestAgency { id: Int, client: TestClient }
 
