@@ -1,5 +1,6 @@
 // The tables. `stet test` checks every statement in the program against them.
 import server/db
+import server/db_rules
 import server/idempotency_sql
 
 pub type Migrations {}
@@ -186,5 +187,18 @@ pub Migrations is db.Schema {
         """,
     ),
     db.step("index_order_manual", "create index order_by_manual on translation_order (manual_id)"),
+    db_rules.on_update(
+      "delivered_is_kept",
+      "line",
+      "new.status <> 'cancelled' or old.status not in ('delivered', 'accepted')",
+    ),
+    db_rules.on_update(
+      "billed_is_final",
+      "line",
+      """
+        old.invoice_id is null
+          or (new.invoice_id is not distinct from old.invoice_id and new.price = old.price)
+        """,
+    ),
   ]
 }
