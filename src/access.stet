@@ -8,6 +8,7 @@ import sql { Row }
 import server/auth
 import server/db { Tx }
 import server/http { SignedIn }
+import server/owned
 import server/row
 import server/row_ids
 import server/tables
@@ -53,13 +54,19 @@ fn profile_of(edit tx: Tx, by: SignedIn<Text>) -> Profile {
   row.required(tx.find<Profile>(Accounts.rows(), id))
 }
 
+// The service has one documentation team, and this is only for its lock.
+type Team {}
+Team is auth.TenantKind { name = "team" }
+
 // Every write holds one lock until it commits, across all copies of the server, so what it has read
 // stays true. Prices depend on all the orders in a language, and one edit reaches every language,
 // so finer locks would gain little, and a serializable edit could be run again and again.
 fn admit_to_write(edit tx: Tx, by: SignedIn<Text>, roles: [Role]) -> Profile {
   profile = profile_of(edit tx, by)
   if not roles.has(profile.role) { fail error.forbidden() }
-  _ = row.required(tx.one<Int>("select id from {WriteLock.rows()} for update"))
+
+  // A caller is also admitted ahead of a large body, in a snapshot, where `for update` would fail.
+  tx.lock(owned.any_tenant<Team>("team"))
   profile
 }
 
@@ -124,9 +131,6 @@ pub Reviewer is verbs.Caller<Text> {
 }
 
 // ## Tables
-
-type WriteLock {}
-WriteLock is tables.Shared { name = "write_lock" }
 
 pub type Accounts {}
 Accounts is tables.Shared { name = "account" }

@@ -36,9 +36,7 @@ pub Migrations is db.Schema {
           add agency_id bigint references agency,
           add languages text[] not null default '\{}',
           add constraint agency_role check ((role = 'agency') = (agency_id is not null));
-        update account set role = 'admin' where role = 'staff';
-        create table write_lock (id int primary key check (id = 1));
-        insert into write_lock values (1)
+        update account set role = 'admin' where role = 'staff'
         """,
     ),
     db.step(

@@ -20,16 +20,22 @@ import ./deliveries
 import ./orders
 import ./manuals
 
+// For the routes that take, price or send a whole manual. Only accounts can call them.
+const whole_manual = http.Options { max_body: 16 << 20, memory: 1 << 30, cpu: 60s, time_limit: 5m }
+
 fn add_routes(edit router: http.Router<Text>) {
   accounts.add_routes(edit router)
   agencies.add_routes(edit router)
-  manuals.add_routes(edit router)
-  orders.add_routes(edit router)
-  deliveries.add_routes(edit router)
   reviews.add_routes(edit router)
-  change_orders.add_routes(edit router)
-  invoices.add_routes(edit router)
-  shipping.add_routes(edit router)
+  router.with(whole_manual, group => {
+    manuals.add_routes(edit group)
+    orders.add_routes(edit group)
+    deliveries.add_routes(edit group)
+    change_orders.add_routes(edit group)
+    invoices.add_routes(edit group)
+    shipping.add_routes(edit group)
+  })
+
   router.health("/healthz", () => true)
 }
 

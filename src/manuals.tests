@@ -52,3 +52,11 @@ test "reviewers only read manuals, and agencies don't see them" {
     expect add_agency("lingua").client.get("/manuals/{id}").status() == 403
   })
 }
+
+test "a manual may be far larger than other requests" {
+  with_server(() => {
+    wanda = add_writer("wanda")
+    id = write_manual(wanda, List.filled_by(200, at => "{at}: {"Wait. ".repeat(800)}"))
+    expect wanda.get("/manuals/{id}").int_at("passages.size") == 200
+  })
+}

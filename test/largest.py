@@ -1,0 +1,144 @@
+#!/usr/bin/env python3
+"""Takes a manual of the largest size through a whole job, on the built program.
+
+PASSAGES, WORDS (a passage's most) and LANGUAGES change its size, for timing by hand.
+"""
+import itertools
+import json
+import os
+import random
+import subprocess
+import time
+import urllib.error
+import urllib.request
+from decimal import Decimal
+
+PASSAGES = int(os.environ.get("PASSAGES", 10_000))
+WORDS = int(os.environ.get("WORDS", 30))
+LANGUAGES = [f"de-{n}" for n in range(int(os.environ.get("LANGUAGES", 2)))]
+ADMIN = "a token for this test alone"
+
+rng = random.Random(1)
+vocabulary = [f"w{n}" for n in range(5_000)]
+weights = list(itertools.accumulate(1 / (n + 1) for n in range(len(vocabulary))))
+
+
+def call(token, method, path, body=None):
+    data = None if body is None else json.dumps(body, default=float).encode()
+    headers = {"authorization": f"Bearer {token}", "content-type": "application/json"}
+    request = urllib.request.Request(os.environ["URL"] + path, data, headers, method=method)
+    started = time.time()
+    try:
+        reply = urllib.request.urlopen(request, timeout=300).read()
+    except urllib.error.HTTPError as error:
+        raise SystemExit(f"{method} {path}: {error.code} {error.read()[:500]}")
+    if time.time() - started > 0.1:
+        print(f"{time.time() - started:6.2f} s  {method} {path}", flush=True)
+    return json.loads(reply, parse_float=Decimal) if reply else None
+
+
+def all_pages(token, path):
+    page = call(token, "GET", path)
+    items = page["items"]
+    while page.get("next"):
+        page = call(token, "GET", f"{path}?after={page['next']}")
+        items += page["items"]
+    return items
+
+
+def add_account(**account):
+    added = call(ADMIN, "POST", "/accounts", {"name": account["role"], **account})
+    return call(ADMIN, "POST", f"/accounts/{added['id']}/token")["token"]
+
+
+def draft_manual():
+    """A tenth of its passages repeat an earlier one, and a fifth add a word to one."""
+    texts = []
+    for _ in range(PASSAGES):
+        draw = rng.random() if texts else 1
+        if draw < 0.1:
+            texts.append(rng.choice(texts))
+        elif draw < 0.3:
+            texts.append(f"{rng.choice(texts)} {rng.choice(vocabulary)}")
+        else:
+            texts.append(" ".join(rng.choices(vocabulary, cum_weights=weights, k=rng.randint(3, WORDS))))
+    return [{"key": f"p{n}", "text": text} for n, text in enumerate(texts)]
+
+
+def run_job():
+    agency_id = call(ADMIN, "POST", "/agencies", {"name": "Lingua"})["id"]
+    agency = add_account(role="agency", agency_id=agency_id)
+    reviewer = add_account(role="reviewer", languages=LANGUAGES)
+
+    passages = draft_manual()
+    manual = call(ADMIN, "POST", "/manuals", {"title": "Press", "passages": passages})["id"]
+    orders = []
+    for language in LANGUAGES:
+        rates = {"new": 0.21, "similar": 0.125, "repeat": 0.03}
+        call(ADMIN, "PUT", f"/agencies/{agency_id}/rates/{language}", rates)
+        wanted = {"manual_id": manual, "language": language, "agency_id": agency_id}
+        orders.append(call(ADMIN, "POST", "/orders", wanted)["id"])
+
+    def revise(based_on):
+        body = {"based_on": based_on, "passages": passages}
+        issued = call(ADMIN, "PUT", f"/manuals/{manual}/passages", body)["change_orders"]
+        assert len(issued) == len(LANGUAGES), issued
+        return call(agency, "GET", f"/change-orders/{issued[0]['id']}")
+
+    # Rewrite all of it, then half of it, and then one passage.
+    passages = draft_manual()
+    assert len(revise(1)["items"]) == 2 * PASSAGES
+    passages[: PASSAGES // 2] = draft_manual()[: PASSAGES // 2]
+    assert any(item["action"] == "repriced" for item in revise(2)["items"])
+    passages[0]["text"] = "Open the red valve."
+    revise(3)
+
+    order = f"/orders/{orders[0]}"
+    lines = [line for line in all_pages(agency, f"{order}/lines") if line["status"] == "ordered"]
+    assert len(lines) == PASSAGES
+    at_full_rate = [line["source"] for line in lines if line["kind"] == "new"]
+    assert len(at_full_rate) == len(set(at_full_rate))
+
+    batch = [{"line_id": line["id"], "text": line["source"].upper()} for line in lines]
+    receipt = call(agency, "POST", f"{order}/deliveries", {"translations": batch})
+    assert all(item["outcome"] == "received" for item in receipt["translations"])
+    blockers = call(ADMIN, "GET", f"/manuals/{manual}/readiness/{LANGUAGES[0]}")["blockers"]
+    assert len(blockers) == PASSAGES
+    for pending in all_pages(reviewer, "/translations/pending"):
+        call(reviewer, "POST", f"/translations/{pending['id']}/review", {"verdict": "accepted"})
+
+    progress = call(ADMIN, "GET", f"/manuals/{manual}/readiness")["languages"]
+    assert [each["language"] for each in progress if each["is_ready"]] == LANGUAGES[:1]
+    shipped = call(ADMIN, "GET", f"/manuals/{manual}/translations/{LANGUAGES[0]}")["passages"]
+    assert shipped == [{"key": each["key"], "text": each["text"].upper()} for each in passages]
+
+    total = sum(line["price"] for line in lines)
+    charges = [{"line_id": line["id"], "amount": line["price"]} for line in lines]
+    invoice = call(agency, "POST", "/invoices", {"number": "1", "total": total, "lines": charges})
+    assert invoice["status"] == "approved"
+    shown = call(agency, "GET", order)
+    changes = sum(change["amount"] for change in all_pages(agency, f"{order}/change-orders"))
+    assert shown["billed"] == shown["total"] == shown["first_total"] + changes == total
+
+    call(ADMIN, "POST", f"/orders/{orders[-1]}/close")
+    assert all_pages(agency, "/orders")[-1]["total"] == 0
+
+
+def wait_until_up():
+    for _ in range(300):
+        try:
+            return urllib.request.urlopen(os.environ["URL"] + "/healthz", timeout=5)
+        except OSError:
+            time.sleep(0.1)
+    raise SystemExit("the server didn't start")
+
+
+server = subprocess.Popen(
+    [os.environ["PROGRAM"]], env={**os.environ, "ADMIN_TOKEN": ADMIN}, stderr=open("server.log", "w")
+)
+try:
+    wait_until_up()
+    run_job()
+finally:
+    server.terminate()
+    server.wait()
