@@ -8,26 +8,39 @@ type WordId = Int
 // The number of any word that no text in the index has.
 const unknown_word: WordId = -1
 
+// This stands before a text's first word and after its last.
+const edge: WordId = -2
+
+// Two words in a row. Manuals have small vocabularies, so few words are rare, but most pairs are.
+type Pair = (WordId, WordId)
+
+fn pairs_in(words: [WordId]) -> List<Pair> {
+  List.filled_by(words.size + 1, at => (words.get(at - 1) else edge, words.get(at) else edge))
+}
+
 type Entry { id: Int, words: List<WordId> }
+
+// The places where a pair occurs are a linked list, since most pairs would waste a List.
+type Chain { size: Int = 0, last: Int? = none }
+type Occurrence { entry: Int, previous: Int? }
 
 pub type Index {
   entries: List<Entry> = [],
   word_ids: Map<Text, WordId> = Map(),
-
-  // For each word, the positions of the entries that have it.
-  holders: List<List<Int>> = [],
+  chains: Map<Pair, Chain> = Map(),
+  occurrences: List<Occurrence> = [],
 }
 
 pub fn Index.new() -> Index { Index {} }
 
 pub fn Index.add(edit self, id: Int, text: Str) {
-  position = @entries.size
   var words = List<WordId>()
-  for word in plain_words(text) {
-    word_id = @word_ids.get_or_insert(word, @holders.size)
-    if word_id == @holders.size { @holders.push([]) }
-    if @holders[word_id].last() != position { @holders[word_id].push(position) }
-    words.push(word_id)
+  for word in plain_words(text) { words.push(@word_ids.get_or_insert(word, @word_ids.size)) }
+
+  for pair in pairs_in(words) {
+    edit chain = @chains.get_or_insert(pair, Chain {})
+    @occurrences.push(Occurrence { entry: @entries.size, previous: chain.last })
+    chain = Chain { size: chain.size + 1, last: @occurrences.size - 1 }
   }
 
   @entries.push(Entry { id, words })
@@ -38,24 +51,31 @@ pub fn Index.find_similar(self, text: Str) -> Int? {
   words = plain_words(text).map(word => @word_ids.get(word) else unknown_word)
   word_set = Set.of(words)
 
-  // A similar text lacks at most a quarter of these words, so it has one of any more than that. The
-  // rarest leave the fewest texts to compare.
-  probes = words.sorted_by(word => if word == unknown_word { 0 } else { @holders[word].size })
-  var tried = Set<Int>()
-  for probe in probes.first_items(words.size / 4 + 1) {
-    if probe == unknown_word { continue }
-    for position in @holders[probe] {
-      other = @entries[position]
-      longest = max(words.size, other.words.size)
-      allowed = longest / 4
-      if (words.size - other.words.size).abs() > allowed or tried.has(position) { continue }
-      tried.add(position)
-      if other.words.count(word => word_set.has(word)) < longest - allowed { continue }
-      if is_within_edits(words, other.words, allowed) { return other.id }
+  // An edit breaks at most two pairs, so a similar text lacks at most words.size / 2 of these, and
+  // has one of any more than that. The rarest leave the fewest texts to compare.
+  var chains = pairs_in(words).map(pair => @chains.get(pair) else Chain {}), tried = Set<Int>()
+  chains.sort_by_int(chain => chain.size)
+  for chain in chains.first_items(words.size / 2 + 1) {
+    var next = chain.last
+    while next is some(at) {
+      Occurrence { entry, previous } = @occurrences[at]
+      next = previous
+      if tried.has(entry) { continue }
+      tried.add(entry)
+      if is_similar(words, word_set, @entries[entry].words) { return @entries[entry].id }
     }
   }
 
   none
+}
+
+// The first two tests only save time.
+fn is_similar(words: [WordId], word_set: Set<WordId>, other: [WordId]) -> Bool {
+  longest = max(words.size, other.size)
+  allowed = longest / 4
+  (words.size - other.size).abs() <= allowed
+    and other.count(word => word_set.has(word)) >= longest - allowed
+    and is_within_edits(words, other, allowed)
 }
 
 // In lower case, and without the punctuation around them.

@@ -58,3 +58,25 @@ test "the index finds a similar text just when comparing every pair does" (seed:
     texts.push(words)
   }
 }
+
+// Every way to replace, remove or add words, in texts of up to nine.
+test "the index misses no similar text, wherever the edits fall" {
+  for size in 1..=9 {
+    earlier = List.filled_by(size, at => "w{at}")
+    var index = Index()
+    index.add(0, earlier.join(" "))
+    for choices in 0..Int(4).pow(size) {
+      edits = List.filled_by(size, at => choices / Int(4).pow(at) % 4)
+      if edits.count(kind => kind > 0) > 3 { continue }
+
+      var later = List<Text>()
+      for at, kind in edits {
+        if kind >= 2 { later.push("other") }
+        if kind == 0 or kind == 3 { later.push(earlier[at]) }
+      }
+
+      if later.is_empty() { continue }
+      expect (index.find_similar(later.join(" ")) is not none) == plainly_similar(earlier, later)
+    }
+  }
+}
