@@ -344,7 +344,8 @@ pub fn Agent.deliveries(self) -> Editable<Deliveries> {
 }
 
 pub fn Agent.translations(self) -> Editable<Translations> {
-  Translations.rows().restrict_to("line_id in (select id from {@lines()})")
+  Translations.rows()
+    .restrict_to("exists (select 1 from {@lines()} where line.id = translation.line_id)")
 }
 
 pub fn Agent.invoices(self) -> Editable<Invoices> {

@@ -56,6 +56,9 @@ pub fn main() {
 
   // Writes take turns, by the lock in access.stet, so each sees all that the last one saved.
   var opened = db.open_from_settings(db.all_read_committed())
+
+  // Pricing computes between statements, for as long as `whole_manual` lets it.
+  opened.idle_transaction_timeout = 90s
   opened.migrate<database.Migrations>()
 
   // Up to four cores serve requests. They share what's created above, and the database's
