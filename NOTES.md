@@ -5,7 +5,8 @@ SPEC.md leaves these open. Each has the answer that the service gives today.
 
 - **Is delivered work paid for if its source changes and a reviewer then rejects it?** A source
   change makes no difference to delivered work. It's still reviewed against the wording that was
-  ordered, the agency may still correct it, and it's paid for once it's accepted.
+  ordered, the agency may still correct it, and it's paid for once it's accepted. If the order is
+  closed while it stands rejected, it isn't paid for.
 - **Does an accepted translation count for the same wording in another passage?** No. The same
   words can need another translation in another place, so a repeat is ordered, delivered and
   reviewed too, at the repeat rate.
@@ -13,6 +14,8 @@ SPEC.md leaves these open. Each has the answer that the service gives today.
   of that text, by a change order, unless it has been billed already.
 - **How alike is "similar"?** At most a quarter of the longer passage's words are added, removed or
   replaced, ignoring case and the punctuation around words.
+- **Can an acceptance or an approval be taken back?** No. To have an accepted passage translated
+  again, a writer gives it a new key.
 
 ## Rules that must always hold
 1. We pay the full rate for a text only once in each language, whichever manual or agency it's for.
@@ -25,3 +28,25 @@ SPEC.md leaves these open. Each has the answer that the service gives today.
 5. An order's total is always what was first ordered plus its change orders.
 6. An agency sees only its own orders, rates and invoices, and only a language's own reviewers
    judge its translations.
+
+## Other rules
+- Texts are identical if they match after trimming and Unicode composition (NFC). Case, punctuation
+  and inner spacing count, so changing those makes a similar passage that needs its own review.
+- Words are what whitespace separates, so originals have to be in a language that has spaces.
+- A passage is known by its key. Moving it changes nothing, and giving it a new key orders it again.
+- "Earlier" means on any order in that language, delivered or not, unless it was cancelled.
+- Language tags ignore case, and `pt` and `pt-br` are different languages.
+- All amounts are in one currency, without tax. Rates have four places, and each line is rounded to
+  a cent, with halves going up. The repeat rate has to be below the full rate, with the similar rate
+  from one to the other.
+- An order keeps the rates that it was placed at, for its change orders too.
+- A manual has one open order for each language. It follows every edit until it's closed, and can't
+  be closed while a delivery is waiting for review.
+- Going back to a wording that was delivered restores its line, at no charge.
+- A change order takes effect at once, with no approval. A delivery for a line that it cancelled is
+  refused, and the rest of that batch is taken.
+- An agency is shown the accepted translation that one of its discounts rests on, and its source,
+  even if another agency made it.
+- A disputed invoice bills nothing, and its number can be used again. An approved one's can't.
+- A manual, a batch or an invoice has 1 to 10,000 items, in up to 16 MiB. A passage has up to 5,000
+  characters, and its translation 20,000.

@@ -1,3 +1,95 @@
 # Manual Translation Orders
 
-An HTTP service on Postgres that matches translation deliveries and invoices to ordered passages.
+An HTTP service on Postgres for a documentation team that has its manuals translated. It prices each
+ordered passage as new, similar or a repeat, issues change orders when writers edit the original,
+matches agencies' deliveries and invoices to the order, and shows what keeps each language from
+shipping. NOTES.md has the rules, and the decisions that SPEC.md left open.
+
+## Running it
+`stet build` writes tmp/main. It needs `ADMIN_TOKEN` (16 bytes or more) and `DATABASE_URL` (Postgres
+14 or later), makes its own tables, and listens on `HOST` and `PORT`, or 127.0.0.1:8080. To try it
+on a development database:
+
+    export ADMIN_TOKEN=$(openssl rand -hex 16)
+    kit/bin/with-database tmp/main &
+
+Once it's listening, this takes a manual through a job:
+
+    api() { curl -s -X "$2" "127.0.0.1:8080$3" -H "Authorization: Bearer $1" ${4:+--json "$4"}; echo; }
+    token() { api $ADMIN_TOKEN POST /accounts/$1/token | cut -d '"' -f 4; }
+
+    api $ADMIN_TOKEN POST /agencies '{"name": "Lingua"}'
+    api $ADMIN_TOKEN PUT /agencies/1/rates/de '{"new": 0.20, "similar": 0.10, "repeat": 0.02}'
+    api $ADMIN_TOKEN POST /accounts '{"name": "Lena", "role": "agency", "agency_id": 1}'
+    api $ADMIN_TOKEN POST /accounts '{"name": "Rolf", "role": "reviewer", "languages": ["de"]}'
+    AGENCY=$(token 2) REVIEWER=$(token 3)
+
+    api $ADMIN_TOKEN POST /manuals '{"title": "Press", "passages": [{"key": "a", "text": "Open the red valve."}]}'
+    api $ADMIN_TOKEN POST /orders '{"manual_id": 1, "language": "de", "agency_id": 1}'
+    api $AGENCY POST /orders/1/deliveries '{"translations": [{"line_id": 1, "text": "Rotes Ventil öffnen."}]}'
+    api $ADMIN_TOKEN PUT /manuals/1/passages '{"based_on": 1, "passages": [{"key": "a", "text": "Open the blue valve."}]}'
+    api $REVIEWER POST /translations/1/review '{"verdict": "accepted"}'
+    api $AGENCY POST /invoices '{"number": "L-1", "total": 0.80, "lines": [{"line_id": 1, "amount": 0.80}]}'
+    api $ADMIN_TOKEN GET /manuals/1/readiness/de
+
+The red valve was delivered before the edit, so its invoice is approved. The blue one is added at the
+similar rate, and holds the manual up until it's accepted.
+
+## Routes
+A *line* is one passage, in one wording, on one order. "Team" is writers and admins, and an agency
+sees only what's its own.
+
+| Route | Who | What it does |
+|-|-|-|
+| `GET`, `POST /accounts` | admin | Roles are `admin`, `writer`, `reviewer` and `agency` |
+| `POST`, `DELETE /accounts/:id/token` | admin | Replaces or revokes a token |
+| `POST /agencies`, `PUT /agencies/:id/rates/:language` | admin | Rates are per word |
+| `GET /agencies`, `/agencies/:id/rates` | team, agency | |
+| `POST /manuals` | team | |
+| `PUT /manuals/:id/passages` | team | Replaces all passages, if `based_on` is the latest revision, and issues change orders |
+| `GET /manuals`, `/manuals/:id` | team, reviewer | |
+| `POST /orders` | team | Orders the passages that aren't yet translated |
+| `POST /orders/:id/close` | team | Cancels what's undelivered or rejected, and stops following edits |
+| `GET /orders?manual_id=`, `/orders/:id` | team, agency | Has `first_total`, `total`, `accepted` and `billed` |
+| `GET /orders/:id/lines?status=` | team, agency | Statuses are `ordered`, `delivered`, `rejected`, `accepted` and `cancelled` |
+| `GET /orders/:id/change-orders`, `/change-orders/:id` | team, agency | Items are `added`, `cancelled`, `kept`, `restored` or `repriced` |
+| `POST /orders/:id/deliveries` | agency | Each item is `received`, or else `not_ordered`, `cancelled`, `in_review` or `already_accepted` |
+| `GET /translations/pending` | reviewer | What's waiting in their languages |
+| `POST /translations/:id/review` | reviewer | `accepted`, or `rejected` with a `comment` |
+| `POST /invoices` | agency | It's `approved` or `disputed`. Each charge is `ok`, or else `not_ordered`, `listed_twice`, `cancelled`, `not_accepted`, `already_billed` or `wrong_amount`, and `payable` adds up those that are `ok` |
+| `GET /invoices?status=`, `/invoices/:id` | team, agency | |
+| `GET /manuals/:id/readiness` | team, reviewer | Whether each ordered language is ready |
+| `GET /manuals/:id/readiness/:language` | team, reviewer | The passages that are `not_ordered`, `awaiting_delivery`, `awaiting_review` or `rejected` |
+| `GET /manuals/:id/translations/:language` | team, reviewer | The translated manual, or 409 until it's ready |
+| `GET /healthz` | anyone | |
+
+A list has `items`, and a `next` to pass as `?after=`. A write that's repeated with the same
+`Idempotency-Key` header is done once, apart from those on tokens. An error has an `error`, and often
+a `code`.
+
+## What's proved, and what's tested
+**Proved,** of the functions that make each decision, for whatever rows they're given:
+- A passage is a repeat exactly when its wording came earlier, so no wording is new twice.
+- A price is the words times the rate, to the nearest cent, and a closer match never costs more.
+- An edit cancels the undelivered lines whose wording has gone, and no others. It orders each new
+  wording that has no line yet.
+- Closing an order cancels nothing that's accepted or in review.
+- A translation is received only for a line that's undelivered or rejected.
+- An invoice is approved exactly when each charge is for an accepted, unbilled line, listed once and
+  at its price, and the total is their sum.
+- A passage holds a manual up exactly when it has no accepted line in its exact wording.
+
+**Checked by the database on every write:** all but one of a wording's lines in a language are
+repeats or cancelled, a line that's accepted or in review isn't cancelled, only accepted lines are
+billed, and a billed line's price and invoice never change.
+
+**Only tested:** the SQL that loads those rows and saves the decisions, counting words, finding
+similar passages, pricing again after a cancellation, that change orders add up, the reason that's
+given for a blocker or a dispute, who may do what, and races and retries. The tests include random
+jobs against a plain model, and a whole job of 10,000 passages on the built program.
+
+## Speed
+Writes take turns, and reads don't wait for their lock. On four cores, with 10,000 passages of 17
+words on average, an order takes 0.5 s. With 30 languages on order, editing one passage takes 0.4 s,
+and rewriting them all takes 24 s. A 12 MB manual takes 6 s to order and 13 s to rewrite, for each
+language. A write that runs out of time (5 minutes, or 30 s for a review or an admin's) is rolled back.
