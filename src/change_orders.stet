@@ -170,7 +170,7 @@ fn show_change_order(viewer: Viewer, edit tx: Tx, id: Int) -> ChangeOrder {
     from {viewer.change_items()}
     join {viewer.lines()} on line.id = line_id
     join {viewer.wordings()} on wording.id = wording_id
-    where change_order_id = {id} order by line_id
+    where change_order_id = {id} order by line_id, action
     """)
   ChangeOrder { summary: format.Flat(summary), items }
 }

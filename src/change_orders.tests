@@ -113,3 +113,24 @@ test "passages that are only similar to each other don't both keep their discoun
       == ["b cancelled -4.00", "c repriced 2.00"]
   })
 }
+
+test "one edit can both reprice a line and keep it" {
+  with_server(() => {
+    team = Team()
+    job = team.start(["a: Wait.", "b: Wait.", "z: Stop."])
+    _ = team.lingua.deliver(job.order, [2])
+    expect items_of(revise(team.writer, job.manual, ["z: Stop."]), 0)
+      == ["a cancelled -1.00", "b kept 0.00", "b repriced 0.90"]
+  })
+}
+
+test "one edit can both reprice a line and restore it" {
+  with_server(() => {
+    team = Team()
+    job = team.start(["a: Wait.", "b: Wait."])
+    _ = team.lingua.deliver(job.order, [2])
+    _ = revise(team.writer, job.manual, ["a: Wait."])
+    expect items_of(revise(team.writer, job.manual, ["b: Wait."]), 0)
+      == ["a cancelled -1.00", "b repriced 0.90", "b restored 0.00"]
+  })
+}

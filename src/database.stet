@@ -198,5 +198,22 @@ pub Migrations is db.Schema {
           or (new.invoice_id is not distinct from old.invoice_id and new.price = old.price)
         """,
     ),
+
+    // One edit can reprice a line, and also keep or restore it.
+    db.step(
+      "index_change_item_action",
+      """
+        create unique index concurrently if not exists change_item_once
+          on change_item (change_order_id, line_id, action)
+        """,
+    ),
+    db.step(
+      "key_change_item_by_action",
+      """
+        alter table change_item
+          drop constraint change_item_pkey,
+          add constraint change_item_pkey primary key using index change_item_once
+        """,
+    ),
   ]
 }
