@@ -134,3 +134,18 @@ test "one edit can both reprice a line and restore it" {
       == ["a cancelled -1.00", "b repriced 0.90", "b restored 0.00"]
   })
 }
+
+test "a cancellation on another agency's order reprices a line at its own order's rates" {
+  with_server(() => {
+    (team, verba) = (Team(), add_agency("verba"))
+    first = team.start(["a: Open the red valve."])
+    manual = scenes.write_manual(team.writer, ["b: Open the red valve."])
+    _ = admin().put("/agencies/{verba.id}/rates/de", `{"new":3,"similar":2,"repeat":1}`)
+    second = team.order(manual, "de", verba).int_at("id")
+    _ = admin().put("/agencies/{verba.id}/rates/de", `{"new":9,"similar":8,"repeat":7}`)
+
+    closed = team.writer.post("/orders/{first.order}/close", "")
+    expect describe(closed, "change_orders", ["order_id", "amount"]) == ["1 -4.00", "2 8.00"]
+    expect describe_lines(second) == ["b new 12.00 ordered"]
+  })
+}

@@ -1,20 +1,21 @@
 // Runs random jobs on the server and on a plain model of SPEC.md, which calls none of the server's
 // rules, and compares them after every step.
+import json
 import keys
 import random
 import server/scenarios
-import ./rates { Money }
+import ./rates { Money, Rate }
 import ./scenes { Team, TestAgency, describe, with_server }
 
 with scenarios
 with Keys, keys.KeyChecks = scenes.test_keys()
 
-// Each has four words. The first three are a chain, whose ends aren't similar to each other.
+// The first three are a chain, whose ends aren't similar to each other.
 const texts: List<Text> = [
   "Open the red valve",
   "Open the blue valve",
   "Shut the blue valve",
-  "Drain all old oil",
+  "Drain all the old oil",
 ]
 
 fn are_similar(a: Int, b: Int) -> Bool { a < 3 and b < 3 and (a - b).abs() == 1 }
@@ -22,7 +23,18 @@ fn are_similar(a: Int, b: Int) -> Bool { a < 3 and b < 3 and (a - b).abs() == 1 
 const languages: List<Text> = ["de", "fr"]
 
 data Passage { key: Int, text: Int }
-data ModelOrder { id: Int, manual: Int, language: Int, agency: Int, is_open: Bool = true }
+
+// In hundredths of a cent for each word.
+data ModelRates { new: Int, similar: Int, repeat: Int }
+
+data ModelOrder {
+  id: Int,
+  manual: Int,
+  language: Int,
+  agency: Int,
+  rates: ModelRates,
+  is_open: Bool = true,
+}
 
 // Its id is one more than its position.
 data ModelLine {
@@ -34,11 +46,15 @@ data ModelLine {
 }
 
 fn ModelLine.price(self) -> Money {
-  if @kind == "new" { 4.00 } else if @kind == "similar" { 2.00 } else { 0.40 }
+  ModelRates { new, similar, repeat } = @order.rates
+  rate = if @kind == "new" { new } else if @kind == "similar" { similar } else { repeat }
+  exact = rate * texts[@passage.text].words().count()
+  Money.units(exact / 100 + if exact % 100 >= 50 { 1 } else { 0 })
 }
 
 data Model {
   manuals: List<List<Passage>>,
+  rates: Map<(Int, Int), ModelRates> = Map(),  // by agency and language
   orders: List<ModelOrder> = [],
   lines: List<ModelLine> = [],
 }
@@ -96,12 +112,29 @@ data Run {
   invoices: Int = 0,
 }
 
+fn Run.change_rates(edit self, agency: Int, language: Int) {
+  repeat = @rng.below(1_000)
+  similar = repeat + @rng.below(3_000)
+  new = similar + 1 + @rng.below(6_000)
+  @model.rates[(agency, language)] = ModelRates { new, similar, repeat }
+
+  body = json.object()
+    .put("new", Rate.units(new))
+    .put("similar", Rate.units(similar))
+    .put("repeat", Rate.units(repeat))
+  path = "/agencies/{@agencies[agency].id}/rates/{languages[language]}"
+  expect scenes.admin().put(path, body.finish()).status() == 204
+}
+
 fn Run.edit_manual(edit self) {
-  (manual, key) = (@rng.below(2), @rng.below(3))
+  manual = @rng.below(2)
   edit passages = @model.manuals[manual]
-  passages.retain(passage => passage.key != key)
-  if passages.is_empty() or @rng.below(4) > 0 {
-    passages.insert(@rng.below(passages.size + 1), Passage { key, text: @rng.below(texts.size) })
+  for _ in 0..=@rng.below(3) {
+    key = @rng.below(3)
+    passages.retain(passage => passage.key != key)
+    if passages.is_empty() or @rng.below(4) > 0 {
+      passages.insert(@rng.below(passages.size + 1), Passage { key, text: @rng.below(texts.size) })
+    }
   }
 
   expect scenes.revise(@team.writer, manual + 1, written(passages)).status() == 200
@@ -117,7 +150,8 @@ fn Run.place_order(edit self) {
     @model.manuals[manual].any(passage => @model.status_of(manual, language, passage) is none)
   expect reply.status() == if has_work and not is_taken { 201 } else { 409 }
   if reply.status() == 201 {
-    @model.orders.push(ModelOrder { id: reply.int_at("id"), manual, language, agency })
+    rates = @model.rates[(agency, language)]
+    @model.orders.push(ModelOrder { id: reply.int_at("id"), manual, language, agency, rates })
   }
 }
 
@@ -189,19 +223,20 @@ test "the server agrees with a plain model" {
   with_server(() => {
     team = Team { ..Team(), reviewer: scenes.add_reviewer_of("rita", languages) }
     agencies: List<TestAgency> = [team.lingua, scenes.add_agency("verba")]
-    for agency in agencies {
-      for language in languages { agency.set_rates(language) }
-    }
-
     first = List.filled_by(3, key => Passage { key, text: key })
     for _ in 0..2 { _ = scenes.write_manual(team.writer, written(first)) }
 
     var run = Run { team, agencies, model: Model { manuals: [first, first] }, rng }
-    for _ in 0..50 {
-      match run.rng.below(12) {
+    for agency in 0..2 {
+      for language in 0..2 { run.change_rates(agency, language) }
+    }
+
+    for _ in 0..55 {
+      match run.rng.below(13) {
         0..=3 => run.edit_manual()
         4..=5 => run.place_order()
         6 => run.close_order()
+        7 => run.change_rates(run.rng.below(2), run.rng.below(2))
         else => run.work_on_line()
       }
 
