@@ -1,6 +1,6 @@
 // Runs random jobs on the server and on a plain model of SPEC.md, which calls none of the server's
 // rules, and compares them after every step.
-import json
+import json { Json }
 import keys
 import random
 import server/scenarios
@@ -42,8 +42,11 @@ data ModelLine {
   passage: Passage,
   status: Text = "ordered",
   kind: Text = "",
+  translation: Text = "",  // the latest that was received
   is_billed: Bool = false,
 }
+
+fn ModelLine.is_wanted(self) -> Bool { @status == "ordered" or @status == "rejected" }
 
 fn ModelLine.price(self) -> Money {
   ModelRates { new, similar, repeat } = @order.rates
@@ -59,13 +62,30 @@ data Model {
   lines: List<ModelLine> = [],
 }
 
-fn Model.status_of(self, manual: Int, language: Int, passage: Passage) -> Text? {
+fn Model.line_for(self, manual: Int, language: Int, passage: Passage) -> ModelLine? {
   @lines.first_where(line => {
     line.order.manual == manual
       and line.order.language == language
       and line.passage == passage
       and line.status != "cancelled"
-  })?.status
+  })
+}
+
+fn Model.outcome_for(self, order_id: Int, line_id: Int) -> Text {
+  line = @lines.get(line_id - 1) else return "not_ordered"
+  if line.order.id != order_id { return "not_ordered" }
+  if line.is_wanted() { return "received" }
+  if line.status == "delivered" { return "in_review" }
+  if line.status == "accepted" { "already_accepted" } else { "cancelled" }
+}
+
+fn Model.finding_for(self, agency: Int, line_id: Int, amount: Money) -> Text {
+  line = @lines.get(line_id - 1) else return "not_ordered"
+  if line.order.agency != agency { return "not_ordered" }
+  if line.status == "cancelled" { return "cancelled" }
+  if line.status != "accepted" { return "not_accepted" }
+  if line.is_billed { return "already_billed" }
+  if amount == line.price() { "ok" } else { "wrong_amount" }
 }
 
 // Makes the lines follow the manuals, and prices them all from scratch.
@@ -78,7 +98,7 @@ fn Model.settle(edit self) {
 
   for order in @orders.filter(order => order.is_open) {
     for passage in copy @manuals[order.manual] {
-      if @status_of(order.manual, order.language, passage) is none {
+      if @line_for(order.manual, order.language, passage) is none {
         @lines.push(ModelLine { order, passage })
       }
     }
@@ -109,7 +129,12 @@ data Run {
   agencies: List<TestAgency>,
   model: Model,
   rng: random.Rng,
-  invoices: Int = 0,
+  last_number: Int = 0,
+}
+
+fn Run.next_number(edit self) -> Int {
+  @last_number += 1
+  @last_number
 }
 
 fn Run.change_rates(edit self, agency: Int, language: Int) {
@@ -147,7 +172,7 @@ fn Run.place_order(edit self) {
     order => order.is_open and order.manual == manual and order.language == language
   )
   has_work =
-    @model.manuals[manual].any(passage => @model.status_of(manual, language, passage) is none)
+    @model.manuals[manual].any(passage => @model.line_for(manual, language, passage) is none)
   expect reply.status() == if has_work and not is_taken { 201 } else { 409 }
   if reply.status() == 201 {
     rates = @model.rates[(agency, language)]
@@ -169,51 +194,137 @@ fn Run.close_order(edit self) {
   }
 }
 
-// Tries to deliver a line and to bill it, whatever its state, and reviews it if it's waiting.
-fn Run.work_on_line(edit self) {
-  if @model.lines.is_empty() { return }
-  id = @rng.below(@model.lines.size) + 1
-  edit line = @model.lines[id - 1]
-  agency = @agencies[line.order.agency]
+// Picks up to four lines' ids. Most are of lines that suit, but one may be of any line, or of none,
+// and may come twice.
+fn Run.pick_lines(edit self, suits: fn(ModelLine) -> Bool) -> List<Int> {
+  var suited =
+    List.filled_by(@model.lines.size, at => at + 1).filter(id => suits(@model.lines[id - 1]))
+  @rng.shuffle(edit suited)
+  var ids: List<Int> = copy suited.first_items(@rng.below(3) + 1)
+  if ids.is_empty() or @rng.below(3) == 0 { ids.push(@rng.below(@model.lines.size + 1) + 1) }
+  ids
+}
 
-  if @rng.below(3) > 0 {
-    outcome = agency.deliver(line.order.id, [id]).text_at("translations.0.outcome")
-    expect (outcome == "received") == (line.status == "ordered" or line.status == "rejected")
-    if outcome == "received" { line.status = "delivered" }
+data Delivered is Json { line_id: Int, text: Text }
+
+fn Run.deliver(edit self) {
+  if @model.orders.is_empty() { return }
+  order = copy @model.orders[@rng.below(@model.orders.size)]
+  var batch = List<Delivered>(), outcomes = List<Text>()
+  for id in @pick_lines(line => line.order.id == order.id and line.is_wanted()) {
+    text = "Translation {@next_number()}"
+    outcome = @model.outcome_for(order.id, id)
+    if outcome == "received" {
+      @model.lines[id - 1].status = "delivered"
+      @model.lines[id - 1].translation = text
+    }
+
+    batch.push(Delivered { line_id: id, text })
+    outcomes.push(outcome)
   }
 
-  if line.status == "delivered" and @rng.below(3) > 0 {
-    line.status = if @rng.below(3) > 0 { "accepted" } else { "rejected" }
-    if line.status == "accepted" { @team.accept([id]) } else { @team.reject([id]) }
+  body = json.object().put("translations", batch).finish()
+  receipt = @agencies[order.agency].client.post("/orders/{order.id}/deliveries", body)
+  expect describe(receipt, "translations", ["outcome"]) == outcomes
+}
+
+fn Run.review(edit self) {
+  for at, edit line in @model.lines {
+    if line.status != "delivered" or @rng.below(3) == 0 { continue }
+    line.status = if @rng.below(4) > 0 { "accepted" } else { "rejected" }
+    if line.status == "accepted" { @team.accept([at + 1]) } else { @team.reject([at + 1]) }
+  }
+}
+
+data Charged is Json { line_id: Int, amount: Money }
+
+fn Run.rare_slip(edit self) -> Money {
+  if @rng.below(10) == 0 { 0.01 } else { 0 }
+}
+
+fn Run.send_invoice(edit self) {
+  agency = @rng.below(2)
+  ids = @pick_lines(
+    line => line.order.agency == agency and line.status == "accepted" and not line.is_billed
+  )
+  var charges = List<Charged>(), findings = List<Text>(), payable: Money = 0
+  for at, id in ids {
+    amount = (@model.lines.get(id - 1)?.price() else 0) + @rare_slip()
+    finding = if ids[..at].has(id) {
+      "listed_twice"
+    } else {
+      @model.finding_for(agency, id, amount)
+    }
+
+    if finding == "ok" { payable += amount }
+    charges.push(Charged { line_id: id, amount })
+    findings.push(finding)
   }
 
-  if @rng.below(2) > 0 {
-    @invoices += 1
-    status = agency.invoice("N{@invoices}", [(id, line.price())]).text_at("status")
-    expect (status == "approved") == (line.status == "accepted" and not line.is_billed)
-    if status == "approved" { line.is_billed = true }
+  total = charges.sum(charge => charge.amount) + @rare_slip()
+  body = json.object().put("number", "N{@next_number()}").put("total", total).put("lines", charges)
+  reply = @agencies[agency].client.post("/invoices", body.finish())
+  is_approved = findings.all(finding => finding == "ok") and total == payable
+  expect describe(reply, "lines", ["finding"]) == findings
+  expect amount_in(reply.json_at("payable")) == payable
+  expect (reply.text_at("status") == "approved") == is_approved
+  if is_approved {
+    for id in ids { @model.lines[id - 1].is_billed = true }
   }
 }
 
 fn amount_in(text: Str) -> Money { Money.read(text) else panic("that's an amount") }
 
+fn Run.compare_order(self, order: ModelOrder) {
+  lines = @model.lines.filter(line => line.order.id == order.id)
+  expect scenes.describe_lines(order.id)
+    == lines.map(line => "{line.passage.key} {line.kind} {line.price()} {line.status}")
+
+  shown = @team.writer.get("/orders/{order.id}")
+  changes = describe(@team.writer.get("/orders/{order.id}/change-orders"), "items", ["amount"])
+  total = lines.filter(line => line.status != "cancelled").sum(line => line.price())
+  expect amount_in(shown.json_at("total")) == total
+  expect amount_in(shown.json_at("first_total")) + changes.sum(each => amount_in(each)) == total
+  expect amount_in(shown.json_at("accepted"))
+    == lines.filter(line => line.status == "accepted").sum(line => line.price())
+  expect amount_in(shown.json_at("billed"))
+    == lines.filter(line => line.is_billed).sum(line => line.price())
+}
+
+table reason_for(status: Str) -> Str {
+  "ordered"   => "awaiting_delivery"
+  "delivered" => "awaiting_review"
+  "rejected"  => "rejected"
+  else        => "not_ordered"
+}
+
+fn Run.compare_manual(self, manual: Int, language: Int) {
+  var translated = List<Text>(), blockers = List<Text>()
+  for passage in @model.manuals[manual] {
+    line = @model.line_for(manual, language, passage)
+    if line is some(found) and found.status == "accepted" {
+      translated.push("{passage.key} {found.translation}")
+    } else {
+      blockers.push("{passage.key} {reason_for(line?.status else "")}")
+    }
+  }
+
+  report = @team.writer.get("/manuals/{manual + 1}/readiness/{languages[language]}")
+  expect describe(report, "blockers", ["key", "reason"]) == blockers
+  expect report.json_at("is_ready") == "{blockers.is_empty()}"
+
+  shipped = @team.writer.get("/manuals/{manual + 1}/translations/{languages[language]}")
+  if blockers.is_empty() {
+    expect describe(shipped, "passages", ["key", "text"]) == translated
+  } else {
+    expect shipped.status() == 409
+  }
+}
+
 fn Run.compare(self) {
-  for order in @model.orders {
-    lines = @model.lines.filter(line => line.order.id == order.id)
-    expect scenes.describe_lines(order.id)
-      == lines.map(line => "{line.passage.key} {line.kind} {line.price()} {line.status}")
-
-    shown = @team.writer.get("/orders/{order.id}")
-    changes = describe(@team.writer.get("/orders/{order.id}/change-orders"), "items", ["amount"])
-    total = lines.filter(line => line.status != "cancelled").sum(line => line.price())
-    expect amount_in(shown.json_at("total")) == total
-    expect amount_in(shown.json_at("first_total")) + changes.sum(each => amount_in(each)) == total
-
-    report = @team.writer.get("/manuals/{order.manual + 1}/readiness/{languages[order.language]}")
-    expect describe(report, "blockers", ["key"])
-      == @model.manuals[order.manual]
-        .filter(passage => @model.status_of(order.manual, order.language, passage) != "accepted")
-        .map(passage => "{passage.key}")
+  for order in @model.orders { @compare_order(order) }
+  for manual in 0..2 {
+    for language in 0..2 { @compare_manual(manual, language) }
   }
 }
 
@@ -232,12 +343,16 @@ test "the server agrees with a plain model" {
     }
 
     for _ in 0..55 {
-      match run.rng.below(13) {
+      match run.rng.below(14) {
         0..=3 => run.edit_manual()
         4..=5 => run.place_order()
         6 => run.close_order()
         7 => run.change_rates(run.rng.below(2), run.rng.below(2))
-        else => run.work_on_line()
+        else => {
+          if run.rng.below(4) > 0 { run.deliver() }
+          run.review()
+          if run.rng.below(2) > 0 { run.send_invoice() }
+        }
       }
 
       run.model.settle()
