@@ -39,9 +39,19 @@ pub fn audit(charges: [Charge], total: Money, lines: Map<Int, Line>) -> Audit {
     }
   }
 
+  claim result.payable.units == cents_due(charges, charges.size, lines)
+
+  // An approved invoice is paid in full, and nothing more.
+  claim if result.is_approved { result.payable == total }
+
   var findings = List<Finding>(), seen = Set<Int>(), payable: Money = 0
   for done, charge in charges {
     invariant findings.size == done
+    invariant payable.units == cents_due(charges, done, lines)
+    invariant if every at in 0..done { findings[at] is :ok } {
+      payable == charges[..done].sum(each => each.amount)
+    }
+
     invariant every id: Int {
       seen.has(id) == any at in 0..done { charges[at].line_id == id }
     }
@@ -80,4 +90,12 @@ spec fn is_due(charges: [Charge], at: Int, lines: Map<Int, Line>) -> Bool {
     and billed.invoice_id is none
     and billed.price == charges[at].amount
     and every earlier in 0..at { charges[earlier].line_id != charges[at].line_id }
+}
+
+// Adds up those of the first `count` charges that are due.
+spec fn cents_due(charges: [Charge], count: Int, lines: Map<Int, Line>) -> Int {
+  if not (0 < count <= charges.size) { return 0 }
+  last = count - 1
+  cents_due(charges, last, lines)
+    + if is_due(charges, last, lines) { charges[last].amount.units } else { 0 }
 }

@@ -117,6 +117,16 @@ fn cancelled_by_closing(lines: [Line]) -> List<Line>? {
     every each in cancelled { each.status is :ordered | :rejected }
   }
 
+  claim if result is some(cancelled) {
+    cancelled
+      == lines.filter(each => each.status is not :accepted and each.status is not :cancelled)
+  }
+
+  // Nothing is left that the agency could still deliver, or that another couldn't be given.
+  claim if result is some(cancelled) {
+    every each in lines { each.status is :accepted | :cancelled or cancelled.has(each) }
+  }
+
   if lines.any(each => each.status is :delivered) { return none }
   lines.filter(each => each.status is :ordered | :rejected)
 }

@@ -42,6 +42,28 @@ pub fn Edit.plan(self, lines: [Line]) -> Plan {
     result.added.has(source) == (@introduced.has(source) and not is_ordered(source, lines))
   }
 
+  claim every each: Line {
+    result.kept.has(each)
+      == (lines.has(each)
+        and each.status is :delivered | :rejected | :accepted
+        and @dropped.has(each.source))
+  }
+
+  claim every each: Line {
+    result.restored.has(each)
+      == (lines.has(each) and each.status is not :cancelled and @introduced.has(each.source))
+  }
+
+  // No line is refunded twice, and none that was never ordered.
+  claim every one: Line {
+    result.cancelled.count(each => each == one) <= lines.count(each => each == one)
+  }
+
+  // Each new wording gets translated, and none is paid for again when a writer goes back to it.
+  claim every source in @introduced {
+    result.added.has(source) != result.restored.any(each => each.source == source)
+  }
+
   live = lines.filter(each => each.status is not :cancelled)
   (dropped, introduced) = (Set.of(@dropped), Set.of(@introduced))
   ordered = Set.of(live.map(each => each.source))
