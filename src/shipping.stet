@@ -9,7 +9,7 @@ import ./access { Viewer }
 import ./language { Language }
 import ./line { Line, Source }
 import ./manuals { Manual }
-import ./readiness { Blocker, Reason }
+import ./readiness { Blocker, Reason, TranslatedPassage }
 
 pub fn add_routes(edit router: http.Router<Text>) {
   router.query("GET /manuals/:id/readiness", show_languages)
@@ -59,7 +59,7 @@ fn show_blockers(viewer: Viewer, edit tx: Tx, id: Int, language: Language) -> Re
   }
 }
 
-data TranslatedPassage is Json, Row { key: Text, text: Text }
+data Accepted is Row { source: Source, text: Text }
 data Translation is Json { revision: Int, passages: List<TranslatedPassage> }
 
 fn show_translation(viewer: Viewer, edit tx: Tx, id: Int, language: Language) -> Translation {
@@ -68,12 +68,25 @@ fn show_translation(viewer: Viewer, edit tx: Tx, id: Int, language: Language) ->
     fail error.conflict("The manual isn't ready in that language.", code: "not_ready")
   }
 
-  passages = tx.all<TranslatedPassage>("""
-    select passage.key, translation.text from {viewer.passages()}
-    join {viewer.live_lines_of(id)} on line.manual_id = passage.manual_id
+  passages = readiness.translate(
+    original.passages,
+    original.accepted_texts(viewer, edit tx, language),
+  ) else panic("an accepted line has an accepted translation")
+  Translation { revision: original.revision, passages }
+}
+
+fn Original.accepted_texts(
+  self,
+  viewer: Viewer,
+  edit tx: Tx,
+  language: Language,
+) -> Map<Source, Text> {
+  accepted = tx.all<Accepted>("""
+    select line.key, line.wording_id, translation.text from {viewer.passages()}
+    join {viewer.live_lines_of(@id)} on line.manual_id = passage.manual_id
       and line.key = passage.key and line.wording_id = passage.wording_id
     join {viewer.translations()} on line_id = line.id and verdict = 'accepted'
-    where language = {language} order by position
+    where language = {language}
     """)
-  Translation { revision: original.revision, passages }
+  Map.of(accepted, each => (each.source, each.text))
 }
