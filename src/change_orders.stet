@@ -108,10 +108,10 @@ fn cancel(
   var changes = lines.map(each => change_to(each, :cancelled, -each.price))
   for each in library.reprice_after(writer, edit tx, order.language, lines) {
     changes.push(Change {
-      order_id: each.order_id,
-      line_id: each.line_id,
+      order_id: each.was.order_id,
+      line_id: each.was.id,
       action: :repriced,
-      amount: each.rise,
+      amount: each.price - each.was.price,
     })
   }
 

@@ -6,6 +6,7 @@ import ./language { Language }
 import ./line { Line, Source }
 import ./matching { Entry }
 import ./rates { Match, Money, Rates, WordCount }
+import ./repricing { Discounted, Remaining, Repriced }
 import ./similarity
 
 // What pricing needs to know of an order.
@@ -125,18 +126,6 @@ fn discounted_by(writer: Writer, wording_ids: [Int]) -> sql.Rows<access.Lines> {
     .where("based_on = any({wording_ids}) and status <> 'cancelled' and invoice_id is null")
 }
 
-data Discounted is Row {
-  id: Int,
-  order_id: Int,
-  wording_id: Int,
-  kind: Match,
-  based_on: Int?,
-  price: Money,
-  rates: Rates,
-}
-
-pub data Repriced { order_id: Int, line_id: Int, rise: Money }
-
 // Prices again the lines, in any order, whose discount was for work that has now been cancelled.
 // Otherwise an agency would translate a text from scratch, and be paid for a repeat.
 pub fn Library.reprice_after(
@@ -158,23 +147,22 @@ pub fn Library.reprice_after(
   var lines = @first_lines(writer, edit tx, language).filter(first => not by_id.has(first.id))
   lines += discounted.map(each => LineWording { id: each.id, wording_id: each.wording_id })
   lines.sort_by_int(each => each.id)
-  comparisons =
-    matching.compare_in_order(lines.map(each => @entry(each.wording_id, by_id.has(each.id))))
+  remaining = lines.map(each => Remaining {
+    wording_id: each.wording_id,
+    text: @wording(each.wording_id).text,
+    words: @wording(each.wording_id).words,
+    discounted: by_id.get(each.id),
+  })
 
   var repriced = List<Repriced>()
-  for at, each in lines {
-    was = by_id.get(each.id) else continue
-    found = comparisons[at] else panic("each discounted line needs a price")
-    if found.kind == was.kind and found.based_on == was.based_on { continue }
-
-    price = was.rates.price(found.kind, @wording(was.wording_id).words)
+  for each in repricing.reprice(remaining) {
+    new = each else continue
     tx.must_change("""
-      update {writer.lines()} set kind = {found.kind}, based_on = {found.based_on}, price = {price}
-      where id = {was.id}
+      update {writer.lines()}
+      set kind = {new.found.kind}, based_on = {new.found.based_on}, price = {new.price}
+      where id = {new.was.id}
       """)
-    if found.kind != was.kind {
-      repriced.push(Repriced { order_id: was.order_id, line_id: was.id, rise: price - was.price })
-    }
+    if new.found.kind != new.was.kind { repriced.push(new) }
   }
 
   repriced

@@ -1,0 +1,75 @@
+// Decides the new prices of the lines whose discount was for work that has been cancelled.
+import sql { Row }
+import ./matching { Comparison, Entry }
+import ./rates { Match, Money, Rates, WordCount }
+
+// `rates` are its own order's.
+pub data Discounted is Row {
+  id: Int,
+  order_id: Int,
+  wording_id: Int,
+  kind: Match,
+  based_on: Int?,
+  price: Money,
+  rates: Rates,
+}
+
+// A line that's left after the cancellation. One that isn't `discounted` keeps its price.
+pub data Remaining { wording_id: Int, text: Str, words: WordCount, discounted: Discounted? }
+
+pub data Repriced { was: Discounted, found: Comparison, price: Money }
+
+// `lines` are in one language, earliest first. Has none for each line that stays as it is.
+pub fn reprice(lines: [Remaining]) -> List<Repriced?> {
+  claim result.size == lines.size
+  claim every at in 0..lines.size {
+    if result[at] is some(new) {
+      lines[at].discounted == new.was
+        and new.price == new.was.rates.price(new.found.kind, lines[at].words)
+    }
+  }
+
+  // No agency is left with the repeat rate for a wording that nobody translates before it, and no
+  // wording comes to have the full rate twice.
+  claim every at in 0..lines.size {
+    if lines[at].discounted is some(was) {
+      ((result[at]?.found.kind else was.kind) is :repeat)
+        == any earlier in 0..at { lines[earlier].wording_id == lines[at].wording_id }
+    }
+  }
+
+  comparisons = matching.compare_in_order(entries_for(lines))
+  List.filled_by(lines.size, at => lines[at].priced_as(comparisons[at]))
+}
+
+fn entries_for(lines: [Remaining]) -> List<Entry> {
+  lines.map(each => Entry {
+    wording_id: each.wording_id,
+    text: each.text,
+    needs_price: each.discounted is not none,
+  })
+}
+
+fn Remaining.priced_as(self, comparison: Comparison?) -> Repriced? {
+  was = try @discounted
+  found = comparison else panic("each discounted line needs a price")
+  if found.kind == was.kind and found.based_on == was.based_on { return none }
+  Repriced { was, found, price: was.rates.price(found.kind, @words) }
+}
+
+// This is where several agencies' rates meet. Whatever the other lines' rates and prices are, a
+// line is repriced in the same way, so its agency learns nothing of them.
+pub proof fn other_prices_stay_hidden(lines: [Remaining], others: [Remaining], own: Size) {
+  require own < lines.size, lines.size == others.size, lines[own] == others[own]
+  require every at in 0..lines.size {
+    lines[at].wording_id == others[at].wording_id
+      and lines[at].text == others[at].text
+      and (lines[at].discounted is none) == (others[at].discounted is none)
+  }
+
+  claim if reprice(lines) returns first and reprice(others) returns second {
+    first[own] == second[own]
+  }
+
+  prove identical(entries_for(lines), entries_for(others))
+}
