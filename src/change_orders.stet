@@ -9,9 +9,11 @@ import server/owned
 import server/row
 import server/verbs { Verbs }
 import ./access { Viewer, Writer }
+import ./changes { Action, Changed, Draft }
 import ./line { Line }
 import ./pricing { Library, Terms }
 import ./rates { Money }
+import ./repricing { Repriced }
 import ./source_edit { Edit }
 
 pub fn add_routes(edit router: http.Router<Text>) {
@@ -20,17 +22,6 @@ pub fn add_routes(edit router: http.Router<Text>) {
 }
 
 // ## Issuing them
-
-type Action = added | cancelled | kept | restored | repriced
-Action is Json
-Action is Row
-
-// `amount` is what it adds to the order's total.
-data Change { order_id: Int, line_id: Int, action: Action, amount: Money }
-
-fn change_to(changed: Line, action: Action, amount: Money) -> Change {
-  Change { order_id: changed.order_id, line_id: changed.id, action, amount }
-}
 
 pub data Issued is Json, Row { id: Int, order_id: Int, number: Int, amount: Money }
 
@@ -53,27 +44,19 @@ pub fn follow_edit(writer: Writer, edit tx: Tx, manual_id: Int, edited: Edit) ->
       """))
 
     // This comes first, so that a wording that's never translated earns its successor no discount.
-    var changes = cancel(writer, edit tx, library, order, plan.cancelled)
+    repriced = cancel(writer, edit tx, library, order, plan.cancelled)
+    added = library.add_lines(writer, edit tx, order, plan.added)
 
     // A line from an order that has been closed is no concern of this one's agency.
-    for kept in plan.kept {
-      if kept.order_id == order.id { changes.push(change_to(kept, :kept, 0)) }
-    }
-
-    for restored in plan.restored {
-      if restored.order_id == order.id { changes.push(change_to(restored, :restored, 0)) }
-    }
-
-    for added in library.add_lines(writer, edit tx, order, plan.added) {
-      changes.push(Change {
-        order_id: order.id,
-        line_id: added.id,
-        action: :added,
-        amount: added.price,
-      })
-    }
-
-    issued += issue(writer, edit tx, changes)
+    kept = plan.kept.filter(each => each.order_id == order.id)
+    restored = plan.restored.filter(each => each.order_id == order.id)
+    issued += issue(writer, edit tx, Changed {
+      cancelled: plan.cancelled,
+      repriced,
+      kept,
+      restored,
+      added,
+    })
   }
 
   issued
@@ -83,8 +66,8 @@ pub fn follow_edit(writer: Writer, edit tx: Tx, manual_id: Int, edited: Edit) ->
 pub fn withdraw(writer: Writer, edit tx: Tx, order: Terms, lines: [Line]) -> List<Issued> {
   edited = Edit { dropped: lines.map(each => each.source), introduced: [] }
   library = library_for(writer, edit tx, edited)
-  changes = cancel(writer, edit tx, library, order, lines)
-  issue(writer, edit tx, changes)
+  repriced = cancel(writer, edit tx, library, order, lines)
+  issue(writer, edit tx, Changed { cancelled: lines, repriced })
 }
 
 fn library_for(writer: Writer, edit tx: Tx, edited: Edit) -> Library {
@@ -94,46 +77,36 @@ fn library_for(writer: Writer, edit tx: Tx, edited: Edit) -> Library {
   Library.around(writer, edit tx, introduced + discounted)
 }
 
+// Returns the lines that have lost a discount by it.
 fn cancel(
   writer: Writer,
   edit tx: Tx,
   library: Library,
   order: Terms,
   lines: [Line],
-) -> List<Change> {
+) -> List<Repriced> {
   if lines.is_empty() { return [] }
   ids = lines.map(each => each.id)
   tx.execute("update {writer.lines()} set status = 'cancelled' where id = any({ids})")
-
-  var changes = lines.map(each => change_to(each, :cancelled, -each.price))
-  for each in library.reprice_after(writer, edit tx, order.language, lines) {
-    changes.push(Change {
-      order_id: each.was.order_id,
-      line_id: each.was.id,
-      action: :repriced,
-      amount: each.price - each.was.price,
-    })
-  }
-
-  changes
+  library.reprice_after(writer, edit tx, order.language, lines)
 }
 
 data NewItem is Row { change_order_id: Int, line_id: Int, action: Action, amount: Money }
 
-// Issues one change order for each order that has changes.
-fn issue(writer: Writer, edit tx: Tx, changes: [Change]) -> List<Issued> {
+fn issue(writer: Writer, edit tx: Tx, changed: Changed) -> List<Issued> {
   var issued = List<Issued>()
-  for order_id, own in changes.group_by(change => change.order_id) {
+  for draft in changed.drafts() {
+    Draft { order_id, amount, items } = draft
     earlier = row.required(
       tx.one<Int>("select count(*) from {writer.change_orders()} where order_id = {order_id}")
     )
     added = row.required(tx.execute_one<Issued>("""
       insert into {writer.change_orders()} (order_id, number, amount)
-      values ({order_id}, {earlier + 1}, {own.sum(change => change.amount)}) returning *
+      values ({order_id}, {earlier + 1}, {amount}) returning *
       """))
     _ = tx.insert_all(
       writer.change_items(),
-      own.map(change => NewItem {
+      items.map(change => NewItem {
         change_order_id: added.id,
         line_id: change.line_id,
         action: change.action,

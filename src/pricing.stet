@@ -73,8 +73,6 @@ data NewLine is Row {
   price: Money,
 }
 
-pub data PricedLine is Row { id: Int, price: Money }
-
 // Adds a line to the order for each source. Their ids rise in that order, which is what makes one
 // earlier than another.
 pub fn Library.add_lines(
@@ -83,7 +81,7 @@ pub fn Library.add_lines(
   edit tx: Tx,
   order: Terms,
   sources: [Source],
-) -> List<PricedLine> {
+) -> List<Line> {
   if sources.is_empty() { return [] }
   earlier = @first_lines(writer, edit tx, order.language)
   comparisons = matching.compare_in_order(
@@ -106,8 +104,8 @@ pub fn Library.add_lines(
 
   _ = tx.insert_all(writer.lines(), lines)
 
-  tx.all<PricedLine>("""
-    select id, price from {writer.lines()}
+  tx.all<Line>("""
+    select * from {writer.lines()}
     where order_id = {order.id} order by id desc limit {lines.size}
     """)
 }
