@@ -215,5 +215,41 @@ pub Migrations is db.Schema {
           add constraint change_item_pkey primary key using index change_item_once
         """,
     ),
+
+    // A line is in review, or accepted, just when one of its translations is. The keys say that
+    // both ways, and cost a large edit nothing, since `standing` is null for the lines it changes.
+    db.step(
+      "add_line_standing",
+      """
+        alter table line
+          add standing text generated always as
+            (case when status in ('delivered', 'accepted') then status end) stored,
+          add unique (id, standing)
+        """,
+    ),
+    db.step(
+      "add_translation_standing",
+      """
+        alter table translation
+          add standing text generated always as
+            (nullif(coalesce(verdict, 'delivered'), 'rejected')) stored,
+          add unique (line_id, standing),
+          add constraint verdict_is_known check (verdict in ('accepted', 'rejected'))
+        """,
+    ),
+    db.step(
+      "tie_status_to_verdict",
+      """
+        alter table line add constraint status_has_its_verdict foreign key (id, standing)
+          references translation (line_id, standing) deferrable initially deferred;
+        alter table translation add constraint verdict_has_its_status foreign key (line_id, standing)
+          references line (id, standing) deferrable initially deferred
+        """,
+    ),
+    db_rules.on_update(
+      "verdict_is_final",
+      "translation",
+      "old.verdict is null and new.line_id = old.line_id and new.text = old.text",
+    ),
   ]
 }

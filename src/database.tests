@@ -17,9 +17,15 @@ fn set_up_lines() {
   expect team.lingua.invoice("N1", [(1, 1.00)]).text_at("status") == "approved"
 }
 
-fn refusal_of(statement: sql.Statement) -> Text {
+fn refusal_of(statement: sql.Statement) -> Text { refusal_of_all([statement]) }
+
+fn refusal_of_all(statements: [sql.Statement]) -> Text {
   with db.Pool = db.new_pool(), db.Db = test_db.of_scene() {
-    _ = db.execute(statement) catch e { return "{e.detail()}" }
+    db.transaction(tx => {
+      for statement in statements { tx.execute(statement) }
+    }) catch e {
+      return "{e.detail()}"
+    }
   }
 
   "allowed"
@@ -29,14 +35,44 @@ test "the database refuses a write that would break a rule about money" {
   with_server(() => {
     set_up_lines()
     expect refusal_of("update line set kind = 'new' where id = 2").contains("full_rate_once")
-    expect refusal_of("update line set status = 'cancelled' where id = 3")
-      .contains("delivered_is_kept")
-    expect refusal_of("update line set status = 'cancelled' where id = 4")
-      .contains("delivered_is_kept")
+    for id in [3, 4] {
+      cancel: sql.Statement = "update line set status = 'cancelled' where id = {id}"
+      expect refusal_of(cancel).contains("verdict_has_its_status")
+      expect refusal_of_all([cancel, "delete from translation where line_id = {id}"])
+        .contains("delivered_is_kept")
+    }
+
     expect refusal_of("update line set invoice_id = 1 where id = 3")
       .contains("only_accepted_is_billed")
     expect refusal_of("update line set invoice_id = null where id = 1").contains("billed_is_final")
     expect refusal_of("update line set price = 9 where id = 1").contains("billed_is_final")
     expect refusal_of("update line set status = 'cancelled' where id = 2") == "allowed"
+  })
+}
+
+fn expect_refusal(rule: Str, statement: sql.Statement) {
+  expect refusal_of(statement).contains(rule)
+}
+
+test "the database keeps a line's status and its translations' verdicts in step" {
+  with_server(() => {
+    set_up_lines()
+    expect_refusal("status_has_its_verdict", "update line set status = 'delivered' where id = 2")
+    expect_refusal("status_has_its_verdict", "delete from translation where line_id = 4")
+    expect_refusal("verdict_has_its_status", "update line set status = 'rejected' where id = 3")
+    expect_refusal(
+      "verdict_has_its_status",
+      "insert into translation (delivery_id, line_id, text) values (1, 2, 'Halt.')",
+    )
+    expect_refusal("verdict_is_known", "update translation set verdict = 'good' where line_id = 3")
+    expect_refusal("verdict_is_final", "update translation set text = 'Halt.' where line_id = 3")
+    expect_refusal("verdict_is_final", "update translation set comment = 'No' where line_id = 4")
+
+    status: sql.Statement = "update line set status = 'accepted' where id = 3"
+    verdict: sql.Statement =
+      "update translation set verdict = 'accepted', reviewer_id = 4 where line_id = 3"
+    expect_refusal("_has_its_", status)
+    expect_refusal("_has_its_", verdict)
+    expect refusal_of_all([status, verdict]) == "allowed"
   })
 }

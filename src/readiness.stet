@@ -84,8 +84,8 @@ pub fn translate(passages: [Source], accepted: Map<Source, Text>) -> List<Transl
   passages.map(source => TranslatedPassage { key: source.key, text: accepted[source] })
 }
 
-// Readiness goes by lines' statuses, and the translation by reviewers' verdicts. As long as those
-// agree, a manual is called ready just when all of it can be handed out.
+// Readiness goes by lines' statuses, and the translation by reviewers' verdicts. The database keeps
+// those in step, and so a manual is called ready just when all of it can be handed out.
 pub proof fn ready_means_whole(passages: [Source], lines: [Line], accepted: Map<Source, Text>) {
   require every passage in passages { is_translated(passage, lines) == accepted.has(passage) }
 

@@ -71,7 +71,7 @@ fn show_translation(viewer: Viewer, edit tx: Tx, id: Int, language: Language) ->
   passages = readiness.translate(
     original.passages,
     original.accepted_texts(viewer, edit tx, language),
-  ) else panic("an accepted line has an accepted translation")
+  ) else panic("a constraint gives each accepted line an accepted translation")
   Translation { revision: original.revision, passages }
 }
 
