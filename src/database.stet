@@ -251,5 +251,26 @@ pub Migrations is db.Schema {
       "translation",
       "old.verdict is null and new.line_id = old.line_id and new.text = old.text",
     ),
+
+    db_rules.on_update(
+      "status_moves_forward",
+      "line",
+      """
+        new.status = old.status
+          or (old.status in ('ordered', 'rejected') and new.status in ('delivered', 'cancelled'))
+          or (old.status = 'delivered' and new.status in ('accepted', 'rejected'))
+        """,
+    ),
+    db_rules.drop("delivered_is_kept"),  // The rule above forbids all that it did.
+    db_rules.on_update(
+      "rejected_is_kept_while_open",
+      "line",
+      """
+        old.status <> 'rejected' or new.status <> 'cancelled'
+          or not (select is_open from translation_order where id = new.order_id)
+        """,
+    ),
+    db_rules.on_update("closed_is_final", "translation_order", "old.is_open or not new.is_open"),
+    db_rules.on_delete("line_is_kept", "line", "false"),
   ]
 }

@@ -8,13 +8,19 @@ import ./scenes { Team, with_server }
 with scenarios
 with Keys, keys.KeyChecks = scenes.test_keys()
 
-// Line 1 has been billed, 2 is its repeat, 3 is waiting for a review and 4 has been accepted.
+// Line 1 has been billed, 2 is its repeat, 3 is waiting for a review and 4 has been accepted. On
+// a second order, 5 has been rejected and 6 cancelled.
 fn set_up_lines() {
   team = Team()
   job = team.start(["a: Wait.", "b: Wait.", "c: Go.", "d: Stop."])
   _ = team.lingua.deliver(job.order, [1, 3, 4])
   team.accept([1, 4])
   expect team.lingua.invoice("N1", [(1, 1.00)]).text_at("status") == "approved"
+
+  second = team.start(["e: Look.", "f: Listen."])
+  _ = team.lingua.deliver(second.order, [5])
+  team.reject([5])
+  expect scenes.revise(team.writer, second.manual, ["e: Look."]).status() == 200
 }
 
 fn refusal_of(statement: sql.Statement) -> Text { refusal_of_all([statement]) }
@@ -39,7 +45,7 @@ test "the database refuses a write that would break a rule about money" {
       cancel: sql.Statement = "update line set status = 'cancelled' where id = {id}"
       expect refusal_of(cancel).contains("verdict_has_its_status")
       expect refusal_of_all([cancel, "delete from translation where line_id = {id}"])
-        .contains("delivered_is_kept")
+        .contains("status_moves_forward")
     }
 
     expect refusal_of("update line set invoice_id = 1 where id = 3")
@@ -74,5 +80,39 @@ test "the database keeps a line's status and its translations' verdicts in step"
     expect_refusal("_has_its_", status)
     expect_refusal("_has_its_", verdict)
     expect refusal_of_all([status, verdict]) == "allowed"
+  })
+}
+
+test "the database lets no line go back, even if its translation goes with it" {
+  (id, status) = each(
+    (3, "ordered"),
+    (4, "ordered"),
+    (4, "rejected"),
+    (5, "ordered"),
+    (6, "ordered"),
+    (6, "rejected"),
+    (2, "rejected"),
+  )
+  with_server(() => {
+    set_up_lines()
+    expect refusal_of_all([
+      "update line set status = {status} where id = {id}",
+      "delete from translation where line_id = {id}",
+    ]).contains("status_moves_forward")
+  })
+}
+
+test "the database lets only the closing of its order cancel a rejected line" {
+  with_server(() => {
+    set_up_lines()
+    expect_refusal(
+      "rejected_is_kept_while_open",
+      "update line set status = 'cancelled' where id = 5",
+    )
+    expect_refusal("line_is_kept", "delete from line where id = 2")
+
+    expect scenes.admin().post("/orders/2/close", "").status() == 200
+    expect scenes.describe_lines(2) == ["e new 1.00 cancelled", "f new 1.00 cancelled"]
+    expect_refusal("closed_is_final", "update translation_order set is_open = true where id = 2")
   })
 }
