@@ -272,5 +272,27 @@ pub Migrations is db.Schema {
     ),
     db_rules.on_update("closed_is_final", "translation_order", "old.is_open or not new.is_open"),
     db_rules.on_delete("line_is_kept", "line", "false"),
+
+    db.step(
+      "index_line_invoice",
+      """
+        create index concurrently if not exists line_by_invoice on line (invoice_id)
+          where invoice_id is not null
+        """,
+    ),
+    db_rules.always(
+      "invoice_matches_its_lines",
+      "invoice",
+      """
+        (select case invoice.status
+            when 'approved' then sum(line.price) = invoice.total
+              and bool_and(translation_order.agency_id = invoice.agency_id)
+            else count(*) = 0
+          end
+          from line join translation_order on translation_order.id = line.order_id
+          where line.invoice_id = invoice.id)
+        """,
+    ),
+    db_rules.on_update("invoice_is_final", "invoice", "false"),
   ]
 }

@@ -3,6 +3,7 @@ import keys
 import sql
 import server/scenarios
 import server/test_db
+import ./rates { Money }
 import ./scenes { Team, with_server }
 
 with scenarios
@@ -114,5 +115,31 @@ test "the database lets only the closing of its order cancel a rejected line" {
     expect scenes.admin().post("/orders/2/close", "").status() == 200
     expect scenes.describe_lines(2) == ["e new 1.00 cancelled", "f new 1.00 cancelled"]
     expect_refusal("closed_is_final", "update translation_order set is_open = true where id = 2")
+  })
+}
+
+// Adds an invoice, and has it bill these lines.
+fn refusal_of_invoice(agency_id: Int, status: Str, total: Money, line_ids: [Int]) -> Text {
+  refusal_of_all([
+    """
+      insert into invoice (id, agency_id, number, status, total, payable)
+      values (9, {agency_id}, 'N9', {status}, {total}, {total})
+      """,
+    "update line set invoice_id = 9 where id = any({line_ids})",
+  ])
+}
+
+test "the database bills a line only by its own agency's approved invoice, at its price" {
+  with_server(() => {
+    set_up_lines()
+    (rule, verba) = ("invoice_matches_its_lines", scenes.add_agency("verba"))
+    expect refusal_of_invoice(verba.id, "approved", 1.00, [4]).contains(rule)
+    expect refusal_of_invoice(1, "disputed", 1.00, [4]).contains(rule)
+    expect refusal_of_invoice(1, "approved", 1.01, [4]).contains(rule)
+    expect refusal_of_invoice(1, "approved", 0.99, [4]).contains(rule)
+    expect refusal_of_invoice(1, "approved", 1.00, []).contains(rule)
+    expect_refusal(rule, "update line set invoice_id = 1 where id = 4")
+    expect_refusal("invoice_is_final", "update invoice set payable = 9")
+    expect refusal_of_invoice(1, "approved", 1.00, [4]) == "allowed"
   })
 }
