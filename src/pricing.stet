@@ -1,4 +1,5 @@
 // Prices an order's lines against all that has been ordered in their language.
+import json { Json }
 import sql { Row }
 import server/db { Tx }
 import ./access { Writer }
@@ -152,16 +153,30 @@ pub fn Library.reprice_after(
     discounted: by_id.get(each.id),
   })
 
-  var repriced = List<Repriced>()
-  for each in repricing.reprice(remaining) {
-    new = each else continue
-    tx.must_change("""
-      update {writer.lines()}
-      set kind = {new.found.kind}, based_on = {new.found.based_on}, price = {new.price}
-      where id = {new.was.id}
-      """)
-    if new.found.kind != new.was.kind { repriced.push(new) }
-  }
+  repriced = repricing.reprice(remaining).filter_map(each => each)
+  save_prices(writer, edit tx, repriced)
 
-  repriced
+  // A line whose discount now rests on another wording costs the same, and needs no change order.
+  repriced.filter(each => each.found.kind != each.was.kind)
+}
+
+data NewPrice is Json { kind: Match, based_on: Int?, price: Money }
+
+// This is one statement, since an edit can reprice thousands of lines. The inner `select` has
+// Postgres parse the JSON only once.
+fn save_prices(writer: Writer, edit tx: Tx, repriced: [Repriced]) {
+  ids = repriced.map(each => each.was.id)
+  by_id = Map.of(
+    repriced,
+    each => (
+      "{each.was.id}",
+      NewPrice { kind: each.found.kind, based_on: each.found.based_on, price: each.price },
+    ),
+  )
+  tx.execute("""
+    update {writer.lines()} set (kind, based_on, price) = (
+      select * from jsonb_to_record((select {json.encode(by_id)}::text::jsonb) -> line.id::text)
+        as found (kind text, based_on bigint, price numeric))
+    where id = any({ids})
+    """)
 }
