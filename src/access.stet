@@ -170,7 +170,7 @@ pub type Orders {}
 
 Orders is tables.Shared {
   name = "translation_order"
-  fixed = ["manual_id", "language", "agency_id"]
+  fixed = ["manual_id", "language", "agency_id", "line_total"]
 }
 
 pub Orders is row_ids.Table {
@@ -199,7 +199,7 @@ pub type ChangeOrders {}
 
 ChangeOrders is tables.Shared {
   name = "change_order"
-  fixed = ["amount"]
+  fixed = ["amount", "item_total"]
 }
 
 pub type ChangeItems {}

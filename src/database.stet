@@ -294,5 +294,86 @@ pub Migrations is db.Schema {
         """,
     ),
     db_rules.on_update("invoice_is_final", "invoice", "false"),
+
+    // The database keeps `line_total` and `item_total` itself, once for each statement. Rules that
+    // summed the rows would be run for each row, which nearly doubles the time of a large edit.
+    db.step(
+      "keep_line_total",
+      """
+        alter table translation_order add line_total numeric not null default 0;
+        create function keep_line_total() returns trigger language plpgsql as $$
+        begin
+          if tg_op = 'INSERT' then
+            update translation_order set line_total = line_total + rise
+            from (
+              select order_id, sum(price) as rise from new_lines
+              where status <> 'cancelled' group by order_id) moved
+            where id = order_id;
+          else
+            update translation_order set line_total = line_total + rise
+            from (
+              select order_id, sum(price) as rise from (
+                select order_id, status, price from new_lines
+                union all select order_id, status, -price from old_lines) both_ways
+              where status <> 'cancelled' group by order_id) moved
+            where id = order_id and rise <> 0;
+          end if;
+          return null;
+        end $$;
+        create trigger lines_added after insert on line referencing new table as new_lines
+          for each statement execute function keep_line_total();
+        create trigger lines_changed after update on line
+          referencing old table as old_lines new table as new_lines
+          for each statement execute function keep_line_total();
+        update translation_order set line_total = (
+          select coalesce(sum(price), 0) from line
+          where order_id = translation_order.id and status <> 'cancelled')
+        """,
+    ),
+    db.step(
+      "keep_item_total",
+      """
+        alter table change_order add item_total numeric not null default 0;
+        create function keep_item_total() returns trigger language plpgsql as $$
+        begin
+          update change_order set item_total = item_total + rise
+          from (select change_order_id, sum(amount) as rise from new_items group by 1) moved
+          where id = change_order_id;
+          return null;
+        end $$;
+        create trigger items_added after insert on change_item referencing new table as new_items
+          for each statement execute function keep_item_total();
+        update change_order set item_total = (
+          select coalesce(sum(amount), 0) from change_item where change_order_id = change_order.id)
+        """,
+    ),
+    db_rules.always(
+      "order_adds_up",
+      "translation_order",
+      """
+        line_total = first_total
+          + (select coalesce(sum(amount), 0) from change_order where order_id = translation_order.id)
+        """,
+    ),
+    db_rules.always("change_order_adds_up", "change_order", "amount = item_total"),
+
+    // A total can't be made to add up by rewriting its history. `first_total` is set just after an
+    // order's first lines are added.
+    db_rules.on_update(
+      "terms_are_final",
+      "translation_order",
+      """
+        (new.agency_id, new.new_rate, new.similar_rate, new.repeat_rate)
+            = (old.agency_id, old.new_rate, old.similar_rate, old.repeat_rate)
+          and (new.first_total = old.first_total or old.first_total = 0)
+        """,
+    ),
+    db_rules.on_update(
+      "change_order_is_final",
+      "change_order",
+      "(new.order_id, new.number, new.amount) = (old.order_id, old.number, old.amount)",
+    ),
+    db_rules.on_update("change_item_is_final", "change_item", "false"),
+    db_rules.on_delete("change_item_is_kept", "change_item", "false"),
   ]
 }

@@ -3,6 +3,7 @@ import keys
 import sql
 import server/scenarios
 import server/test_db
+import ./main
 import ./rates { Money }
 import ./scenes { Team, with_server }
 
@@ -53,7 +54,6 @@ test "the database refuses a write that would break a rule about money" {
       .contains("only_accepted_is_billed")
     expect refusal_of("update line set invoice_id = null where id = 1").contains("billed_is_final")
     expect refusal_of("update line set price = 9 where id = 1").contains("billed_is_final")
-    expect refusal_of("update line set status = 'cancelled' where id = 2") == "allowed"
   })
 }
 
@@ -141,5 +141,75 @@ test "the database bills a line only by its own agency's approved invoice, at it
     expect_refusal(rule, "update line set invoice_id = 1 where id = 4")
     expect_refusal("invoice_is_final", "update invoice set payable = 9")
     expect refusal_of_invoice(1, "approved", 1.00, [4]) == "allowed"
+  })
+}
+
+// Cancels line 2, which costs 0.10, with a change order of one item.
+fn refusal_of_cancelling(amount: Money, item_amount: Money, order_id: Int = 1) -> Text {
+  refusal_of_all([
+    "update line set status = 'cancelled' where id = 2",
+    "insert into change_order (id, order_id, number, amount) values (9, {order_id}, 9, {amount})",
+    "insert into change_item values (9, 2, 'cancelled', {item_amount})",
+  ])
+}
+
+test "the database lets an order's total move only by a change order that adds up" {
+  with_server(() => {
+    set_up_lines()
+    rule = " order_adds_up"
+    expect_refusal(rule, "update line set status = 'cancelled' where id = 2")
+    expect_refusal(rule, "update line set price = 9 where id = 2")
+    expect_refusal(rule, """
+      insert into line (order_id, manual_id, language, key, wording_id, kind, price)
+      values (1, 1, 'de', 'z', 1, 'repeat', 0.10)
+      """)
+    expect refusal_of_cancelling(-0.09, -0.09).contains(rule)
+    expect refusal_of_cancelling(-0.10, -0.10, order_id: 2).contains(rule)
+    expect refusal_of_cancelling(-0.10, -0.09).contains("change_order_adds_up")
+    expect_refusal("change_order_adds_up", "insert into change_item values (1, 5, 'repriced', 1)")
+    expect refusal_of_cancelling(-0.10, -0.10) == "allowed"
+  })
+}
+
+test "the database doesn't let an order's history be rewritten" {
+  with_server(() => {
+    set_up_lines()
+    expect_refusal("terms_are_final", "update translation_order set new_rate = 9")
+    expect refusal_of_all([
+      "update line set price = price + 1 where id = 2",
+      "update translation_order set first_total = first_total + 1 where id = 1",
+    ]).contains("terms_are_final")
+    expect_refusal("change_order_is_final", "update change_order set number = 9")
+    expect_refusal("change_item_is_final", "update change_item set action = 'kept'")
+    expect_refusal("change_item_is_kept", "delete from change_item")
+  })
+}
+
+// What the first release saved for a job with one line billed, one cancelled and one undelivered.
+const old_job: Sql = """
+  insert into agency (name) values ('lingua');
+  insert into manual (title, revision) values ('Press', 2);
+  insert into wording (hash, text, words) values ('1', 'Wait.', 1), ('2', 'Go.', 1), ('3', 'Stop.', 1);
+  insert into passage values (1, 'a', 0, 1), (1, 'c', 1, 3);
+  insert into translation_order
+    (manual_id, language, agency_id, new_rate, similar_rate, repeat_rate, first_total)
+    values (1, 'de', 1, 1, 0.5, 0.1, 3);
+  insert into invoice (agency_id, number, total, payable, status) values (1, 'N1', 1, 1, 'approved');
+  insert into line (order_id, manual_id, language, key, wording_id, kind, price, status, invoice_id)
+    values (1, 1, 'de', 'a', 1, 'new', 1, 'accepted', 1),
+      (1, 1, 'de', 'b', 2, 'new', 1, 'cancelled', null),
+      (1, 1, 'de', 'c', 3, 'new', 1, 'ordered', null);
+  insert into delivery (order_id) values (1);
+  insert into translation (delivery_id, line_id, text, verdict)
+    values (1, 1, 'Los.', 'rejected'), (1, 1, 'Warten.', 'accepted');
+  insert into change_order (order_id, number, amount) values (1, 1, -1);
+  insert into change_item values (1, 2, 'cancelled', -1)
+  """
+
+test "a job that began before these rules goes on under them" {
+  test_db.run(main.main, Migrations.steps[..16], inserts: [old_job], () => {
+    expect scenes.admin().post("/orders/1/close", "").json_at("change_orders.0.amount") == "-1.00"
+    expect test_db.rows("select line_total from translation_order") == [["1.00"]]
+    expect test_db.rows("select item_total from change_order") == [["-1.00"], ["-1.00"]]
   })
 }
