@@ -375,5 +375,17 @@ pub Migrations is db.Schema {
     ),
     db_rules.on_update("change_item_is_final", "change_item", "false"),
     db_rules.on_delete("change_item_is_kept", "change_item", "false"),
+
+    db_rules.on_update(
+      "judged_by_own_reviewer",
+      "translation",
+      """
+        new.verdict is null or exists (
+          select 1 from account, line
+          where account.id = new.reviewer_id and line.id = new.line_id
+            and account.role = 'reviewer' and line.language = any(account.languages))
+        """,
+    ),
+    db_rules.on_insert("delivered_without_verdict", "translation", "new.verdict is null"),
   ]
 }

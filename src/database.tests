@@ -213,3 +213,30 @@ test "a job that began before these rules goes on under them" {
     expect test_db.rows("select item_total from change_order") == [["-1.00"], ["-1.00"]]
   })
 }
+
+fn refusal_of_accepting_by(name: Str) -> Text {
+  refusal_of_all([
+    "update line set status = 'accepted' where id = 3",
+    """
+      update translation
+      set verdict = 'accepted', reviewer_id = (select id from account where name = {name})
+      where line_id = 3
+      """,
+  ])
+}
+
+test "the database takes a verdict only from a reviewer of the line's language" {
+  with_server(() => {
+    set_up_lines()
+    _ = scenes.add_reviewer("fleur", "fr")
+    for name in ["fleur", "lingua", "wanda", "admin", "nobody"] {
+      expect refusal_of_accepting_by(name).contains("judged_by_own_reviewer")
+    }
+
+    expect_refusal(
+      "delivered_without_verdict",
+      "insert into translation (delivery_id, line_id, text, verdict) values (1, 2, 'Halt.', 'rejected')",
+    )
+    expect refusal_of_accepting_by("rolf") == "allowed"
+  })
+}
