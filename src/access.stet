@@ -298,13 +298,19 @@ pub fn Viewer.lines_to_review(self) -> sql.Rows<Lines> {
   Lines.rows().read_only().where("language = any({@profile.languages}::text[])")
 }
 
-pub data Accepted is Row { language: Language, wording_id: Int, source: Text, translation: Text }
+pub data Accepted is Row {
+  line_id: Int,
+  language: Language,
+  wording_id: Int,
+  source: Text,
+  translation: Text,
+}
 
 // The team's translation memory, whichever agency made it. An agency sees just the entry that earns
 // us a discount on one of its lines.
 pub fn Viewer.accepted_translations(self) -> sql.Rows<Accepted> {
   """
-    select language, wording_id, wording.text as source, translation.text as translation
+    select line_id, language, wording_id, wording.text as source, translation.text as translation
     from {Lines.rows()}
     join {@wordings()} on wording.id = wording_id
     join {@translations()} on line_id = line.id and verdict = 'accepted'

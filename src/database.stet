@@ -387,5 +387,13 @@ pub Migrations is db.Schema {
         """,
     ),
     db_rules.on_insert("delivered_without_verdict", "translation", "new.verdict is null"),
+
+    db.step(
+      "index_line_accepted",
+      """
+        create index concurrently if not exists line_accepted on line (language, wording_id, id)
+          where status = 'accepted'
+        """,
+    ),
   ]
 }

@@ -161,7 +161,8 @@ data LineView is Row {
   translation: Text?,  // the latest that was delivered
   comment: Text?,      // its reviewer's
 
-  // For a similar passage or a repeat, what it's based on, once that has been accepted.
+  // For a similar passage or a repeat, what it's based on, once that has been accepted. Of several
+  // it's the earliest, since the order that rows are stored in shows which have been billed.
   earlier_source: Text?,
   earlier_translation: Text?,
 }
@@ -194,7 +195,8 @@ fn list_lines(
     ) latest on true
     left join lateral (
       select * from {viewer.accepted_translations()} memory
-      where memory.language = line.language and memory.wording_id = line.based_on limit 1
+      where memory.language = line.language and memory.wording_id = line.based_on
+      order by memory.line_id limit 1
     ) earlier on true
     """
   tx.page<LineView>(views, "id", paging.page())

@@ -114,19 +114,18 @@ pub fn Library.add_lines(
 // ## Pricing again after a cancellation
 
 // The wordings of the lines that may need a new price if lines with these wordings are cancelled.
+// Billed lines count too, or which similar text is found could show what another agency has billed.
 pub fn wordings_based_on(writer: Writer, edit tx: Tx, wording_ids: [Int]) -> List<Int> {
   tx.all<Int>("select distinct wording_id from {discounted_by(writer, wording_ids)}")
 }
 
-// A line that's been billed is settled, so it's left out.
 fn discounted_by(writer: Writer, wording_ids: [Int]) -> sql.Rows<access.Lines> {
-  writer.lines()
-    .read_only()
-    .where("based_on = any({wording_ids}) and status <> 'cancelled' and invoice_id is null")
+  writer.lines().read_only().where("based_on = any({wording_ids}) and status <> 'cancelled'")
 }
 
 // Prices again the lines, in any order, whose discount was for work that has now been cancelled.
-// Otherwise an agency would translate a text from scratch, and be paid for a repeat.
+// Otherwise an agency would translate a text from scratch, and be paid for a repeat. A line that's
+// been billed is settled, so it's left out.
 pub fn Library.reprice_after(
   self,
   writer: Writer,
@@ -138,7 +137,7 @@ pub fn Library.reprice_after(
   discounted = tx.all<Discounted>("""
     select line.*, new_rate, similar_rate, repeat_rate
     from {discounted_by(writer, gone)} join {writer.orders()} on translation_order.id = order_id
-    where line.language = {language}
+    where line.language = {language} and invoice_id is null
     """)
   if discounted.is_empty() { return [] }
 
