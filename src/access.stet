@@ -62,6 +62,8 @@ Team is auth.TenantKind { name = "team" }
 // stays true. Prices depend on all the orders in a language, and one edit reaches every language,
 // so finer locks would gain little, and a serializable edit could be run again and again.
 fn admit_to_write(edit tx: Tx, by: SignedIn<Text>, roles: [Role]) -> Profile {
+  claim if succeeds { Tx.lock returned _ and roles.has(result.role) }
+
   profile = profile_of(edit tx, by)
   if not roles.has(profile.role) { fail error.forbidden() }
 
@@ -90,6 +92,10 @@ pub Admin is verbs.Caller<Text> {
   checks = ["admin"]
 
   fn admit(take by: SignedIn<Text>, _: (), edit tx: Tx) -> Admin {
+    claim if succeeds {
+      any admit_to_write(_, _, _) returned own { own.role is :admin }
+    }
+
     _ = admit_to_write(edit tx, by, [:admin])
     Admin {}
   }
@@ -102,6 +108,10 @@ pub Writer is verbs.Caller<Text> {
   checks = ["admin or writer"]
 
   fn admit(take by: SignedIn<Text>, _: (), edit tx: Tx) -> Writer {
+    claim if succeeds {
+      any admit_to_write(_, _, _) returned own { own.role is :admin | :writer }
+    }
+
     _ = admit_to_write(edit tx, by, [:admin, :writer])
     Writer {}
   }
@@ -114,6 +124,12 @@ pub Agent is verbs.Caller<Text> {
   checks = ["agency"]
 
   fn admit(take by: SignedIn<Text>, _: (), edit tx: Tx) -> Agent {
+    claim if succeeds {
+      any admit_to_write(_, _, _) returned own {
+        own.role is :agency and own.agency_id == result.agency_id
+      }
+    }
+
     profile = admit_to_write(edit tx, by, [:agency])
     Agent { agency_id: profile.agency_id else panic("a constraint gives that role an agency") }
   }
@@ -125,6 +141,12 @@ pub Reviewer is verbs.Caller<Text> {
   checks = ["reviewer"]
 
   fn admit(take by: SignedIn<Text>, _: (), edit tx: Tx) -> Reviewer {
+    claim if succeeds {
+      any admit_to_write(_, _, _) returned own {
+        own.role is :reviewer and own.id == result.id and own.languages == result.languages
+      }
+    }
+
     profile = admit_to_write(edit tx, by, [:reviewer])
     Reviewer { id: profile.id, languages: profile.languages }
   }
