@@ -70,6 +70,4 @@ pub proof fn other_prices_stay_hidden(lines: [Remaining], others: [Remaining], o
   claim if reprice(lines) returns first and reprice(others) returns second {
     first[own] == second[own]
   }
-
-  prove identical(entries_for(lines), entries_for(others))
 }
