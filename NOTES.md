@@ -3,6 +3,10 @@
 ## Open questions
 SPEC.md leaves these open. Each has the answer that the service gives today.
 
+- **May an agency tell how busy the others are?** It can. Ids come from counters that all agencies
+  share, so the gaps in its own show how many orders, lines, deliveries and invoices the others
+  have, though not whose they are or for how much. A discount shows that a like text was ordered
+  before, and losing one shows that it was cancelled.
 - **Is delivered work paid for if its source changes and a reviewer then rejects it?** A source
   change makes no difference to delivered work. It's still reviewed against the wording that was
   ordered, the agency may still correct it, and it's paid for once it's accepted. If the order is
@@ -25,9 +29,10 @@ SPEC.md leaves these open. Each has the answer that the service gives today.
    is paid for twice.
 4. A manual is ready in a language only when every current passage has an accepted translation of
    its exact wording.
-5. An order's total is always what was first ordered plus its change orders.
-6. An agency sees only its own orders, rates and invoices, and only a language's own reviewers
-   judge its translations.
+5. An order's total is always what was first ordered plus its change orders, and each of those is
+   the sum of its items.
+6. An agency sees only its own orders, rates and invoices, and nothing that it's sent shows what
+   another charges or has billed. Only a language's own reviewers judge its translations.
 
 ## Other rules
 - Texts are identical if they match after trimming and Unicode composition (NFC). Case, punctuation
@@ -43,10 +48,11 @@ SPEC.md leaves these open. Each has the answer that the service gives today.
 - A manual has one open order for each language. It follows every edit until it's closed, and can't
   be closed while a delivery is waiting for review.
 - Going back to a wording that was delivered restores its line, at no charge.
+- A line that one edit both reprices and keeps or restores has two items in the change order.
 - A change order takes effect at once, with no approval. A delivery for a line that it cancelled is
   refused, and the rest of that batch is taken.
 - An agency is shown the accepted translation that one of its discounts rests on, and its source,
-  even if another agency made it.
+  even if another agency made it. If there are several, it's the one that was ordered first.
 - A disputed invoice bills nothing, and its number can be used again. An approved one's can't.
 - A manual, a batch or an invoice has 1 to 10,000 items, in up to 16 MiB. A passage has up to 5,000
   characters, and its translation 20,000.

@@ -35,6 +35,9 @@ Once it's listening, this takes a manual through a job:
 The red valve was delivered before the edit, so its invoice is approved. The blue one is added at the
 similar rate, and holds the manual up until it's accepted.
 
+To upgrade a database that lacks the migration `add_line_standing`, stop the running build first.
+That upgrade rewrites two tables, and fails if the stored totals, invoices or statuses disagree.
+
 ## Routes
 A *line* is one passage, in one wording, on one order. "Team" is writers and admins, and an agency
 sees only what's its own.
@@ -68,28 +71,62 @@ A list has `items`, and a `next` to pass as `?after=`. A write that's repeated w
 a `code`.
 
 ## What's proved, and what's tested
-**Proved,** of the functions that make each decision, for whatever rows they're given:
-- A passage is a repeat exactly when its wording came earlier, so no wording is new twice.
+**Proved,** of the functions that make each decision, for whatever rows they're given. The proofs
+cover calls that return, and stop at the SQL that loads those rows and saves the decisions.
+- A passage is a repeat exactly when its wording came earlier, so no wording is new twice. The same
+  goes for a line that's priced again after a cancellation.
 - A price is the words times the rate, to the nearest cent, and a closer match never costs more.
-- An edit cancels the undelivered lines whose wording has gone, and no others. It orders each new
-  wording that has no line yet.
-- Closing an order cancels nothing that's accepted or in review.
-- A translation is received only for a line that's undelivered or rejected.
+- A line is priced again at the rates that it was loaded with, and no other line's rates or price
+  make any difference to it.
+- An edit cancels the undelivered lines whose wording has gone, once each, and no others. It keeps
+  exactly the delivered ones whose wording has gone. For each new wording, it either restores the
+  line that's there or orders one, and never both.
+- Closing an order is refused exactly when a delivery is in review. Otherwise it cancels all that's
+  undelivered or rejected, and nothing else.
+- A change order's amount is the sum of its items, which are all for its own order. It's exactly what
+  the added, cancelled and repriced lines move that order's total by, and each order whose total
+  they move gets one.
+- A translation is received exactly when its line is undelivered or rejected.
 - An invoice is approved exactly when each charge is for an accepted, unbilled line, listed once and
-  at its price, and the total is their sum.
-- A passage holds a manual up exactly when it has no accepted line in its exact wording.
+  at its price, and the total is their sum. `payable` is the sum of the charges that pass that test.
+- A passage holds a manual up exactly when it has no accepted line in its exact wording, and the
+  reason that's given is true.
+- A translated manual has every passage, in order, each with the text that was loaded for its key
+  and wording. If statuses agree with verdicts, which the database checks, there's such a manual
+  exactly when nothing holds it up.
+- Each of the four kinds of caller that may write is admitted only with its role, and after taking
+  the lock. An agency's or a reviewer's has its own account's agency or languages.
 
-**Checked by the database on every write:** all but one of a wording's lines in a language are
-repeats or cancelled, a line that's accepted or in review isn't cancelled, only accepted lines are
-billed, and a billed line's price and invoice never change.
+**Checked by the database at each commit,** and not proved of the stored rows. src/database.tests
+tries to break each.
+- At most one of a wording's lines in a language is neither a repeat nor cancelled.
+- A line is accepted, or in review, exactly when one of its translations is. A verdict is final, and
+  is in the name of a reviewer of that language.
+- A line's status only moves forward, or from rejected to delivered again. One that's accepted or in
+  review is never cancelled, and a rejected one only once its order is closed, which is final.
+- An order's total is its first total plus its change orders, and each of those is the sum of its
+  items. Its agency and rates never change, nor does a first total that isn't 0, a change order's
+  amount or an item.
+- Only accepted lines are billed, each by an approved invoice of its own agency. An approved
+  invoice's total is the price of the lines that it billed. An invoice's status and amounts never
+  change, and nor do a billed line's price and invoice.
 
-**Only tested:** the SQL that loads those rows and saves the decisions, counting words, finding
-similar passages, pricing again after a cancellation, that change orders add up, the reason that's
-given for a blocker or a dispute, who may do what, and races and retries. The tests include random
-jobs against a plain model, and a whole job of 10,000 passages on the built program.
+**Only tested:**
+- The SQL that loads rows and saves decisions, including that a line gets its own order's rates.
+  Random jobs compare the server with a plain model after each step. They have two agencies whose
+  rates differ and change, edits, deliveries and invoices of several lines, and translated manuals.
+- That an agency learns nothing of another's rates, prices or billing, since a proof can't see which
+  rows a statement returns. src/privacy.tests plays one job twice, with another agency's rates or
+  invoice changed, and compares every route's replies. The two share a language, discounts and
+  earlier translations, and one's cancellations reprice the other's lines. It doesn't compare
+  timing, and NOTES.md says what ids give away.
+- Signing in, who may read what, counting words, finding similar passages, the reason that's given
+  for a dispute or a refused delivery, the action that a change order's item names, and races and
+  retries. A script takes the built program through a whole job of 10,000 passages.
 
 ## Speed
 Writes take turns, and reads don't wait for their lock. On four cores, with 10,000 passages of 17
-words on average, an order takes 0.5 s. With 30 languages on order, editing one passage takes 0.4 s,
-and rewriting them all takes 24 s. A 12 MB manual takes 6 s to order and 13 s to rewrite, for each
-language. A write that runs out of time (5 minutes, or 30 s for a review or an admin's) is rolled back.
+words on average, an order takes 0.7 s. With 30 languages on order, editing one passage takes 0.5 s,
+and rewriting them all takes 45 s, of which the database's checks are nearly a third. A 12 MB manual
+takes 5 s to order and 12 s to rewrite, for each language. A write that runs out of time (5 minutes,
+or 30 s for a review or an admin's) is rolled back.
