@@ -103,3 +103,24 @@ test "what an agency's discount comes to rest on doesn't show which lines anothe
       == "Oil the red valve"
   })
 }
+
+test "an agency whose job was taken away isn't shown its successor's translations" {
+  with_server(() => {
+    Rivals { team, lingua, verba } = Rivals()
+    job = team.start([
+      "a: Open the red valve.",
+      "b: Open the red valve.",
+      "c: Open the blue valve.",
+    ])
+    _ = lingua.deliver(job.order, [3])
+    team.accept([3])
+    expect lingua.invoice("N1", [(3, 2.00)]).text_at("status") == "approved"
+    expect team.writer.post("/orders/{job.order}/close", "").status() == 200
+
+    _ = verba.deliver(team.order(job.manual, "de", verba).int_at("id"), [4, 5])
+    team.accept([4, 5])
+    lines = lingua.client.get("/orders/{job.order}/lines")
+    expect describe(lines, "items", ["status", "earlier_translation"])
+      == ["cancelled null", "cancelled null", "accepted null"]
+  })
+}
