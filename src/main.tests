@@ -291,6 +291,40 @@ fn Run.compare_order(self, order: ModelOrder) {
     == lines.filter(line => line.is_billed).sum(line => line.price())
 }
 
+// A line may show only work that came before it and earns it a discount. It shows nothing while the
+// text that its discount rests on isn't accepted, or if that was cancelled after it was billed.
+fn Model.may_show_beside(self, at: Int) -> List<Text> {
+  (line, nothing) = (@lines[at], "null null")
+  if line.status == "cancelled" or line.kind == "new" { return [nothing] }
+
+  earning = @lines[..at].filter(other => {
+    other.order.language == line.order.language
+      and other.status != "cancelled"
+      and if line.kind == "repeat" {
+        other.passage.text == line.passage.text
+      } else {
+        are_similar(other.passage.text, line.passage.text)
+      }
+  })
+
+  var allowed = earning.map(basis => {
+    first = earning.first_where(
+      other => other.passage.text == basis.passage.text and other.status == "accepted"
+    ) else return nothing
+    "{texts[first.passage.text]} {first.translation}"
+  })
+
+  if line.is_billed { allowed.push(nothing) }
+  allowed
+}
+
+fn Run.compare_earlier_work(self, order: ModelOrder) {
+  reply = @agencies[order.agency].client.get("/orders/{order.id}/lines")
+  for at, shown in describe(reply, "items", ["earlier_source", "earlier_translation"]) {
+    expect @model.may_show_beside(reply.int_at("items.{at}.id") - 1).has(shown)
+  }
+}
+
 table reason_for(status: Str) -> Str {
   "ordered"   => "awaiting_delivery"
   "delivered" => "awaiting_review"
@@ -322,7 +356,11 @@ fn Run.compare_manual(self, manual: Int, language: Int) {
 }
 
 fn Run.compare(self) {
-  for order in @model.orders { @compare_order(order) }
+  for order in @model.orders {
+    @compare_order(order)
+    @compare_earlier_work(order)
+  }
+
   for manual in 0..2 {
     for language in 0..2 { @compare_manual(manual, language) }
   }
