@@ -52,7 +52,8 @@ SPEC.md leaves these open. Each has the answer that the service gives today.
 - A change order takes effect at once, with no approval. A delivery for a line that it cancelled is
   refused, and the rest of that batch is taken.
 - An agency is shown the accepted translation that one of its discounts rests on, and its source,
-  even if another agency made it. If there are several, it's the one that was ordered first.
+  even if another agency made it. If there are several, it's the one that was ordered first. Work
+  that was ordered after the line is never shown, and a cancelled line shows none.
 - A disputed invoice bills nothing, and its number can be used again. An approved one's can't.
 - A manual, a batch or an invoice has 1 to 10,000 items, in up to 16 MiB. A passage has up to 5,000
   characters, and its translation 20,000.

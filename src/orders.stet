@@ -196,6 +196,7 @@ fn list_lines(
     left join lateral (
       select * from {viewer.accepted_translations()} memory
       where memory.language = line.language and memory.wording_id = line.based_on
+        and memory.line_id < line.id and line.status <> 'cancelled'
       order by memory.line_id limit 1
     ) earlier on true
     """
