@@ -1,5 +1,6 @@
 import keys
-import server/scenarios { anonymous }
+import tasks
+import server/scenarios { anonymous, wait }
 import ./scenes { add_agency, add_reviewer, add_writer, admin, with_server }
 
 with scenarios
@@ -43,5 +44,25 @@ test "an account has just what its role needs" {
     }
 
     expect admin().post("/accounts", `{"name":"a","role":"agency","agency_id":9}`).status() == 404
+  })
+}
+
+test "an admin whose token is being revoked can't get a new one" {
+  with_server(() => {
+    id = admin().post("/accounts", `{"name":"eve","role":"admin"}`).int_at("id")
+    path = "/accounts/{id}/token"
+    eve = scenes.with_token("eve", admin().post(path, "").text_at("token"))
+    scenes.during_slow_write(() => {
+      (revoked, renewed) = tasks.all(
+        () => admin().delete(path),
+        () => {
+          wait(1s)
+          eve.post(path, "")
+        },
+      )
+
+      expect revoked.status() == 204
+      expect renewed.status() == 401
+    })
   })
 }

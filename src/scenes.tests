@@ -2,8 +2,9 @@
 // and clock.
 import json { Json }
 import keys { FakeKeys }
+import tasks
 import server/db { Schema }
-import server/scenarios { Reply, TestClient, as_user }
+import server/scenarios { Reply, TestClient, as_user, wait }
 import server/test_db
 import ./database
 import ./main
@@ -139,4 +140,30 @@ pub fn TestAgency.invoice(self, number: Str, charges: [(Int, Money)]) -> Reply {
   lines = charges.map(((line_id, amount)) => TestCharge { line_id, amount })
   total = lines.sum(charge => charge.amount)
   @client.post("/invoices", json.encode(TestInvoice { number, total, lines }))
+}
+
+// Runs `scene` beside a write that has its turn for the next ten seconds, as a large edit would.
+pub fn during_slow_write(scene: concurrent fn()) {
+  _ = tasks.all(
+    () => keep_manuals_locked(12s),
+    () => {
+      wait(1s)
+      _ = write_manual(admin(), ["a: Slowly."])
+    },
+    () => {
+      wait(2s)
+      scene()
+    },
+  )
+}
+
+fn keep_manuals_locked(time: Duration) {
+  var connection = test_db.of_scene()
+  connection.idle_transaction_timeout = none
+  with db.Pool = db.new_pool(), db.Db = connection {
+    db.transaction_no_retry(tx => {
+      _ = tx.execute_and_count("lock table manual in share mode")
+      wait(time)
+    })
+  }
 }
