@@ -64,6 +64,10 @@ Team is auth.TenantKind { name = "team" }
 fn admit_to_write(edit tx: Tx, by: SignedIn<Text>, roles: [Role]) -> Profile {
   claim if succeeds { Tx.lock returned _ and roles.has(result.role) }
 
+  // A write goes by its account as it is once its turn has come.
+  claim before profile_of(_, _) { Tx.lock returned _ }
+  claim if succeeds { profile_of returned result }
+
   profile = profile_of(edit tx, by)
   if not roles.has(profile.role) { fail error.forbidden() }
 

@@ -49,9 +49,7 @@ test "an account has just what its role needs" {
 
 test "an admin whose token is being revoked can't get a new one" {
   with_server(() => {
-    id = admin().post("/accounts", `{"name":"eve","role":"admin"}`).int_at("id")
-    path = "/accounts/{id}/token"
-    eve = scenes.with_token("eve", admin().post(path, "").text_at("token"))
+    (eve, path) = (scenes.add_admin("eve"), "/accounts/2/token")
     scenes.during_slow_write(() => {
       (revoked, renewed) = tasks.all(
         () => admin().delete(path),
@@ -63,6 +61,30 @@ test "an admin whose token is being revoked can't get a new one" {
 
       expect revoked.status() == 204
       expect renewed.status() == 401
+    })
+  })
+}
+
+test "no write that's waiting for its turn outlasts its token" {
+  (method, role) = (each("DELETE", "POST"), each(Role.all))
+  with_server(() => {
+    leaver = match role {
+      :admin => scenes.add_admin("eve")
+      :writer => add_writer("eve")
+      :reviewer => add_reviewer("eve", "de")
+      :agency => add_agency("eve").client
+    }
+
+    scenes.during_slow_write(() => {
+      (_, statuses) = tasks.all(
+        () => admin().call(method, "/accounts/2/token", ""),
+        () => {
+          wait(1s)
+          scenes.call_at_once(leaver, scenes.write_routes())
+        },
+      )
+
+      expect Set.of(statuses).keys() == [401]
     })
   })
 }

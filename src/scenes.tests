@@ -30,6 +30,10 @@ fn add_account(name: Str, body: Str) -> TestClient {
   with_token(name, admin().post("/accounts/{id}/token", "").text_at("token"))
 }
 
+pub fn add_admin(name: Str) -> TestClient {
+  add_account(name, json.object().text("name", name).text("role", "admin").finish())
+}
+
 pub fn add_writer(name: Str) -> TestClient {
   add_account(name, json.object().text("name", name).text("role", "writer").finish())
 }
@@ -166,4 +170,17 @@ fn keep_manuals_locked(time: Duration) {
       wait(time)
     })
   }
+}
+
+// Each is a method and a path's pattern.
+pub fn write_routes() -> List<(Text, Text)> {
+  scenarios.served_routes().filter(((method, _)) => method != "GET")
+}
+
+// Returns the routes' statuses. Each is sent an empty object, and asked about row 1, in German.
+pub fn call_at_once(client: TestClient, routes: [(Text, Text)]) -> List<Int> {
+  tasks.map(routes, ((method, pattern)) => {
+    path = pattern.replace(":id", "1").replace(":language", "de")
+    client.call(method, path, if method == "GET" { "" } else { `{}` }).status()
+  })
 }
