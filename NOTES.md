@@ -33,6 +33,8 @@ SPEC.md leaves these open. Each has the answer that the service gives today.
    the sum of its items.
 6. An agency sees only its own orders, rates and invoices, and nothing that it's sent shows what
    another charges or has billed. Only a language's own reviewers judge its translations.
+7. Once a token has been revoked or replaced, nothing more is saved with it, even by a request that
+   was already waiting.
 
 ## Other rules
 - Texts are identical if they match after trimming and Unicode composition (NFC). Case, punctuation

@@ -24,34 +24,52 @@ pub Role is Row
 // The first migration adds this account.
 pub const admin_id = 1
 
+// What a request signed in with. The first admin's has no hash, and nor does that account.
+pub type Credential { account_id: Int, token_hash: List<u8>? }
+
+fn Credential.account_name(self) -> Text { "{@account_id}" }
+
 data TokenOwner is Row { id: Int }
 
 // The first admin's token is a setting. Every other is stored, as its hash. Roles have no order of
 // rank, so the library is told none, and each kind of caller below tests the account's own.
-pub fn sign_in(request: http.SignInRequest, admin_token: keys.Key) -> auth.SignIn<Text> {
+pub fn sign_in(request: http.SignInRequest, admin_token: keys.Key) -> auth.SignIn<Credential> {
   proof = auth.verify_key("ADMIN_TOKEN", request.bearer(), admin_token) catch e {
     return auth.key_unavailable(e)
   }
 
   if proof is not none {
-    return auth.by_proof_lookup(proof, _ => :found("{admin_id}", 0))
+    first_admin = Credential { account_id: admin_id, token_hash: none }
+    return auth.by_proof_lookup_with_id(proof, _ => :found(first_admin, 0), Credential.account_name)
   }
 
-  auth.by_hash(request.bearer(), hash => {
-    owner = Accounts.whole().find_by_token<TokenOwner>("token_hash", hash) else return :unknown
-    :found("{owner.id}", 0)
-  })
+  auth.by_hash_with_id(request.bearer(), hash => find_credential(hash), Credential.account_name)
+}
+
+fn find_credential(hash: [u8; 32]) -> auth.LookupResult<Credential> {
+  owner = Accounts.whole().find_by_token<TokenOwner>("token_hash", hash) else return :unknown
+  :found(Credential { account_id: owner.id, token_hash: copy hash[..] }, 0)
 }
 
 // ## Callers
 // A route that only reads takes a Viewer. One that writes takes the caller for its role, and only
 // those reach a table that can be written.
 
-data Profile is Row { id: Int, role: Role, agency_id: Int?, languages: List<Language> }
+data Profile is Row {
+  id: Int,
+  token_hash: List<u8>?,
+  role: Role,
+  agency_id: Int?,
+  languages: List<Language>,
+}
 
-fn profile_of(edit tx: Tx, by: SignedIn<Text>) -> Profile {
-  id = by.id.to_int() else panic("sign_in only returns numbers")
-  row.required(tx.find<Profile>(Accounts.rows(), id))
+// The token may have been revoked or replaced since `sign_in` looked it up.
+fn profile_of(edit tx: Tx, by: SignedIn<Credential>) -> Profile {
+  claim if succeeds { result.token_hash == by.id.token_hash }
+
+  profile = row.required(tx.find<Profile>(Accounts.rows(), by.id.account_id))
+  if profile.token_hash != by.id.token_hash { fail error.new(401, code: "token_revoked") }
+  profile
 }
 
 // The service has one documentation team, and this is only for its lock.
@@ -61,27 +79,26 @@ Team is auth.TenantKind { name = "team" }
 // Every write holds one lock until it commits, across all copies of the server, so what it has read
 // stays true. Prices depend on all the orders in a language, and one edit reaches every language,
 // so finer locks would gain little, and a serializable edit could be run again and again.
-fn admit_to_write(edit tx: Tx, by: SignedIn<Text>, roles: [Role]) -> Profile {
+fn admit_to_write(edit tx: Tx, by: SignedIn<Credential>, roles: [Role]) -> Profile {
   claim if succeeds { Tx.lock returned _ and roles.has(result.role) }
 
   // A write goes by its account as it is once its turn has come.
   claim before profile_of(_, _) { Tx.lock returned _ }
   claim if succeeds { profile_of returned result }
 
-  profile = profile_of(edit tx, by)
-  if not roles.has(profile.role) { fail error.forbidden() }
-
   // A caller is also admitted ahead of a large body, in a snapshot, where `for update` would fail.
   tx.lock(owned.any_tenant<Team>("team"))
+  profile = profile_of(edit tx, by)
+  if not roles.has(profile.role) { fail error.forbidden() }
   profile
 }
 
 pub check Viewer { profile: Profile }
 
-pub Viewer is verbs.Caller<Text> {
+pub Viewer is verbs.Caller<Credential> {
   checks = ["account"]
 
-  fn admit(take by: SignedIn<Text>, _: (), edit tx: Tx) -> Viewer {
+  fn admit(take by: SignedIn<Credential>, _: (), edit tx: Tx) -> Viewer {
     Viewer { profile: profile_of(edit tx, by) }
   }
 }
@@ -92,10 +109,10 @@ fn Viewer.must_be(self, roles: [Role]) {
 
 pub check Admin {}
 
-pub Admin is verbs.Caller<Text> {
+pub Admin is verbs.Caller<Credential> {
   checks = ["admin"]
 
-  fn admit(take by: SignedIn<Text>, _: (), edit tx: Tx) -> Admin {
+  fn admit(take by: SignedIn<Credential>, _: (), edit tx: Tx) -> Admin {
     claim if succeeds {
       any admit_to_write(_, _, _) returned own { own.role is :admin }
     }
@@ -108,10 +125,10 @@ pub Admin is verbs.Caller<Text> {
 // An admin may do all that a writer does.
 pub check Writer {}
 
-pub Writer is verbs.Caller<Text> {
+pub Writer is verbs.Caller<Credential> {
   checks = ["admin or writer"]
 
-  fn admit(take by: SignedIn<Text>, _: (), edit tx: Tx) -> Writer {
+  fn admit(take by: SignedIn<Credential>, _: (), edit tx: Tx) -> Writer {
     claim if succeeds {
       any admit_to_write(_, _, _) returned own { own.role is :admin | :writer }
     }
@@ -124,10 +141,10 @@ pub Writer is verbs.Caller<Text> {
 // Someone who works for an agency.
 pub check Agent { pub agency_id: Int }
 
-pub Agent is verbs.Caller<Text> {
+pub Agent is verbs.Caller<Credential> {
   checks = ["agency"]
 
-  fn admit(take by: SignedIn<Text>, _: (), edit tx: Tx) -> Agent {
+  fn admit(take by: SignedIn<Credential>, _: (), edit tx: Tx) -> Agent {
     claim if succeeds {
       any admit_to_write(_, _, _) returned own {
         own.role is :agency and own.agency_id == result.agency_id
@@ -141,10 +158,10 @@ pub Agent is verbs.Caller<Text> {
 
 pub check Reviewer { pub id: Int, languages: List<Language> }
 
-pub Reviewer is verbs.Caller<Text> {
+pub Reviewer is verbs.Caller<Credential> {
   checks = ["reviewer"]
 
-  fn admit(take by: SignedIn<Text>, _: (), edit tx: Tx) -> Reviewer {
+  fn admit(take by: SignedIn<Credential>, _: (), edit tx: Tx) -> Reviewer {
     claim if succeeds {
       any admit_to_write(_, _, _) returned own {
         own.role is :reviewer and own.id == result.id and own.languages == result.languages

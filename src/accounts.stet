@@ -11,7 +11,7 @@ import server/verbs { Verbs }
 import ./access { Admin, Role, Viewer }
 import ./language { Language }
 
-pub fn add_routes(edit router: http.Router<Text>) {
+pub fn add_routes(edit router: http.Router<access.Credential>) {
   router.query("GET /accounts", list_accounts)
   router.change("POST /accounts", add_account)
 

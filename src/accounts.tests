@@ -75,12 +75,13 @@ test "no write that's waiting for its turn outlasts its token" {
       :agency => add_agency("eve").client
     }
 
+    allowed = scenes.write_routes().filter(route => scenes.call_at_once(leaver, [route]) != [403])
     scenes.during_slow_write(() => {
       (_, statuses) = tasks.all(
         () => admin().call(method, "/accounts/2/token", ""),
         () => {
           wait(1s)
-          scenes.call_at_once(leaver, scenes.write_routes())
+          scenes.call_at_once(leaver, allowed)
         },
       )
 

@@ -11,7 +11,7 @@ import ./access { Admin, Agencies, Viewer }
 import ./language { Language }
 import ./rates { Rates }
 
-pub fn add_routes(edit router: http.Router<Text>) {
+pub fn add_routes(edit router: http.Router<access.Credential>) {
   router.query("GET /agencies", list_agencies)
   router.change("POST /agencies", add_agency)
   router.query("GET /agencies/:id/rates", list_rates)

@@ -16,7 +16,7 @@ import ./rates { Money }
 import ./repricing { Repriced }
 import ./source_edit { Edit }
 
-pub fn add_routes(edit router: http.Router<Text>) {
+pub fn add_routes(edit router: http.Router<access.Credential>) {
   router.query("GET /orders/:id/change-orders", list_change_orders)
   router.query("GET /change-orders/:id", show_change_order)
 }

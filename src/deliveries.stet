@@ -11,7 +11,7 @@ import ./access { Agent }
 import ./line { Line, Status }
 import ./pricing { Terms }
 
-pub fn add_routes(edit router: http.Router<Text>) {
+pub fn add_routes(edit router: http.Router<access.Credential>) {
   router.change("POST /orders/:id/deliveries", deliver)
 }
 

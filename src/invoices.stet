@@ -14,7 +14,7 @@ import ./billing { Charge, Finding }
 import ./line { Line }
 import ./rates { Money }
 
-pub fn add_routes(edit router: http.Router<Text>) {
+pub fn add_routes(edit router: http.Router<access.Credential>) {
   router.change("POST /invoices", submit)
   router.query("GET /invoices", list_invoices)
   router.query("GET /invoices/:id", show_invoice)

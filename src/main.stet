@@ -23,7 +23,7 @@ import ./manuals
 // For the routes that take, price or send a whole manual. Only accounts can call them.
 const whole_manual = http.Options { max_body: 16 << 20, memory: 1 << 30, cpu: 60s, time_limit: 5m }
 
-fn add_routes(edit router: http.Router<Text>) {
+fn add_routes(edit router: http.Router<access.Credential>) {
   accounts.add_routes(edit router)
   agencies.add_routes(edit router)
   reviews.add_routes(edit router)

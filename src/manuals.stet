@@ -15,7 +15,7 @@ import ./line { Source }
 import ./source_edit { Edit }
 import ./wording { Wording }
 
-pub fn add_routes(edit router: http.Router<Text>) {
+pub fn add_routes(edit router: http.Router<access.Credential>) {
   router.query("GET /manuals", list_manuals)
   router.query("GET /manuals/:id", show_manual)
   router.change("POST /manuals", add_manual)

@@ -17,7 +17,7 @@ import ./pricing { Library, Terms }
 import ./rates { Match, Money, Rates }
 import ./source_edit { Edit }
 
-pub fn add_routes(edit router: http.Router<Text>) {
+pub fn add_routes(edit router: http.Router<access.Credential>) {
   router.change("POST /orders", place_order)
   router.change("POST /orders/:id/close", close_order)
   router.query("GET /orders", list_orders)

@@ -9,7 +9,7 @@ import server/verbs { Verbs }
 import ./access { Reviewer, Viewer }
 import ./language { Language }
 
-pub fn add_routes(edit router: http.Router<Text>) {
+pub fn add_routes(edit router: http.Router<access.Credential>) {
   router.query("GET /translations/pending", list_pending)
   router.change("POST /translations/:id/review", review)
 }

@@ -11,7 +11,7 @@ import ./line { Line, Source }
 import ./manuals { Manual }
 import ./readiness { Blocker, Reason, TranslatedPassage }
 
-pub fn add_routes(edit router: http.Router<Text>) {
+pub fn add_routes(edit router: http.Router<access.Credential>) {
   router.query("GET /manuals/:id/readiness", show_languages)
   router.query("GET /manuals/:id/readiness/:language", show_blockers)
   router.query("GET /manuals/:id/translations/:language", show_translation)
