@@ -1,6 +1,7 @@
 import keys
+import tasks
 import server/access_test { Customer }
-import server/scenarios
+import server/scenarios { wait }
 import ./scenes { Team, admin, with_server }
 
 with scenarios
@@ -50,4 +51,21 @@ fn set_up_agency(name: Str) -> Customer {
 test "each route keeps agencies apart, and each role to its own writes" {
   set_time_limit(5m)
   access_test.run(with_server, set_up_agency)
+}
+
+test "a manual's readiness can be read while an agency's invoices wait for a slow write" {
+  with_server(() => {
+    team = Team()
+    job = team.start(["a: Wait."])
+    scenes.during_slow_write(() => {
+      _ = tasks.all(
+        () => tasks.map_index(20, at => team.lingua.invoice("N{at}", [(1, 1.00)])),
+        () => {
+          wait(2s)
+          report = team.writer.with_timeout(2s).get("/manuals/{job.manual}/readiness")
+          expect report.end is :status(200)
+        },
+      )
+    })
+  })
 }
