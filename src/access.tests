@@ -69,3 +69,27 @@ test "a manual's readiness can be read while an agency's invoices wait for a slo
     })
   })
 }
+
+test "no read waits for writes, whichever route they pile up on" {
+  with_server(() => {
+    team = Team()
+    callers = [admin(), team.lingua.client, team.reviewer]
+    reads = scenarios.served_routes().filter(((method, _)) => method == "GET")
+    _ = team.start(["a: Wait."])
+    for route in scenes.write_routes() {
+      usual = scenes.call_at_once(team.writer, reads)
+      pile = List.filled(20, route)
+      scenes.during_slow_write(() => {
+        _ = tasks.all(
+          () => tasks.map(callers, caller => scenes.call_at_once(caller, pile)),
+          () => {
+            wait(2s)
+            began = Clock.monotonic()
+            expect scenes.call_at_once(team.writer, reads) == usual
+            expect Clock.monotonic() - began < 2s
+          },
+        )
+      })
+    }
+  })
+}
