@@ -126,7 +126,10 @@ tries to break each.
   retries. A script takes the built program through a whole job of 10,000 passages.
 
 ## Speed
-Writes take turns, and reads don't wait for their lock. On four cores, with 10,000 passages of 17
+Writes take turns, and reads don't wait for them, however many are waiting. Each account gets its
+share of the turns.
+
+On four cores, with 10,000 passages of 17
 words on average, an order takes 0.7 s. With 30 languages on order, editing one passage takes 0.5 s,
 and rewriting them all takes 45 s, of which the database's checks are nearly a third. A 12 MB manual
 takes 5 s to order and 12 s to rewrite, for each language. A write that runs out of time (5 minutes,

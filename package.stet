@@ -8,3 +8,6 @@ limits src/main.stet
   // One file says which rows a statement can reach. Plain SQL can reach any (stet doc POSTGRES).
   only src/access may use server/tables
   nobody may use db.unchecked
+
+  // Use `turns.change`, or waiting writes take the connections that reads need.
+  nobody may use verbs.Verbs.change

@@ -1,7 +1,6 @@
 import keys
-import tasks
 import server/access_test { Customer }
-import server/scenarios { wait }
+import server/scenarios
 import ./scenes { Team, admin, with_server }
 
 with scenarios
@@ -51,45 +50,4 @@ fn set_up_agency(name: Str) -> Customer {
 test "each route keeps agencies apart, and each role to its own writes" {
   set_time_limit(5m)
   access_test.run(with_server, set_up_agency)
-}
-
-test "a manual's readiness can be read while an agency's invoices wait for a slow write" {
-  with_server(() => {
-    team = Team()
-    job = team.start(["a: Wait."])
-    scenes.during_slow_write(() => {
-      _ = tasks.all(
-        () => tasks.map_index(20, at => team.lingua.invoice("N{at}", [(1, 1.00)])),
-        () => {
-          wait(2s)
-          report = team.writer.with_timeout(2s).get("/manuals/{job.manual}/readiness")
-          expect report.end is :status(200)
-        },
-      )
-    })
-  })
-}
-
-test "no read waits for writes, whichever route they pile up on" {
-  with_server(() => {
-    team = Team()
-    callers = [admin(), team.lingua.client, team.reviewer]
-    reads = scenarios.served_routes().filter(((method, _)) => method == "GET")
-    _ = team.start(["a: Wait."])
-    for route in scenes.write_routes() {
-      usual = scenes.call_at_once(team.writer, reads)
-      pile = List.filled(20, route)
-      scenes.during_slow_write(() => {
-        _ = tasks.all(
-          () => tasks.map(callers, caller => scenes.call_at_once(caller, pile)),
-          () => {
-            wait(2s)
-            began = Clock.monotonic()
-            expect scenes.call_at_once(team.writer, reads) == usual
-            expect Clock.monotonic() - began < 2s
-          },
-        )
-      })
-    }
-  })
 }

@@ -10,14 +10,15 @@ import server/row
 import server/verbs { Verbs }
 import ./access { Admin, Role, Viewer }
 import ./language { Language }
+import ./turns
 
 pub fn add_routes(edit router: http.Router<access.Credential>) {
   router.query("GET /accounts", list_accounts)
-  router.change("POST /accounts", add_account)
+  turns.change(edit router, "POST /accounts", add_account)
 
   // A token is never stored, so a retry can't be sent the same one. It gets a new one.
-  router.change("POST /accounts/:id/token", replace_token, key: :ignored)
-  router.change("DELETE /accounts/:id/token", revoke_token, key: :ignored)
+  turns.change(edit router, "POST /accounts/:id/token", replace_token, key: :ignored)
+  turns.change(edit router, "DELETE /accounts/:id/token", revoke_token, key: :ignored)
 }
 
 data Account is Json, Row {

@@ -10,12 +10,13 @@ import server/verbs { Verbs }
 import ./access { Admin, Agencies, Viewer }
 import ./language { Language }
 import ./rates { Rates }
+import ./turns
 
 pub fn add_routes(edit router: http.Router<access.Credential>) {
   router.query("GET /agencies", list_agencies)
-  router.change("POST /agencies", add_agency)
+  turns.change(edit router, "POST /agencies", add_agency)
   router.query("GET /agencies/:id/rates", list_rates)
-  router.change("PUT /agencies/:id/rates/:language", set_rates)
+  turns.change(edit router, "PUT /agencies/:id/rates/:language", set_rates)
 }
 
 type Name = Text where 1 <= it.char_count() <= 100

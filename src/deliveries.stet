@@ -6,13 +6,13 @@ import unicode
 import server/db { Tx }
 import server/http { Created }
 import server/row
-import server/verbs { Verbs }
 import ./access { Agent }
 import ./line { Line, Status }
 import ./pricing { Terms }
+import ./turns
 
 pub fn add_routes(edit router: http.Router<access.Credential>) {
-  router.change("POST /orders/:id/deliveries", deliver)
+  turns.change(edit router, "POST /orders/:id/deliveries", deliver)
 }
 
 type Outcome = received | not_ordered | cancelled | in_review | already_accepted

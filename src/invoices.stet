@@ -13,9 +13,10 @@ import ./access { Agent, Invoices, Viewer }
 import ./billing { Charge, Finding }
 import ./line { Line }
 import ./rates { Money }
+import ./turns
 
 pub fn add_routes(edit router: http.Router<access.Credential>) {
-  router.change("POST /invoices", submit)
+  turns.change(edit router, "POST /invoices", submit)
   router.query("GET /invoices", list_invoices)
   router.query("GET /invoices/:id", show_invoice)
 }

@@ -8,6 +8,8 @@ import system
 import server/config
 import server/db { Db, Tx }
 import server/http
+import server/kept_replies
+import server/slots
 import ./access
 import ./accounts
 import ./agencies
@@ -36,6 +38,7 @@ fn add_routes(edit router: http.Router<access.Credential>) {
     shipping.add_routes(edit group)
   })
 
+  kept_replies.delete_when_expired(edit router)
   router.health("/healthz", () => true)
 }
 
@@ -64,16 +67,18 @@ pub fn main() {
   // Up to four cores serve requests. They share what's created above, and the database's
   // connections. Each has its own copy of anything that's created inside this call
   // (`stet doc SERVICE.cores`).
-  cores.each(config.core_count(port), _ => {
-    with Db = opened {
-      http.serve(
-        host,
-        port,
-        http_config,
-        request => access.sign_in(request, admin_token),
-        http.json_errors,
-        add_routes,
-      )
-    }
-  })
+  with slots.Slots = slots.SlotTable.new() {
+    cores.each(config.core_count(port), _ => {
+      with Db = opened {
+        http.serve(
+          host,
+          port,
+          http_config,
+          request => access.sign_in(request, admin_token),
+          http.json_errors,
+          add_routes,
+        )
+      }
+    })
+  }
 }

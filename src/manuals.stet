@@ -14,12 +14,13 @@ import ./change_orders { Issued }
 import ./line { Source }
 import ./source_edit { Edit }
 import ./wording { Wording }
+import ./turns
 
 pub fn add_routes(edit router: http.Router<access.Credential>) {
   router.query("GET /manuals", list_manuals)
   router.query("GET /manuals/:id", show_manual)
-  router.change("POST /manuals", add_manual)
-  router.change("PUT /manuals/:id/passages", revise)
+  turns.change(edit router, "POST /manuals", add_manual)
+  turns.change(edit router, "PUT /manuals/:id/passages", revise)
 }
 
 pub data Manual is Json, Row { id: Id<Manuals>, title: Text, revision: Int }

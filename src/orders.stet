@@ -16,10 +16,11 @@ import ./manuals { Manual }
 import ./pricing { Library, Terms }
 import ./rates { Match, Money, Rates }
 import ./source_edit { Edit }
+import ./turns
 
 pub fn add_routes(edit router: http.Router<access.Credential>) {
-  router.change("POST /orders", place_order)
-  router.change("POST /orders/:id/close", close_order)
+  turns.change(edit router, "POST /orders", place_order)
+  turns.change(edit router, "POST /orders/:id/close", close_order)
   router.query("GET /orders", list_orders)
   router.query("GET /orders/:id", show_order)
   router.query("GET /orders/:id/lines", list_lines)

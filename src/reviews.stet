@@ -8,10 +8,11 @@ import server/owned
 import server/verbs { Verbs }
 import ./access { Reviewer, Viewer }
 import ./language { Language }
+import ./turns
 
 pub fn add_routes(edit router: http.Router<access.Credential>) {
   router.query("GET /translations/pending", list_pending)
-  router.change("POST /translations/:id/review", review)
+  turns.change(edit router, "POST /translations/:id/review", review)
 }
 
 data Pending is Json, Row {
