@@ -124,6 +124,22 @@ def run_job():
     assert all_pages(agency, "/orders")[-1]["total"] == 0
 
 
+def order_passages(count, length, distinct_words):
+    """Orders passages that have most of their words in common, though no two are similar."""
+    words, cum_weights = vocabulary[:distinct_words], weights[:distinct_words]
+    texts = [" ".join(rng.choices(words, cum_weights=cum_weights, k=length)) for _ in range(count)]
+    passages = [{"key": f"p{n}", "text": text} for n, text in enumerate(texts)]
+    manual = call(ADMIN, "POST", "/manuals", {"title": "Lathe", "passages": passages})["id"]
+    call(ADMIN, "PUT", "/agencies/1/rates/fr", {"new": 1, "similar": 0, "repeat": 0})
+    order = call(ADMIN, "POST", "/orders", {"manual_id": manual, "language": "fr", "agency_id": 1})
+    assert order["total"] == count * length
+
+
+def order_long_passages():
+    # Simplified Technical English has about 900 words.
+    order_passages(count=2_000, length=700, distinct_words=900)
+
+
 def wait_until_up():
     for _ in range(300):
         try:
@@ -139,6 +155,7 @@ server = subprocess.Popen(
 try:
     wait_until_up()
     run_job()
+    order_long_passages()
 finally:
     server.terminate()
     server.wait()
