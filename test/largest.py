@@ -124,9 +124,9 @@ def run_job():
     assert all_pages(agency, "/orders")[-1]["total"] == 0
 
 
-def order_passages(count, length, distinct_words):
+def order_passages(count, length, cum_weights):
     """Orders passages that have most of their words in common, though no two are similar."""
-    words, cum_weights = vocabulary[:distinct_words], weights[:distinct_words]
+    words = vocabulary[: len(cum_weights)]
     texts = [" ".join(rng.choices(words, cum_weights=cum_weights, k=length)) for _ in range(count)]
     passages = [{"key": f"p{n}", "text": text} for n, text in enumerate(texts)]
     manual = call(ADMIN, "POST", "/manuals", {"title": "Lathe", "passages": passages})["id"]
@@ -136,8 +136,11 @@ def order_passages(count, length, distinct_words):
 
 
 def order_long_passages():
-    # Simplified Technical English has about 900 words.
-    order_passages(count=2_000, length=700, distinct_words=900)
+    # A table's numbers are all about as common. Simplified Technical English has some 900 words.
+    numbers, plain_prose = range(1, 101), weights[:900]
+    for cum_weights in [numbers, plain_prose, weights]:
+        for length in [60, 300, 700]:
+            order_passages(2_000, length, cum_weights)
 
 
 def wait_until_up():
