@@ -20,7 +20,7 @@ fn pairs_in(words: [WordId]) -> List<Pair> {
 
 type Entry { id: Int, words: List<WordId> }
 
-// The places where a pair occurs are a linked list, since most pairs would waste a List.
+// The texts that have a pair are a linked list, since most pairs would waste a List.
 type Chain { size: Int = 0, last: Int? = none }
 type Occurrence { entry: Int, previous: Int? }
 
@@ -39,6 +39,7 @@ pub fn Index.add(edit self, id: Int, text: Str) {
 
   for pair in pairs_in(words) {
     edit chain = @chains.get_or_insert(pair, Chain {})
+    if chain.last is some(last) and @occurrences[last].entry == @entries.size { continue }
     @occurrences.push(Occurrence { entry: @entries.size, previous: chain.last })
     chain = Chain { size: chain.size + 1, last: @occurrences.size - 1 }
   }
@@ -52,18 +53,26 @@ pub fn Index.find_similar(self, text: Str) -> Int? {
   word_set = Set.of(words)
 
   // An edit breaks at most two pairs, so a similar text lacks at most words.size / 2 of these, and
-  // has one of any more than that. The rarest leave the fewest texts to compare.
-  var chains = pairs_in(words).map(pair => @chains.get(pair) else Chain {}), tried = Set<Int>()
+  // has `needed` of any that many more. The rarest leave the fewest texts to compare. Long texts
+  // share a few pairs by chance and are slow to compare, so they need more.
+  needed = words.size / 8 + 1
+  var chains = pairs_in(words).map(pair => @chains.get(pair) else Chain {})
   chains.sort_by_int(chain => chain.size)
-  for chain in chains.first_items(words.size / 2 + 1) {
-    var next = chain.last
-    while next is some(at) {
-      Occurrence { entry, previous } = @occurrences[at]
-      next = previous
-      if tried.has(entry) { continue }
-      tried.add(entry)
-      if is_similar(words, word_set, @entries[entry].words) { return @entries[entry].id }
+
+  // The chains are followed side by side, so that if many texts are similar, one is soon found.
+  var places = chains.first_items(words.size / 2 + needed).filter_map(chain => chain.last)
+  var shared_pairs = Map<Int, Int>()
+  while not places.is_empty() {
+    for at in places {
+      entry = @occurrences[at].entry
+      edit count = shared_pairs.get_or_insert(entry, 0)
+      count += 1
+      if count == needed and is_similar(words, word_set, @entries[entry].words) {
+        return @entries[entry].id
+      }
     }
+
+    places = places.filter_map(at => @occurrences[at].previous)
   }
 
   none

@@ -80,3 +80,17 @@ test "the index misses no similar text, wherever the edits fall" {
     }
   }
 }
+
+// Edits that don't touch break the most pairs, which leaves the index the least to go on.
+test "a long text is found when just a quarter of its words are replaced" (seed: Int) {
+  var rng = random.new(seed)
+  (size, distinct_words) = (rng.below(120) + 4, rng.below(200) + 1)
+  earlier = List.filled_by(size, _ => "w{rng.below(distinct_words)}")
+  var later = copy earlier
+  for edits in 0..size / 4 { later[edits * 4 + rng.below(3)] = "other" }
+  expect are_similar(earlier.join(" "), later.join(" "))
+  expect are_similar(later.join(" "), earlier.join(" "))
+
+  later[3] = "other"
+  expect not are_similar(earlier.join(" "), later.join(" "))
+}
