@@ -3,38 +3,13 @@
 
 PASSAGES, WORDS (a passage's most) and LANGUAGES change its size, for timing by hand.
 """
-import itertools
-import json
 import os
-import random
-import subprocess
-import time
-import urllib.error
-import urllib.request
-from decimal import Decimal
+
+from service import ADMIN, call, rng, vocabulary, weights, with_server
 
 PASSAGES = int(os.environ.get("PASSAGES", 10_000))
 WORDS = int(os.environ.get("WORDS", 30))
 LANGUAGES = [f"de-{n}" for n in range(int(os.environ.get("LANGUAGES", 2)))]
-ADMIN = "a token for this test alone"
-
-rng = random.Random(1)
-vocabulary = [f"w{n}" for n in range(5_000)]
-weights = list(itertools.accumulate(1 / (n + 1) for n in range(len(vocabulary))))
-
-
-def call(token, method, path, body=None):
-    data = None if body is None else json.dumps(body, default=float).encode()
-    headers = {"authorization": f"Bearer {token}", "content-type": "application/json"}
-    request = urllib.request.Request(os.environ["URL"] + path, data, headers, method=method)
-    started = time.time()
-    try:
-        reply = urllib.request.urlopen(request, timeout=300).read()
-    except urllib.error.HTTPError as error:
-        raise SystemExit(f"{method} {path}: {error.code} {error.read()[:500]}")
-    if time.time() - started > 0.1:
-        print(f"{time.time() - started:6.2f} s  {method} {path}", flush=True)
-    return json.loads(reply, parse_float=Decimal) if reply else None
 
 
 def all_pages(token, path):
@@ -124,41 +99,4 @@ def run_job():
     assert all_pages(agency, "/orders")[-1]["total"] == 0
 
 
-def order_passages(count, length, cum_weights):
-    """Orders passages that have most of their words in common, though no two are similar."""
-    words = vocabulary[: len(cum_weights)]
-    texts = [" ".join(rng.choices(words, cum_weights=cum_weights, k=length)) for _ in range(count)]
-    passages = [{"key": f"p{n}", "text": text} for n, text in enumerate(texts)]
-    manual = call(ADMIN, "POST", "/manuals", {"title": "Lathe", "passages": passages})["id"]
-    call(ADMIN, "PUT", "/agencies/1/rates/fr", {"new": 1, "similar": 0, "repeat": 0})
-    order = call(ADMIN, "POST", "/orders", {"manual_id": manual, "language": "fr", "agency_id": 1})
-    assert order["total"] == count * length
-
-
-def order_long_passages():
-    # A table's numbers are all about as common. Simplified Technical English has some 900 words.
-    numbers, plain_prose = range(1, 101), weights[:900]
-    for cum_weights in [numbers, plain_prose, weights]:
-        for length in [60, 300, 700]:
-            order_passages(2_000, length, cum_weights)
-
-
-def wait_until_up():
-    for _ in range(300):
-        try:
-            return urllib.request.urlopen(os.environ["URL"] + "/healthz", timeout=5)
-        except OSError:
-            time.sleep(0.1)
-    raise SystemExit("the server didn't start")
-
-
-server = subprocess.Popen(
-    [os.environ["PROGRAM"]], env={**os.environ, "ADMIN_TOKEN": ADMIN}, stderr=open("server.log", "w")
-)
-try:
-    wait_until_up()
-    run_job()
-    order_long_passages()
-finally:
-    server.terminate()
-    server.wait()
+with_server(run_job)

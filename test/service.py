@@ -1,0 +1,50 @@
+"""What the scripts share: starting the built program, calling it, and words to write with."""
+import itertools
+import json
+import os
+import random
+import subprocess
+import time
+import urllib.error
+import urllib.request
+from decimal import Decimal
+
+ADMIN = "a token for this test alone"
+
+rng = random.Random(1)
+vocabulary = [f"w{n}" for n in range(5_000)]
+weights = list(itertools.accumulate(1 / (n + 1) for n in range(len(vocabulary))))
+
+
+def call(token, method, path, body=None):
+    data = None if body is None else json.dumps(body, default=float).encode()
+    headers = {"authorization": f"Bearer {token}", "content-type": "application/json"}
+    request = urllib.request.Request(os.environ["URL"] + path, data, headers, method=method)
+    started = time.time()
+    try:
+        reply = urllib.request.urlopen(request, timeout=300).read()
+    except urllib.error.HTTPError as error:
+        raise SystemExit(f"{method} {path}: {error.code} {error.read()[:500]}")
+    if time.time() - started > 0.1:
+        print(f"{time.time() - started:6.2f} s  {method} {path}", flush=True)
+    return json.loads(reply, parse_float=Decimal) if reply else None
+
+
+def wait_until_up():
+    for _ in range(300):
+        try:
+            return urllib.request.urlopen(os.environ["URL"] + "/healthz", timeout=5)
+        except OSError:
+            time.sleep(0.1)
+    raise SystemExit("the server didn't start")
+
+
+def with_server(job):
+    env = {**os.environ, "ADMIN_TOKEN": ADMIN}
+    server = subprocess.Popen([os.environ["PROGRAM"]], env=env, stderr=open("server.log", "w"))
+    try:
+        wait_until_up()
+        job()
+    finally:
+        server.terminate()
+        server.wait()
