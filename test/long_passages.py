@@ -1,6 +1,6 @@
 #!/usr/bin/env python3
 """Orders manuals that are slow to search for similar passages, on the built program."""
-from service import ADMIN, call, rng, vocabulary, weights, with_server
+from service import ADMIN, call, rng, stay_healthy_during, vocabulary, weights, with_server
 
 
 def order_passages(count, length, cum_weights):
@@ -24,4 +24,4 @@ def order_long_passages():
             order_passages(2_000, length, cum_weights)
 
 
-with_server(order_long_passages)
+with_server(lambda: stay_healthy_during(order_long_passages))

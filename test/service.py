@@ -4,6 +4,7 @@ import json
 import os
 import random
 import subprocess
+import threading
 import time
 import urllib.error
 import urllib.request
@@ -37,6 +38,23 @@ def wait_until_up():
         except OSError:
             time.sleep(0.1)
     raise SystemExit("the server didn't start")
+
+
+def watch_health(done, failures):
+    while not done.wait(0.25):
+        try:
+            urllib.request.urlopen(os.environ["URL"] + "/healthz", timeout=60)
+        except OSError as error:
+            failures.append(error)
+
+
+def stay_healthy_during(job):
+    """The server says that it's down if a request keeps one of its cores for over a second."""
+    done, failures = threading.Event(), []
+    threading.Thread(target=watch_health, args=(done, failures), daemon=True).start()
+    job()
+    done.set()
+    assert not failures, f"/healthz failed {len(failures)} times: {failures[0]}"
 
 
 def with_server(job):
