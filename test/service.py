@@ -62,7 +62,7 @@ def with_server(job):
     server = subprocess.Popen([os.environ["PROGRAM"]], env=env, stderr=open("server.log", "w"))
     try:
         wait_until_up()
-        job()
+        stay_healthy_during(job)
     finally:
         server.terminate()
         server.wait()
