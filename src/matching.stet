@@ -9,19 +9,27 @@ pub data Entry { wording_id: Int, text: Str, needs_price: Bool }
 // `based_on` is the earlier wording that makes this one cheaper.
 pub data Comparison { kind: Match, based_on: Int? }
 
-// Compares each entry that needs a price with the entries before it.
-pub fn compare_in_order(entries: [Entry]) -> List<Comparison?> {
-  claim result.size == entries.size
-  claim every at in 0..entries.size { (result[at] is not none) == entries[at].needs_price }
-  claim every at in 0..entries.size {
-    if result[at] is some(found) { (found.kind is :repeat) == has_come_before(entries, at) }
+// Compares each entry that needs a price with the entries before it. It calls `pause` for each,
+// and fails only if that does.
+pub fn compare_in_order<E>(entries: [Entry], pause: fn() fails E) -> List<Comparison?> {
+  claim if succeeds { result.size == entries.size }
+  claim if succeeds {
+    every at in 0..entries.size { (result[at] is not none) == entries[at].needs_price }
+  }
+
+  claim if succeeds {
+    every at in 0..entries.size {
+      if result[at] is some(found) { (found.kind is :repeat) == has_come_before(entries, at) }
+    }
   }
 
   // No text is charged at the full rate twice.
-  claim every later in 0..entries.size {
-    every earlier in 0..later {
-      if result[later] is some(found) and found.kind is :new {
-        entries[earlier].wording_id != entries[later].wording_id
+  claim if succeeds {
+    every later in 0..entries.size {
+      every earlier in 0..later {
+        if result[later] is some(found) and found.kind is :new {
+          entries[earlier].wording_id != entries[later].wording_id
+        }
       }
     }
   }
@@ -37,6 +45,7 @@ pub fn compare_in_order(entries: [Entry]) -> List<Comparison?> {
       if comparisons[at] is some(found) { (found.kind is :repeat) == has_come_before(entries, at) }
     }
 
+    pause()
     is_repeat = seen.has(entry.wording_id)
     comparisons.push(if entry.needs_price { compare(entry, is_repeat, index) } else { none })
     if not is_repeat {
@@ -62,13 +71,16 @@ fn compare(entry: Entry, is_repeat: Bool, earlier: similarity.Index) -> Comparis
 }
 
 test "a passage is compared with earlier orders, and with those before it in its own" {
-  expect compare_in_order([
-    Entry { wording_id: 1, text: "Open the red valve.", needs_price: false },
-    Entry { wording_id: 2, text: "Open the blue valve.", needs_price: true },
-    Entry { wording_id: 3, text: "Wait.", needs_price: true },
-    Entry { wording_id: 3, text: "Wait.", needs_price: true },
-    Entry { wording_id: 1, text: "Open the red valve.", needs_price: true },
-  ])
+  expect compare_in_order(
+    [
+      Entry { wording_id: 1, text: "Open the red valve.", needs_price: false },
+      Entry { wording_id: 2, text: "Open the blue valve.", needs_price: true },
+      Entry { wording_id: 3, text: "Wait.", needs_price: true },
+      Entry { wording_id: 3, text: "Wait.", needs_price: true },
+      Entry { wording_id: 1, text: "Open the red valve.", needs_price: true },
+    ],
+    () => {},
+  )
     == [
       none,
       Comparison { kind: :similar, based_on: 1 },

@@ -6,6 +6,7 @@ import ./access { Writer }
 import ./language { Language }
 import ./line { Line, Source }
 import ./matching { Entry }
+import ./pacer { Pacer }
 import ./rates { Match, Money, Rates, WordCount }
 import ./repricing { Discounted, Remaining, Repriced }
 import ./similarity
@@ -28,8 +29,12 @@ pub fn Library.around(writer: Writer, edit tx: Tx, wording_ids: [Int]) -> Librar
   var library = Library { wordings: Map.of(wanted, each => (each.id, each)) }
   if wanted.is_empty() { return library }
 
-  var index = similarity.Index(), after = 0
-  for each in wanted { index.add(each.id, each.text) }
+  var index = similarity.Index(), after = 0, pace = Pacer()
+  for each in wanted {
+    pace.pause_if_due(edit tx)
+    index.add(each.id, each.text)
+  }
+
   loop {
     batch = tx.all<StoredWording>("""
       select id, text, words from {writer.wordings()}
@@ -37,6 +42,7 @@ pub fn Library.around(writer: Writer, edit tx: Tx, wording_ids: [Int]) -> Librar
       """)
     after = batch.last()?.id else return library
     for each in batch {
+      pace.pause_if_due(edit tx)
       if not library.wordings.has(each.id) and index.find_similar(each.text) is not none {
         library.wordings[each.id] = each
       }
@@ -85,10 +91,10 @@ pub fn Library.add_lines(
 ) -> List<Line> {
   if sources.is_empty() { return [] }
   earlier = @first_lines(writer, edit tx, order.language)
-  comparisons = matching.compare_in_order(
-    earlier.map(first => @entry(first.wording_id, false))
-      + sources.map(source => @entry(source.wording_id, true))
-  )
+  entries = earlier.map(first => @entry(first.wording_id, false))
+    + sources.map(source => @entry(source.wording_id, true))
+  var pace = Pacer()
+  comparisons = matching.compare_in_order(entries, () => pace.pause_if_due(edit tx))
 
   lines = List.filled_by(sources.size, at => {
     found = comparisons[earlier.size + at] else panic("each source needs a price")
@@ -152,7 +158,8 @@ pub fn Library.reprice_after(
     discounted: by_id.get(each.id),
   })
 
-  repriced = repricing.reprice(remaining).filter_map(each => each)
+  var pace = Pacer()
+  repriced = repricing.reprice(remaining, () => pace.pause_if_due(edit tx)).filter_map(each => each)
   save_prices(writer, edit tx, repriced)
 
   // A line whose discount now rests on another wording costs the same, and needs no change order.

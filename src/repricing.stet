@@ -20,25 +20,29 @@ pub data Remaining { wording_id: Int, text: Str, words: WordCount, discounted: D
 pub data Repriced { was: Discounted, found: Comparison, price: Money }
 
 // `lines` are in one language, earliest first. Has none for each line that stays as it is.
-pub fn reprice(lines: [Remaining]) -> List<Repriced?> {
-  claim result.size == lines.size
-  claim every at in 0..lines.size {
-    if result[at] is some(new) {
-      lines[at].discounted == new.was
-        and new.price == new.was.rates.price(new.found.kind, lines[at].words)
+pub fn reprice<E>(lines: [Remaining], pause: fn() fails E) -> List<Repriced?> {
+  claim if succeeds { result.size == lines.size }
+  claim if succeeds {
+    every at in 0..lines.size {
+      if result[at] is some(new) {
+        lines[at].discounted == new.was
+          and new.price == new.was.rates.price(new.found.kind, lines[at].words)
+      }
     }
   }
 
   // No agency is left with the repeat rate for a wording that nobody translates before it, and no
   // wording comes to have the full rate twice.
-  claim every at in 0..lines.size {
-    if lines[at].discounted is some(was) {
-      ((result[at]?.found.kind else was.kind) is :repeat)
-        == any earlier in 0..at { lines[earlier].wording_id == lines[at].wording_id }
+  claim if succeeds {
+    every at in 0..lines.size {
+      if lines[at].discounted is some(was) {
+        ((result[at]?.found.kind else was.kind) is :repeat)
+          == any earlier in 0..at { lines[earlier].wording_id == lines[at].wording_id }
+      }
     }
   }
 
-  comparisons = matching.compare_in_order(entries_for(lines))
+  comparisons = matching.compare_in_order(entries_for(lines), pause)
   List.filled_by(lines.size, at => lines[at].priced_as(comparisons[at]))
 }
 
@@ -67,7 +71,13 @@ pub proof fn other_prices_stay_hidden(lines: [Remaining], others: [Remaining], o
       and (lines[at].discounted is none) == (others[at].discounted is none)
   }
 
-  claim if reprice(lines) returns first and reprice(others) returns second {
+  claim if reprice_without_pauses(lines) returns first
+      and reprice_without_pauses(others) returns second {
     first[own] == second[own]
   }
+}
+
+// The prover can't compare two calls that each take a function.
+fn reprice_without_pauses(lines: [Remaining]) -> List<Repriced?> {
+  reprice(lines, () => {})
 }
