@@ -10,6 +10,7 @@ import server/db { Db, Tx }
 import server/http
 import server/kept_replies
 import server/slots
+import server/verbs
 import ./access
 import ./accounts
 import ./agencies
@@ -21,6 +22,10 @@ import ./reviews
 import ./deliveries
 import ./orders
 import ./manuals
+import ./turns
+
+// Whatever its kind of caller, a write's handler runs only once its transaction has the lock.
+claim before turns.run_handler(_, _, _, _) inside verbs.change_once { Tx.lock returned _ }
 
 // For the routes that take, price or send a whole manual. Only accounts can call them.
 const whole_manual = http.Options { max_body: 16 << 20, memory: 1 << 30, cpu: 60s, time_limit: 5m }

@@ -19,7 +19,7 @@ const max_connected = 2
 
 // Like the library's `change`. Accounts take turns in the queue, so one can't crowd out the rest,
 // and a write waits for as long as its route's time limit allows.
-pub inline fn change<W: Caller<Credential>, A: record of Input, O: Searchable + Outcome of Recorded>(
+pub inline fn change<W: Caller<Credential>, A: record of Input, O: Owned + Searchable + Outcome of Recorded>(
   edit router: Router,
   route: Route<W, A>,
   handler: pure fn(W, edit Tx, ..A) -> O fails error.Error | json.Error allowing marks.InTx,
@@ -31,10 +31,22 @@ pub inline fn change<W: Caller<Credential>, A: record of Input, O: Searchable + 
     sent = repeats.key_sent(call, key)
     slots.run_when_free("writes", () => max_connected, forever, () => {
       verbs.change_once<Router, W, A, O>(call, sent, key, (caller, tx) => {
-        handler(caller, edit tx, ..call.inputs<A>())
+        run_handler<W, A, O>(call, caller, edit tx, handler)
       })
     }) else fail error.unavailable(code: "busy")
   })
+}
+
+// This has a name so that the claim in main.stet can speak of every handler.
+pub inline fn run_handler<W: Caller<Credential>, A: record of Input, O: Owned>(
+  call: http.Call<W.By>,
+  caller: W,
+  edit tx: Tx,
+  handler: pure fn(W, edit Tx, ..A) -> O fails error.Error | json.Error allowing marks.InTx,
+) -> O {
+  from handler
+
+  handler(caller, edit tx, ..call.inputs<A>())
 }
 
 // So that a caller with the wrong role isn't left to upload a large body.
