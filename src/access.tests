@@ -51,3 +51,32 @@ test "each route keeps agencies apart, and each role to its own writes" {
   set_time_limit(5m)
   access_test.run(with_server, set_up_agency)
 }
+
+// The test above can't try every role on a write that only works once, and leaves out staff's
+// reads.
+test "each role is let in to just the routes that README.md gives it" {
+  with_server(() => {
+    team = Team()
+    _ = team.start(["a: Wait."])
+    callers = [admin(), team.writer, team.reviewer, team.lingua.client]
+    for route in scenarios.served_routes() {
+      let_in = callers.filter(caller => scenes.call_at_once(caller, [route]) != [403])
+      expect let_in.map(caller => caller.name).join(" ") == who_may(route.0, route.1)
+    }
+  })
+}
+
+fn who_may(method: Str, pattern: Str) -> Text {
+  area = pattern.split('/').get(1) else panic("a path starts with a slash")
+  match (method, area) {
+    ("GET", "healthz") => "admin wanda rolf lingua"
+    ("GET", "manuals") => "admin wanda rolf"
+    ("GET", "agencies" | "orders" | "change-orders" | "invoices") => "admin wanda lingua"
+    (_, "accounts" | "agencies") => "admin"
+    (_, "translations") => "rolf"
+    (_, "invoices") => "lingua"
+    (_, "orders") if pattern.ends_with("/deliveries") => "lingua"
+    (_, "manuals" | "orders") => "admin wanda"
+    else => "nobody"
+  }
+}
