@@ -74,7 +74,8 @@ a `code`.
 **Proved,** of the functions that make each decision, for whatever rows they're given. The proofs
 cover calls that return, and stop at the SQL that loads those rows and saves the decisions.
 - A passage is a repeat exactly when its wording came earlier, so no wording is new twice. The same
-  goes for a line that's priced again after a cancellation.
+  goes for a line that's priced again after a cancellation. Each discount names a wording that it
+  rests on, and a repeat names its own.
 - A price is the words times the rate, to the nearest cent, and a closer match never costs more.
 - A line is priced again at the rates that it was loaded with, and no other line's rates or price
   make any difference to it.

@@ -62,6 +62,10 @@ spec fn has_come_before(entries: [Entry], at: Int) -> Bool {
 }
 
 fn compare(entry: Entry, is_repeat: Bool, earlier: similarity.Index) -> Comparison {
+  // A discount that named no wording would outlast the cancelling of the work that earned it.
+  claim (result.based_on is none) == (result.kind is :new)
+  claim if result.kind is :repeat { result.based_on == entry.wording_id }
+
   if is_repeat {
     return Comparison { kind: :repeat, based_on: entry.wording_id }
   }

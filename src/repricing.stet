@@ -31,8 +31,8 @@ pub fn reprice<E>(lines: [Remaining], pause: fn() fails E) -> List<Repriced?> {
     }
   }
 
-  // No agency is left with the repeat rate for a wording that nobody translates before it, and no
-  // wording comes to have the full rate twice.
+  // No line that's priced again keeps the repeat rate for a wording that nobody translates before
+  // it, or gets the full rate for one that somebody does. A billed line isn't priced again.
   claim if succeeds {
     every at in 0..lines.size {
       if lines[at].discounted is some(was) {
