@@ -16,10 +16,20 @@ SPEC.md leaves these open. Each has the answer that the service gives today.
   reviewed too, at the repeat rate.
 - **Who gets the full rate if the passage that had it is cancelled?** The earliest remaining order
   of that text, by a change order, unless it has been billed already.
+- **Is an agency owed the rest if it billed a discount before that was lost?** It isn't paid it. If
+  it translates and bills a repeat, and the first passage is then cancelled, nobody gets the full
+  rate for that text. The alternative is a further charge that it could bill.
 - **How alike is "similar"?** At most a quarter of the longer passage's words are added, removed or
   replaced, ignoring case and the punctuation around words.
 - **Can an acceptance or an approval be taken back?** No. To have an accepted passage translated
   again, a writer gives it a new key.
+- **Should there be a limit on an agency's disputed invoices?** There's none, and each is kept for
+  good, so one agency could fill the database, at some 80,000 rows a second, until its token is
+  revoked. The alternative is a daily quota.
+- **Should a manual that's too slow to price be refused sooner?** Thousands of long passages that
+  use only some ten different words, such as grids of digits, all have to be compared with each
+  other. Ordering them can hold up all other writes for five minutes, and then fail. The
+  alternative is to stop searching and call the rest new, which could cost discounts.
 
 ## Rules that must always hold
 1. We pay the full rate for a text only once in each language, whichever manual or agency it's for.
@@ -59,3 +69,5 @@ SPEC.md leaves these open. Each has the answer that the service gives today.
 - A disputed invoice bills nothing, and its number can be used again. An approved one's can't.
 - A manual, a batch or an invoice has 1 to 10,000 items, in up to 16 MiB. A passage has up to 5,000
   characters, and its translation 20,000.
+- A translated manual is sent in one reply. One of 200 MB works, but the largest that those limits
+  allow, 800 MB, gets 507.

@@ -125,14 +125,16 @@ tries to break each.
   timing, and NOTES.md says what ids give away.
 - Signing in, who may read what, counting words, finding similar passages, the reason that's given
   for a dispute or a refused delivery, the action that a change order's item names, and races and
-  retries. A script takes the built program through a whole job of 10,000 passages.
+  retries. So is which earlier translation a line shows, and that reads don't wait for writes.
+- The largest sizes. Scripts take the built program through a whole job of 10,000 passages, and
+  through orders of long passages with few different words, while they watch its health check.
 
 ## Speed
 Writes take turns, and reads don't wait for them, however many are waiting. Each account gets its
 share of the turns.
 
-On four cores, with 10,000 passages of 17
-words on average, an order takes 0.7 s. With 30 languages on order, editing one passage takes 0.5 s,
-and rewriting them all takes 45 s, of which the database's checks are nearly a third. A 12 MB manual
-takes 5 s to order and 12 s to rewrite, for each language. A write that runs out of time (5 minutes,
-or 30 s for a review or an admin's) is rolled back.
+On four cores, with 10,000 passages of 17 words on average, an order takes 0.7 s. With 30 languages
+on order, editing one passage takes 0.5 s, and rewriting them all takes 45 s, of which the
+database's checks are nearly a third. A 12 MB manual takes 3 s to order and 4 s to rewrite, for each
+language. A write that runs out of time (5 minutes, or 30 s for a review or an admin's) is rolled
+back. Until a long write ends, that can also stop a token from being revoked, so retry after a 503.
