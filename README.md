@@ -96,6 +96,7 @@ cover calls that return, and stop at the SQL that loads those rows and saves the
   and wording. If statuses agree with verdicts, which the database checks, there's such a manual
   exactly when nothing holds it up.
 - A write's handler runs only after its transaction has taken the lock, whatever its kind of caller.
+  That's for routes that `turns.change` adds, and package.stet rules out the library's usual verbs.
 - Each of the four kinds of caller that may write takes the lock, and then reads its account. It's
   admitted only if that has its role, and still has the token that it signed in with. An agency's or
   a reviewer's has that account's agency or languages.

@@ -9,5 +9,6 @@ limits src/main.stet
   only src/access may use server/tables
   nobody may use db.unchecked
 
-  // Use `turns.change`, or waiting writes take the connections that reads need.
-  nobody may use verbs.Verbs.change
+  // Use `turns.change`, which queues each write, and is proved to run it under the lock.
+  nobody may use verbs.Verbs.change, verbs.Verbs.change_after, verbs.Verbs.change_then
+  nobody may use verbs.Verbs.write, verbs.Verbs.write_stream
