@@ -395,5 +395,26 @@ pub Migrations is db.Schema {
           where status = 'accepted'
         """,
     ),
+
+    // A first total may be 0, so that can't mean that it's yet to be set. It's null until then,
+    // which `order_adds_up` refuses at the commit.
+    db.step(
+      "start_without_first_total",
+      "alter table translation_order alter first_total drop not null, alter first_total drop default",
+    ),
+    db_rules.on_update(
+      "first_total_is_final",
+      "translation_order",
+      "old.first_total is null or new.first_total = old.first_total",
+    ),
+    db_rules.on_update(
+      "agency_and_rates_are_final",
+      "translation_order",
+      """
+        (new.agency_id, new.new_rate, new.similar_rate, new.repeat_rate)
+          = (old.agency_id, old.new_rate, old.similar_rate, old.repeat_rate)
+        """,
+    ),
+    db_rules.drop("terms_are_final"),  // The two rules above forbid all that it did.
   ]
 }

@@ -174,14 +174,38 @@ test "the database lets an order's total move only by a change order that adds u
 test "the database doesn't let an order's history be rewritten" {
   with_server(() => {
     set_up_lines()
-    expect_refusal("terms_are_final", "update translation_order set new_rate = 9")
+    expect_refusal("agency_and_rates_are_final", "update translation_order set new_rate = 9")
     expect refusal_of_all([
       "update line set price = price + 1 where id = 2",
       "update translation_order set first_total = first_total + 1 where id = 1",
-    ]).contains("terms_are_final")
+    ]).contains("first_total_is_final")
     expect_refusal("change_order_is_final", "update change_order set number = 9")
     expect_refusal("change_item_is_final", "update change_item set action = 'kept'")
     expect_refusal("change_item_is_kept", "delete from change_item")
+  })
+}
+
+test "the database guards a first total of 0.00 like any other" {
+  with_server(() => {
+    team = Team()
+    _ = team.start(["a: Wait."])
+    _ = scenes.admin().put("/agencies/1/rates/de", `{"new":1,"similar":0.5,"repeat":0}`)
+    free = team.start(["a: Wait."])
+    expect team.writer.get("/orders/{free.order}").json_at("first_total") == "0.00"
+
+    reprice: sql.Statement = "update line set price = 1 where id = 2"
+    unset: sql.Statement = "update translation_order set first_total = null where id = 2"
+    raise: sql.Statement = "update translation_order set first_total = 1 where id = 2"
+    expect refusal_of_all([reprice, raise]).contains("first_total_is_final")
+    expect refusal_of_all([reprice, unset, raise]).contains("first_total_is_final")
+    expect_refusal(
+      " order_adds_up",
+      """
+        insert into translation_order
+          (manual_id, language, agency_id, new_rate, similar_rate, repeat_rate)
+        values (1, 'fr', 1, 1, 0.5, 0.1)
+        """,
+    )
   })
 }
 

@@ -39,6 +39,7 @@ data Order is Json, Row {
   billed: Money,
 }
 
+// An order lacks a first total only while `place_order` is adding its lines.
 fn with_totals(orders: sql.Rows<Orders>, lines: sql.Rows<Lines>) -> sql.Rows<Order> {
   """
     select translation_order.*, sums.* from {orders}, lateral (
@@ -46,6 +47,7 @@ fn with_totals(orders: sql.Rows<Orders>, lines: sql.Rows<Lines>) -> sql.Rows<Ord
         coalesce(sum(price) filter (where status = 'accepted'), 0) as accepted,
         coalesce(sum(price) filter (where invoice_id is not null), 0) as billed
       from {lines} where order_id = translation_order.id) sums
+    where first_total is not null
     """
 }
 
