@@ -225,7 +225,7 @@ pub type Lines {}
 
 Lines is tables.Shared {
   name = "line"
-  fixed = ["order_id", "key", "wording_id"]
+  fixed = ["order_id", "key", "wording_id", "context"]
 }
 
 pub type Deliveries {}

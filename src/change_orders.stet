@@ -10,7 +10,8 @@ import server/row
 import server/verbs { Verbs }
 import ./access { Viewer, Writer }
 import ./changes { Action, Changed, Draft }
-import ./line { Line }
+import ./context { contexts_in }
+import ./line { Line, Source }
 import ./pricing { Library, Terms }
 import ./rates { Money }
 import ./repricing { Repriced }
@@ -26,12 +27,19 @@ pub fn add_routes(edit router: http.Router<access.Credential>) {
 pub data Issued is Json, Row { id: Int, order_id: Int, number: Int, amount: Money }
 
 // Brings each of the manual's open orders up to date with an edit.
-pub fn follow_edit(writer: Writer, edit tx: Tx, manual_id: Int, edited: Edit) -> List<Issued> {
+pub fn follow_edit(
+  writer: Writer,
+  edit tx: Tx,
+  manual_id: Int,
+  before: [Source],
+  after: [Source],
+) -> List<Issued> {
   orders = tx.all<Terms>(
     "select * from {writer.orders()} where manual_id = {manual_id} and is_open order by id"
   )
   if orders.is_empty() { return [] }
 
+  (edited, contexts) = (Edit.between(before, after), contexts_in(after))
   keys = (edited.dropped + edited.introduced).map(source => source.key)
   library = library_for(writer, edit tx, edited)
   var issued = List<Issued>()
@@ -45,7 +53,7 @@ pub fn follow_edit(writer: Writer, edit tx: Tx, manual_id: Int, edited: Edit) ->
 
     // This comes first, so that a wording that's never translated earns its successor no discount.
     repriced = cancel(writer, edit tx, library, order, plan.cancelled)
-    added = library.add_lines(writer, edit tx, order, plan.added)
+    added = library.add_lines(writer, edit tx, order, plan.added, contexts)
 
     // A line from an order that has been closed is no concern of this one's agency.
     kept = plan.kept.filter(each => each.order_id == order.id)

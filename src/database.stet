@@ -416,5 +416,9 @@ pub Migrations is db.Schema {
         """,
     ),
     db_rules.drop("terms_are_final"),  // The two rules above forbid all that it did.
+
+    // It's a `context.Context`, or null for a line that's older than this step.
+    db.step("add_line_context", "alter table line add context bigint"),
+    db_rules.on_update("context_is_final", "line", "new.context is not distinct from old.context"),
   ]
 }

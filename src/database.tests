@@ -179,6 +179,7 @@ test "the database doesn't let an order's history be rewritten" {
       "update line set price = price + 1 where id = 2",
       "update translation_order set first_total = first_total + 1 where id = 1",
     ]).contains("first_total_is_final")
+    expect_refusal("context_is_final", "update line set context = 0 where id = 4")
     expect_refusal("change_order_is_final", "update change_order set number = 9")
     expect_refusal("change_item_is_final", "update change_item set action = 'kept'")
     expect_refusal("change_item_is_kept", "delete from change_item")

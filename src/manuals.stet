@@ -12,7 +12,6 @@ import server/verbs { Verbs }
 import ./access { Manuals, Viewer, Writer }
 import ./change_orders { Issued }
 import ./line { Source }
-import ./source_edit { Edit }
 import ./wording { Wording }
 import ./turns
 
@@ -78,7 +77,7 @@ fn revise(writer: Writer, edit tx: Tx, id: Int, new: Revision) -> Revised {
   revision = manual.revision + 1
   tx.must_change("update {writer.manuals()} set revision = {revision} where id = {id}")
   save_passages(writer, edit tx, id, after)
-  issued = change_orders.follow_edit(writer, edit tx, id, Edit.between(before, after))
+  issued = change_orders.follow_edit(writer, edit tx, id, before, after)
   Revised { revision, change_orders: issued }
 }
 

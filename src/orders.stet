@@ -10,6 +10,7 @@ import server/row_ids { Id }
 import server/verbs { Verbs }
 import ./access { Lines, Orders, Viewer, Writer }
 import ./change_orders { Issued }
+import ./context { contexts_in }
 import ./language { Language }
 import ./line { Line, Source, Status }
 import ./manuals { Manual }
@@ -71,13 +72,15 @@ fn place_order(writer: Writer, edit tx: Tx, new: NewOrder) -> Created<Order> {
     """)
     else fail error.conflict("That language has an open order.", code: "already_ordered")
 
-  sources = sources_to_order(writer, edit tx, order)
+  passages = manuals.current_sources(edit tx, writer.passages().read_only(), order.manual_id)
+  sources = sources_to_order(writer, edit tx, order, passages)
   if sources.is_empty() {
     fail error.conflict("Every passage has been translated.", code: "nothing_to_order")
   }
 
   library = Library.around(writer, edit tx, sources.map(source => source.wording_id))
-  total = library.add_lines(writer, edit tx, order, sources).sum(added => added.price)
+  added = library.add_lines(writer, edit tx, order, sources, contexts_in(passages))
+  total = added.sum(each => each.price)
   tx.must_change("update {writer.orders()} set first_total = {total} where id = {order.id}")
 
   orders = with_totals(writer.orders().read_only(), writer.lines().read_only())
@@ -85,8 +88,7 @@ fn place_order(writer: Writer, edit tx: Tx, new: NewOrder) -> Created<Order> {
 }
 
 // Leaves out the passages that earlier orders have translated.
-fn sources_to_order(writer: Writer, edit tx: Tx, order: Terms) -> List<Source> {
-  current = manuals.current_sources(edit tx, writer.passages().read_only(), order.manual_id)
+fn sources_to_order(writer: Writer, edit tx: Tx, order: Terms, current: [Source]) -> List<Source> {
   earlier = tx.all<Line>("""
     select * from {writer.lines()}
     where manual_id = {order.manual_id} and language = {order.language} and status <> 'cancelled'

@@ -3,6 +3,7 @@ import json { Json }
 import sql { Row }
 import server/db { Tx }
 import ./access { Writer }
+import ./context { Context }
 import ./language { Language }
 import ./line { Line, Source }
 import ./matching { Entry }
@@ -75,6 +76,7 @@ data NewLine is Row {
   manual_id: Int,
   language: Language,
   source: Source,
+  context: Context,
   kind: Match,
   based_on: Int?,
   price: Money,
@@ -88,6 +90,7 @@ pub fn Library.add_lines(
   edit tx: Tx,
   order: Terms,
   sources: [Source],
+  contexts: Map<Source, Context>,
 ) -> List<Line> {
   if sources.is_empty() { return [] }
   earlier = @first_lines(writer, edit tx, order.language)
@@ -103,6 +106,7 @@ pub fn Library.add_lines(
       manual_id: order.manual_id,
       language: order.language,
       source: sources[at],
+      context: contexts[sources[at]],
       kind: found.kind,
       based_on: found.based_on,
       price: order.rates.price(found.kind, @wording(sources[at].wording_id).words),

@@ -1,0 +1,26 @@
+// The same words can need another translation in another place, so each line records its place.
+import ./line { Source }
+
+// The id of the wording that's just before a passage, or else `first_in_manual`.
+pub type Context = Int
+
+// Wordings' ids begin at 1.
+pub const first_in_manual: Context = 0
+
+// `passages` are all of a manual's, in order.
+pub fn contexts_in(passages: [Source]) -> Map<Source, Context> {
+  claim if passages.all_distinct(passage => passage.key) {
+    every at in 0..passages.size {
+      result.get(passages[at])
+        == if at == 0 { first_in_manual } else { passages[at - 1].wording_id }
+    }
+  }
+
+  var contexts = Map<Source, Context>(), before = first_in_manual
+  for passage in passages {
+    contexts[passage] = before
+    before = passage.wording_id
+  }
+
+  contexts
+}
