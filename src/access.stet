@@ -213,7 +213,7 @@ pub type Orders {}
 
 Orders is tables.Shared {
   name = "translation_order"
-  fixed = ["manual_id", "language", "agency_id", "line_total"]
+  fixed = ["manual_id", "language", "agency_id", "line_total", "reuse"]
 }
 
 pub Orders is row_ids.Table {
@@ -225,7 +225,7 @@ pub type Lines {}
 
 Lines is tables.Shared {
   name = "line"
-  fixed = ["order_id", "key", "wording_id", "context"]
+  fixed = ["order_id", "key", "wording_id", "context", "reused_from", "saving"]
 }
 
 pub type Deliveries {}
@@ -350,7 +350,7 @@ pub data Accepted is Row {
 }
 
 // The team's translation memory, whichever agency made it. An agency sees just the entry that earns
-// us a discount on one of its lines.
+// us a discount on one of its lines, and its reused lines' copies.
 pub fn Viewer.accepted_translations(self) -> sql.Rows<Accepted> {
   """
     select line_id, language, wording_id, wording.text as source, translation.text as translation
@@ -377,6 +377,15 @@ pub fn Writer.orders(self) -> Editable<Orders> { Orders.rows() }
 pub fn Writer.lines(self) -> Editable<Lines> { Lines.rows() }
 pub fn Writer.change_orders(self) -> Editable<ChangeOrders> { ChangeOrders.rows() }
 pub fn Writer.change_items(self) -> Editable<ChangeItems> { ChangeItems.rows() }
+
+pub fn Writer.accepted_translations(self) -> sql.Rows<Translations> {
+  Translations.rows().read_only().where("verdict = 'accepted'")
+}
+
+// Those of reused lines, and never an agency's.
+pub fn Writer.copied_translations(self) -> Editable<Translations> {
+  Translations.rows().restrict_to("delivery_id is null")
+}
 
 // ## What an agency may change
 

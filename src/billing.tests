@@ -2,7 +2,7 @@ import ./line { Source, Status }
 
 fn line_with(id: Int, status: Status, invoice_id: Int? = none) -> (Int, Line) {
   source = Source { key: "a", wording_id: id }
-  (id, Line { id, order_id: 1, source, status, price: 2.50, invoice_id })
+  (id, Line { id, order_id: 1, source, kind: :new, status, price: 2.50, invoice_id })
 }
 
 fn charge(line_id: Int, amount: Money = 2.50) -> Charge { Charge { line_id, amount } }

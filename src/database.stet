@@ -420,5 +420,56 @@ pub Migrations is db.Schema {
     // It's a `context.Context`, or null for a line that's older than this step.
     db.step("add_line_context", "alter table line add context bigint"),
     db_rules.on_update("context_is_final", "line", "new.context is not distinct from old.context"),
+
+    // An older build would take a reused line for its agency's work.
+    db.step(
+      "add_order_reuse",
+      "alter table translation_order add reuse boolean not null default false",
+    ).block_rollback(),
+    db_rules.on_update("reuse_is_final", "translation_order", "new.reuse = old.reuse"),
+    db.step(
+      "add_reused_lines",
+      """
+        alter table line
+          add reused_from bigint,
+          add saving numeric(18, 2) not null default 0,
+          add constraint reused_names_earlier_line
+            check ((kind = 'reused') = (reused_from is not null) and reused_from < id);
+        drop index full_rate_once;
+        create unique index full_rate_once on line (language, wording_id)
+          where status <> 'cancelled' and kind not in ('repeat', 'reused')
+        """,
+    ),
+
+    // A translation that has no delivery is a reused line's copy. Its original may be a copy too,
+    // but each is of an earlier line, so they lead back to one that a reviewer accepted.
+    db.step("allow_copied_translations", "alter table translation alter delivery_id drop not null"),
+    db_rules.on_insert(
+      "delivered_or_truly_copied",
+      "translation",
+      """
+        exists (
+          select 1 from line
+          where line.id = new.line_id and line.kind <> 'reused'
+            and new.delivery_id is not null and new.verdict is null)
+        or exists (
+          select 1 from line
+          join line earlier on earlier.id = line.reused_from
+          join translation original on original.line_id = earlier.id
+          where line.id = new.line_id and new.delivery_id is null
+            and earlier.language = line.language and earlier.wording_id = line.wording_id
+            and original.verdict = 'accepted' and original.text = new.text
+            and (new.verdict is null or (new.verdict = 'accepted' and earlier.context = line.context)))
+        """,
+    ),
+    db_rules.drop("delivered_without_verdict"),  // The rule above still asks that of a delivery.
+    db_rules.on_update(
+      "origin_is_final",
+      "line",
+      """
+        (new.language, new.wording_id, new.reused_from)
+          is not distinct from (old.language, old.wording_id, old.reused_from)
+        """,
+    ),
   ]
 }

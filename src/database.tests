@@ -239,6 +239,27 @@ test "a job that began before these rules goes on under them" {
   })
 }
 
+const old_hashes: Sql = "update wording set hash = sha256(convert_to(text, 'UTF8'))"
+
+test "a line that's older than contexts is reused, but never without a review" {
+  test_db.run(main.main, Migrations.steps[..16], inserts: [old_job, old_hashes], () => {
+    verba = scenes.add_agency("verba")
+    verba.set_rates("de")
+    team = Team {
+      writer: scenes.admin(),
+      reviewer: scenes.add_reviewer("rolf", "de"),
+      lingua: verba,
+    }
+
+    old_order = team.writer.get("/orders/1")
+    expect old_order.json_at("reuse") == "false" and old_order.json_at("saved") == "0.00"
+
+    job = team.start(["a: Wait."], reuse: true)
+    expect scenes.describe_lines(job.order) == ["a reused 0.00 delivered"]
+    expect team.reviewer.get("/translations/pending").text_at("items.0.translation") == "Warten."
+  })
+}
+
 fn refusal_of_accepting_by(name: Str) -> Text {
   refusal_of_all([
     "update line set status = 'accepted' where id = 3",
@@ -259,9 +280,66 @@ test "the database takes a verdict only from a reviewer of the line's language" 
     }
 
     expect_refusal(
-      "delivered_without_verdict",
+      "delivered_or_truly_copied",
       "insert into translation (delivery_id, line_id, text, verdict) values (1, 2, 'Halt.', 'rejected')",
     )
     expect refusal_of_accepting_by("rolf") == "allowed"
+  })
+}
+
+// Reuses a line of `set_up_lines`. By default that's line 4, "Stop.", which came after "Go.".
+data Copied {
+  order_id: Int = 1,
+  of_line: Int = 4,
+  wording: Text = "Stop.",
+  after: Text = "Go.",
+  text: Text = "Translation 4",
+  status: Text = "accepted",
+  delivery_id: Int? = none,
+}
+
+fn Copied.refusal(self) -> Text {
+  refusal_of_all([
+    """
+      insert into line
+        (id, order_id, manual_id, language, key, wording_id, context, kind, price, status, reused_from)
+      select 99, id, manual_id, language, 'z', (select id from wording where text = {@wording}),
+        (select id from wording where text = {@after}), 'reused', 0, {@status}, {@of_line}
+      from translation_order where id = {@order_id}
+      """,
+    """
+      insert into translation (delivery_id, line_id, text, verdict)
+      values ({@delivery_id}, 99, {@text}, nullif({@status}, 'delivered'))
+      """,
+  ])
+}
+
+test "the database lets a line reuse only what was accepted, and unreviewed only in its context" {
+  with_server(() => {
+    set_up_lines()
+    _ = scenes.admin().put("/agencies/1/rates/fr", `{"new":1,"similar":0.5,"repeat":0}`)
+    french = scenes.admin().post("/orders", `{"manual_id":1,"language":"fr","agency_id":1}`)
+    for wrong in [
+      Copied { text: "Halt." },
+      Copied { wording: "Wait." },
+      Copied { after: "Wait." },
+      Copied { after: "no such wording, so no context" },
+      Copied { order_id: french.int_at("id") },
+      Copied { status: "delivered", delivery_id: 1 },
+      Copied { status: "delivered", of_line: 3, wording: "Go.", text: "Translation 3" },
+      Copied { status: "delivered", of_line: 5, wording: "Look.", text: "Translation 5" },
+    ] {
+      expect wrong.refusal().contains("delivered_or_truly_copied")
+    }
+
+    expect Copied { of_line: 99 }.refusal().contains("reused_names_earlier_line")
+    expect Copied {}.refusal() == "allowed"
+    expect_refusal("origin_is_final", "update line set wording_id = 1 where id = 99")
+    expect_refusal("reused_names_earlier_line", "update line set kind = 'repeat' where id = 99")
+    expect_refusal(
+      "origin_is_final",
+      "update line set kind = 'repeat', reused_from = null where id = 99",
+    )
+    expect_refusal("reuse_is_final", "update translation_order set reuse = true")
   })
 }

@@ -2,7 +2,7 @@
 // at most one line for each wording and language, apart from those that were cancelled.
 import json { Json }
 import sql { Row }
-import ./rates { Money }
+import ./rates { Match, Money }
 
 // One passage in one exact wording. Identical texts have the same wording_id, in every manual.
 pub data Source is Row { key: Text, wording_id: Int }
@@ -16,6 +16,7 @@ pub data Line is Row {
   id: Int,
   order_id: Int,
   source: Source,
+  kind: Match,
   status: Status,
   price: Money,
   invoice_id: Int? = none,  // the approved invoice that billed it

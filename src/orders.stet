@@ -33,11 +33,13 @@ data Order is Json, Row {
   language: Language,
   agency_id: Int,
   rates: Rates,
+  reuse: Bool,
   is_open: Bool,
   first_total: Money,
   total: Money,
   accepted: Money,
   billed: Money,
+  saved: Money,  // what its reused lines would have cost as repeats
 }
 
 // An order lacks a first total only while `place_order` is adding its lines.
@@ -46,13 +48,14 @@ fn with_totals(orders: sql.Rows<Orders>, lines: sql.Rows<Lines>) -> sql.Rows<Ord
     select translation_order.*, sums.* from {orders}, lateral (
       select coalesce(sum(price) filter (where status <> 'cancelled'), 0) as total,
         coalesce(sum(price) filter (where status = 'accepted'), 0) as accepted,
-        coalesce(sum(price) filter (where invoice_id is not null), 0) as billed
+        coalesce(sum(price) filter (where invoice_id is not null), 0) as billed,
+        coalesce(sum(saving) filter (where status <> 'cancelled'), 0) as saved
       from {lines} where order_id = translation_order.id) sums
     where first_total is not null
     """
 }
 
-data NewOrder is Json { manual_id: Int, language: Language, agency_id: Int }
+data NewOrder is Json { manual_id: Int, language: Language, agency_id: Int, reuse: Bool = false }
 
 fn place_order(writer: Writer, edit tx: Tx, new: NewOrder) -> Created<Order> {
   _ = error.found(tx.find<Manual>(writer.manuals(), new.manual_id))
@@ -65,9 +68,10 @@ fn place_order(writer: Writer, edit tx: Tx, new: NewOrder) -> Created<Order> {
   // The order keeps these rates, even if the agency's change.
   order = tx.execute_one<Terms>("""
     insert into {writer.orders()}
-      (manual_id, language, agency_id, new_rate, similar_rate, repeat_rate)
+      (manual_id, language, agency_id, new_rate, similar_rate, repeat_rate, reuse)
     values
-      ({new.manual_id}, {new.language}, {new.agency_id}, {rates.new}, {rates.similar}, {rates.repeat})
+      ({new.manual_id}, {new.language}, {new.agency_id}, {rates.new}, {rates.similar},
+        {rates.repeat}, {new.reuse})
     on conflict (manual_id, language) where is_open do nothing returning *
     """)
     else fail error.conflict("That language has an open order.", code: "already_ordered")

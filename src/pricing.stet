@@ -5,15 +5,17 @@ import server/db { Tx }
 import ./access { Writer }
 import ./context { Context }
 import ./language { Language }
-import ./line { Line, Source }
-import ./matching { Entry }
+import ./line { Line, Source, Status }
+import ./matching { Comparison, Entry }
+import ./memory { Choice, Wanted }
 import ./pacer { Pacer }
 import ./rates { Match, Money, Rates, WordCount }
 import ./repricing { Discounted, Remaining, Repriced }
+import ./reuse
 import ./similarity
 
 // What pricing needs to know of an order.
-pub data Terms is Row { id: Int, manual_id: Int, language: Language, rates: Rates }
+pub data Terms is Row { id: Int, manual_id: Int, language: Language, rates: Rates, reuse: Bool }
 
 data StoredWording is Row { id: Int, text: Text, words: WordCount }
 
@@ -80,6 +82,52 @@ data NewLine is Row {
   kind: Match,
   based_on: Int?,
   price: Money,
+  status: Status = :ordered,
+  reused_from: Int? = none,  // the line whose translation it takes
+  saving: Money = 0,
+}
+
+fn Terms.new_line(
+  self,
+  wanted: Wanted,
+  words: WordCount,
+  found: Comparison,
+  reused: Choice?,
+) -> NewLine {
+  claim if reused is some(choice) {
+    result.kind is :reused
+      and result.price == 0
+      and result.saving == @rates.price(:repeat, words)
+      and result.reused_from == choice.line_id
+      and result.status == if choice.skips_review { Status.accepted } else { :delivered }
+  } else {
+    result.status is :ordered and result.price == @rates.price(found.kind, words)
+  }
+
+  // Only a line that's based on a wording is ever priced again.
+  claim if reused is not none { result.based_on is none }
+
+  ordered = NewLine {
+    order_id: @id,
+    manual_id: @manual_id,
+    language: @language,
+    source: wanted.source,
+    context: wanted.context,
+    kind: found.kind,
+    based_on: found.based_on,
+    price: @rates.price(found.kind, words),
+  }
+
+  choice = reused else return ordered
+  NewLine {
+    ..ordered,
+    kind: :reused,
+    based_on: none,
+    price: @rates.price(:reused, words),
+    status: if choice.skips_review { :accepted } else { :delivered },
+    reused_from: choice.line_id,
+    saving: @rates.price(:repeat, words),
+  }
 }
 
 // Adds a line to the order for each source. Their ids rise in that order, which is what makes one
@@ -99,26 +147,21 @@ pub fn Library.add_lines(
   var pace = Pacer()
   comparisons = matching.compare_in_order(entries, () => pace.pause_if_due(edit tx))
 
+  wanted = sources.map(source => Wanted { source, context: contexts[source] })
+  choices = reuse.choose(writer, edit tx, order, wanted)
   lines = List.filled_by(sources.size, at => {
     found = comparisons[earlier.size + at] else panic("each source needs a price")
-    NewLine {
-      order_id: order.id,
-      manual_id: order.manual_id,
-      language: order.language,
-      source: sources[at],
-      context: contexts[sources[at]],
-      kind: found.kind,
-      based_on: found.based_on,
-      price: order.rates.price(found.kind, @wording(sources[at].wording_id).words),
-    }
+    order.new_line(wanted[at], @wording(sources[at].wording_id).words, found, choices[at])
   })
 
   _ = tx.insert_all(writer.lines(), lines)
 
-  tx.all<Line>("""
+  added = tx.all<Line>("""
     select * from {writer.lines()}
     where order_id = {order.id} order by id desc limit {lines.size}
     """)
+  reuse.copy_translations(writer, edit tx, added)
+  added
 }
 
 // ## Pricing again after a cancellation

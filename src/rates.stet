@@ -5,8 +5,9 @@ import sql { Row }
 pub type Money = Decimal(2)
 pub type Rate = Decimal(4)
 
-// How a passage compares with those that were ordered earlier in its language.
-pub type Match = new | similar | repeat
+// How a passage compares with those that were ordered earlier in its language. One that's `reused`
+// is a repeat that takes an accepted translation, so the agency has nothing to do.
+pub type Match = new | similar | repeat | reused
 pub Match is Json
 pub Match is Row
 
@@ -30,13 +31,18 @@ fn Rates.rate_for(self, kind: Match) -> Rate {
     :new => @new
     :similar => @similar
     :repeat => @repeat
+    :reused => 0
   }
 }
 
 // Rounds to the nearest cent, and half a cent up.
 pub fn Rates.price(self, kind: Match, words: WordCount) -> Money {
   spec rate = if kind is :new { @new } else if kind is :similar { @similar } else { @repeat }
-  claim -50 < result.units * 100 - rate.units * words <= 50
+  claim if kind is :reused {
+    result == 0
+  } else {
+    -50 < result.units * 100 - rate.units * words <= 50
+  }
 
   // No passage costs less than nothing.
   claim result >= 0

@@ -1,4 +1,4 @@
-// Local reviewers accept or reject what agencies deliver.
+// Local reviewers accept or reject what agencies deliver, and what's reused in a new context.
 import error
 import json { Json }
 import sql { Row }
@@ -23,12 +23,13 @@ data Pending is Json, Row {
   key: Text,
   source: Text,  // the wording that was ordered, even if the manual's has changed since
   translation: Text,
+  reused: Bool,
 }
 
 fn list_pending(viewer: Viewer, edit tx: Tx, paging: owned.Wanted<500>) -> Page<Pending> {
   pending: sql.Rows<Pending> = """
     select translation.id, line_id, manual_id, language, key,
-      wording.text as source, translation.text as translation
+      wording.text as source, translation.text as translation, kind = 'reused' as reused
     from {viewer.translations()}
     join {viewer.lines_to_review()} on line.id = line_id
     join {viewer.wordings()} on wording.id = wording_id

@@ -88,17 +88,24 @@ pub fn Team.new() -> Team {
   Team { writer: add_writer("wanda"), reviewer: add_reviewer("rolf", "de"), lingua }
 }
 
-pub fn Team.order(self, manual: Int, language: Str, agency: TestAgency) -> Reply {
-  body = json.object().int("manual_id", manual).text("language", language)
+pub fn Team.order(
+  self,
+  manual: Int,
+  language: Str,
+  agency: TestAgency,
+  reuse: Bool = false,
+) -> Reply {
+  var body = json.object().int("manual_id", manual).text("language", language)
+  if reuse { body = body.put("reuse", true) }
   @writer.post("/orders", body.int("agency_id", agency.id).finish())
 }
 
 pub data Job { manual: Int, order: Int }
 
 // Writes a manual, and orders it in German.
-pub fn Team.start(self, written: [Text]) -> Job {
+pub fn Team.start(self, written: [Text], reuse: Bool = false) -> Job {
   manual = write_manual(@writer, written)
-  Job { manual, order: @order(manual, "de", @lingua).int_at("id") }
+  Job { manual, order: @order(manual, "de", @lingua, reuse).int_at("id") }
 }
 
 // Has a text for each item of a list in the reply, with these fields' values.
@@ -112,10 +119,14 @@ pub fn describe_lines(order: Int) -> List<Text> {
   describe(admin().get("/orders/{order}/lines"), "items", ["key", "kind", "price", "status"])
 }
 
-data TestTranslation is Json { line_id: Int, text: Text }
+pub data TestTranslation is Json { line_id: Int, text: Text }
 
 pub fn TestAgency.deliver(self, order: Int, line_ids: [Int]) -> Reply {
   batch = line_ids.map(line_id => TestTranslation { line_id, text: "Translation {line_id}" })
+  @deliver_texts(order, batch)
+}
+
+pub fn TestAgency.deliver_texts(self, order: Int, batch: [TestTranslation]) -> Reply {
   @client.post("/orders/{order}/deliveries", json.object().put("translations", batch).finish())
 }
 

@@ -5,7 +5,7 @@ const second = Source { key: "a", wording_id: 2 }
 const other = Source { key: "b", wording_id: 1 }
 
 fn line_for(source: Source, status: Status) -> Line {
-  Line { id: 1, order_id: 1, source, status, price: 1 }
+  Line { id: 1, order_id: 1, source, kind: :new, status, price: 1 }
 }
 
 expect Edit.between([first, other], [other, first]) == Edit { dropped: [], introduced: [] }

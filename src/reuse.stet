@@ -1,0 +1,35 @@
+// Fills an order's new lines with translations that have been accepted already.
+import server/db { Tx }
+import ./access { Writer }
+import ./line { Line }
+import ./memory { AcceptedLine, Choice, Memory, Wanted }
+import ./pricing { Terms }
+
+// Has none for each passage that's left to the agency.
+pub fn choose(writer: Writer, edit tx: Tx, order: Terms, wanted: [Wanted]) -> List<Choice?> {
+  if not order.reuse { return List.filled(wanted.size, none) }
+  wording_ids = wanted.map(each => each.source.wording_id)
+  accepted = tx.all<AcceptedLine>("""
+    select max(id) as id, wording_id, context from {writer.lines()}
+    where language = {order.language} and status = 'accepted' and wording_id = any({wording_ids})
+    group by wording_id, context
+    """)
+  Memory { accepted, rejected: Set() }.choose(wanted)
+}
+
+// Gives each reused line a translation of its own, so that it's reviewed and shipped like any
+// other. The texts can come to 800 MB, so they don't leave the database.
+pub fn copy_translations(writer: Writer, edit tx: Tx, added: [Line]) {
+  ids = reused_ids(added)
+  if ids.is_empty() { return }
+  tx.execute("""
+    insert into {writer.copied_translations()} (line_id, text, verdict)
+    select line.id, translation.text, nullif(line.status, 'delivered')
+    from {writer.lines()} join {writer.accepted_translations()} on line_id = line.reused_from
+    where line.id = any({ids}) order by line.id
+    """)
+}
+
+fn reused_ids(lines: [Line]) -> List<Int> {
+  lines.filter(each => each.kind is :reused).map(each => each.id)
+}

@@ -1,0 +1,121 @@
+import keys
+import server/scenarios
+import ./scenes { Job, Team, admin, describe, describe_lines, with_server, write_manual }
+
+with scenarios
+with Keys, keys.KeyChecks = scenes.test_keys()
+
+const stop = "Stop the motor."
+const open = "Open the red valve."
+const wait = "Wait for two full minutes."
+const drain = "Drain it."
+
+const manual_a: List<Text> = ["a: {stop}", "b: {open}", "c: {wait}"]
+const manual_b: List<Text> = ["a: {stop}", "b: {open}", "c: {drain}", "d: {wait}"]
+
+// One agency has translated manual A, on lines 1 to 3. The scene's team has a second agency.
+fn after_manual_a(scene: fn(Team)) {
+  with_server(() => {
+    (team, verba) = (Team(), scenes.add_agency("verba"))
+    for path in ["/agencies/1/rates/de", "/agencies/2/rates/de", "/agencies/2/rates/fr"] {
+      _ = admin().put(path, `{"new":0.20,"similar":0.10,"repeat":0.02}`)
+    }
+
+    job = team.start(manual_a)
+    expect totals(job) == "total 2.40, saved 0.00"
+    for at, text in ["TS", "TO", "TW"] { deliver(team, job, at + 1, text) }
+    team.accept([1, 2, 3])
+    scene(Team { ..team, lingua: verba })
+  })
+}
+
+fn deliver(team: Team, job: Job, line_id: Int, text: Str) {
+  receipt = team.lingua.deliver_texts(job.order, [scenes.TestTranslation { line_id, text }])
+  expect receipt.text_at("translations.0.outcome") == "received"
+}
+
+fn totals(job: Job) -> Text {
+  order = admin().get("/orders/{job.order}")
+  "total {order.json_at("total")}, saved {order.json_at("saved")}"
+}
+
+// As its agency sees them.
+fn lines_of(team: Team, job: Job) -> List<Text> {
+  reply = team.lingua.client.get("/orders/{job.order}/lines")
+  describe(reply, "items", ["key", "kind", "price", "status", "translation"])
+}
+
+fn queue(team: Team) -> List<Text> {
+  describe(team.reviewer.get("/translations/pending"), "items", ["key", "translation", "reused"])
+}
+
+fn blockers(job: Job) -> List<Text> {
+  describe(admin().get("/manuals/{job.manual}/readiness/de"), "blockers", ["key", "reason"])
+}
+
+fn shipped(job: Job) -> List<Text> {
+  describe(admin().get("/manuals/{job.manual}/translations/de"), "passages", ["text"])
+}
+
+test "an order reuses accepted translations, and those in a new context are reviewed" {
+  after_manual_a(team => {
+    job = team.start(manual_b, reuse: true)
+    expect lines_of(team, job) == [
+      "a reused 0.00 accepted TS",
+      "b reused 0.00 accepted TO",
+      "c new 0.40 ordered null",
+      "d reused 0.00 delivered TW",
+    ]
+    expect queue(team) == ["d TW true"]
+    expect totals(job) == "total 0.40, saved 0.24"
+    expect team.lingua.client.get("/orders/{job.order}").json_at("reuse") == "true"
+    expect blockers(job) == ["c awaiting_delivery", "d awaiting_review"]
+
+    deliver(team, job, 6, "TD")
+    expect queue(team) == ["d TW true", "c TD false"]
+    team.accept([6, 7])
+    expect shipped(job) == ["TS", "TO", "TD", "TW"]
+
+    // TW has now been accepted in that context too.
+    expect shipped(team.start(manual_b, reuse: true)) == ["TS", "TO", "TD", "TW"]
+  })
+}
+
+test "nothing is reused unless that's asked for, or from another language" {
+  after_manual_a(team => {
+    job = team.start(manual_b)
+    expect describe_lines(job.order) == [
+      "a repeat 0.06 ordered",
+      "b repeat 0.08 ordered",
+      "c new 0.40 ordered",
+      "d repeat 0.10 ordered",
+    ]
+    expect totals(job) == "total 0.64, saved 0.00"
+    expect team.writer.get("/orders/{job.order}").json_at("reuse") == "false"
+
+    french = team.order(job.manual, "fr", team.lingua, reuse: true).int_at("id")
+    expect totals(Job { ..job, order: french }) == "total 2.80, saved 0.00"
+  })
+}
+
+test "a line that's with the agency never becomes reused" {
+  after_manual_a(team => {
+    deliver(team, team.start(manual_b, reuse: true), 6, "TD")
+    job = team.start(["a: {drain}"], reuse: true)
+    expect describe_lines(job.order) == ["a repeat 0.04 ordered"]
+    team.accept([6])
+    expect describe_lines(job.order) == ["a repeat 0.04 ordered"]
+
+    _ = scenes.revise(team.writer, job.manual, ["b: {drain}", "a: {drain}"])
+    expect describe_lines(job.order) == ["a repeat 0.04 ordered", "b reused 0.00 delivered"]
+  })
+}
+
+test "each reused line's saving is rounded by itself, at its order's rates" {
+  after_manual_a(team => {
+    _ = admin().put("/agencies/2/rates/de", `{"new":1,"similar":0.5,"repeat":0.005}`)
+    job = team.start(manual_a, reuse: true)
+    team.lingua.set_rates("de")
+    expect totals(job) == "total 0.00, saved 0.07"
+  })
+}
