@@ -39,6 +39,13 @@ pub fn audit(charges: [Charge], total: Money, lines: Map<Int, Line>) -> Audit {
     }
   }
 
+  // Nobody is paid for a reused line.
+  claim every at in 0..charges.size {
+    if lines.get(charges[at].line_id) is some(billed) and billed.kind is :reused {
+      result.findings[at] is not :ok and not result.is_approved
+    }
+  }
+
   claim result.payable.units == cents_due(charges, charges.size, lines)
 
   // An approved invoice is paid in full, and nothing more.
@@ -75,6 +82,7 @@ pub fn audit(charges: [Charge], total: Money, lines: Map<Int, Line>) -> Audit {
 
 fn finding_for(charge: Charge, lines: Map<Int, Line>) -> Finding {
   billed = lines.get(charge.line_id) else return :not_ordered
+  if billed.kind is :reused { return :not_ordered }
   match billed.status {
     :cancelled => :cancelled
     :ordered | :delivered | :rejected => :not_accepted
@@ -86,6 +94,7 @@ fn finding_for(charge: Charge, lines: Map<Int, Line>) -> Finding {
 // Whether the line's source is still current plays no part.
 spec fn is_due(charges: [Charge], at: Int, lines: Map<Int, Line>) -> Bool {
   lines.get(charges[at].line_id) is some(billed)
+    and billed.kind is not :reused
     and billed.status is :accepted
     and billed.invoice_id is none
     and billed.price == charges[at].amount

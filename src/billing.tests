@@ -37,3 +37,11 @@ test "the total has to be the sum of the charges" {
   expect not audit([charge(1), charge(2)], 5.01, lines).is_approved
   expect not audit([charge(1), charge(2)], 4.99, lines).is_approved
 }
+
+test "a reused line wasn't ordered, whatever its status and the amount" {
+  (id, plain) = line_with(1, each(Status.delivered, :accepted, :cancelled))
+  amount: Money = each(0.00, 2.50)
+  lines = Map.of_pairs([(id, Line { ..plain, kind: :reused, price: 0 })])
+  expect audit([charge(id, amount)], amount, lines)
+    == Audit { findings: [:not_ordered], payable: 0, is_approved: false }
+}

@@ -471,5 +471,12 @@ pub Migrations is db.Schema {
           is not distinct from (old.language, old.wording_id, old.reused_from)
         """,
     ),
+    db.step(
+      "keep_reused_lines_free",
+      """
+        alter table line add constraint reused_is_free
+          check (kind <> 'reused' or (price = 0 and invoice_id is null))
+        """,
+    ),
   ]
 }

@@ -340,6 +340,8 @@ test "the database lets a line reuse only what was accepted, and unreviewed only
       "origin_is_final",
       "update line set kind = 'repeat', reused_from = null where id = 99",
     )
+    expect_refusal("reused_is_free", "update line set price = 1 where id = 99")
+    expect refusal_of_invoice(1, "approved", 0.00, [99]).contains("reused_is_free")
     expect_refusal("reuse_is_final", "update translation_order set reuse = true")
   })
 }

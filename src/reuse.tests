@@ -119,3 +119,18 @@ test "each reused line's saving is rounded by itself, at its order's rates" {
     expect totals(job) == "total 0.00, saved 0.07"
   })
 }
+
+test "an agency can't deliver or bill a reused line, and the original is still paid for" {
+  after_manual_a(team => {
+    job = team.start(manual_b, reuse: true)
+    expect describe(team.lingua.deliver(job.order, [4, 6, 7]), "translations", ["outcome"])
+      == ["already_accepted", "received", "in_review"]
+    team.accept([6])
+    _ = team.start(manual_b, reuse: true)
+
+    disputed = team.lingua.invoice("N1", [(4, 0.00), (6, 0.40), (7, 0.10)])
+    expect describe(disputed, "lines", ["finding"]) == ["not_ordered", "ok", "not_ordered"]
+    expect disputed.text_at("status") == "disputed" and disputed.json_at("payable") == "0.40"
+    expect team.lingua.invoice("N1", [(6, 0.40)]).text_at("status") == "approved"
+  })
+}
