@@ -15,6 +15,7 @@ import ./line { Line, Source }
 import ./pricing { Library, Terms }
 import ./rates { Money }
 import ./repricing { Repriced }
+import ./reuse
 import ./source_edit { Edit }
 
 pub fn add_routes(edit router: http.Router<access.Credential>) {
@@ -96,6 +97,7 @@ fn cancel(
   if lines.is_empty() { return [] }
   ids = lines.map(each => each.id)
   tx.execute("update {writer.lines()} set status = 'cancelled' where id = any({ids})")
+  reuse.withdraw_translations(writer, edit tx, lines)
   library.reprice_after(writer, edit tx, order.language, lines)
 }
 

@@ -478,5 +478,41 @@ pub Migrations is db.Schema {
           check (kind <> 'reused' or (price = 0 and invoice_id is null))
         """,
     ),
+
+    // A copy is withdrawn if its line is cancelled before its review. `standing` has to show that,
+    // and a new expression for it would rewrite the table, so a trigger takes that over.
+    db.step(
+      "allow_withdrawn_copies",
+      """
+        alter table translation
+          add is_withdrawn boolean not null default false,
+          add constraint only_unreviewed_copy_is_withdrawn
+            check (not is_withdrawn or (delivery_id is null and verdict is null)),
+          alter standing drop expression;
+        create function keep_standing() returns trigger language plpgsql as $$
+        begin
+          new.standing = case
+            when not new.is_withdrawn then nullif(coalesce(new.verdict, 'delivered'), 'rejected')
+          end;
+          return new;
+        end $$;
+        create trigger keep_standing before insert or update on translation
+          for each row execute function keep_standing();
+        drop index translation_pending;
+        create index translation_pending on translation (id) where verdict is null and not is_withdrawn
+        """,
+    ),
+    db_rules.on_update(
+      "status_moves_forward_by_kind",
+      "line",
+      """
+        new.status = old.status or case old.kind
+          when 'reused' then old.status = 'delivered' and new.status in ('accepted', 'cancelled')
+          else (old.status in ('ordered', 'rejected') and new.status in ('delivered', 'cancelled'))
+            or (old.status = 'delivered' and new.status in ('accepted', 'rejected'))
+        end
+        """,
+    ),
+    db_rules.drop("status_moves_forward"),  // The rule above still asks that of an agency's lines.
   ]
 }

@@ -39,6 +39,20 @@ fn refusal_of_all(statements: [sql.Statement]) -> Text {
   "allowed"
 }
 
+// The line's translations go, and its order still adds up, so only the move itself can be wrong.
+fn refusal_of_moving(id: Int, status: Str) -> Text {
+  refusal_of_all([
+    """
+      insert into change_order (id, order_id, number, amount)
+      select 9, order_id, 9, price * ((status = 'cancelled')::int - ({status} = 'cancelled')::int)
+      from line where id = {id}
+      """,
+    "insert into change_item select id, {id}, 'repriced', amount from change_order where id = 9",
+    "update line set status = {status} where id = {id}",
+    "delete from translation where line_id = {id}",
+  ])
+}
+
 test "the database refuses a write that would break a rule about money" {
   with_server(() => {
     set_up_lines()
@@ -46,8 +60,7 @@ test "the database refuses a write that would break a rule about money" {
     for id in [3, 4] {
       cancel: sql.Statement = "update line set status = 'cancelled' where id = {id}"
       expect refusal_of(cancel).contains("verdict_has_its_status")
-      expect refusal_of_all([cancel, "delete from translation where line_id = {id}"])
-        .contains("status_moves_forward")
+      expect refusal_of_moving(id, "cancelled").contains("status_moves_forward")
     }
 
     expect refusal_of("update line set invoice_id = 1 where id = 3")
@@ -96,10 +109,7 @@ test "the database lets no line go back, even if its translation goes with it" {
   )
   with_server(() => {
     set_up_lines()
-    expect refusal_of_all([
-      "update line set status = {status} where id = {id}",
-      "delete from translation where line_id = {id}",
-    ]).contains("status_moves_forward")
+    expect refusal_of_moving(id, status).contains("status_moves_forward")
   })
 }
 
@@ -343,5 +353,27 @@ test "the database lets a line reuse only what was accepted, and unreviewed only
     expect_refusal("reused_is_free", "update line set price = 1 where id = 99")
     expect refusal_of_invoice(1, "approved", 0.00, [99]).contains("reused_is_free")
     expect_refusal("reuse_is_final", "update translation_order set reuse = true")
+  })
+}
+
+test "the database lets only a reused line that's in review be withdrawn" {
+  with_server(() => {
+    set_up_lines()
+    status = each("delivered", "accepted")
+    expect Copied { status }.refusal() == "allowed"
+    rule = "only_unreviewed_copy_is_withdrawn"
+    expect_refusal(rule, "update translation set is_withdrawn = true where line_id = 3")
+
+    cancel: sql.Statement = "update line set status = 'cancelled' where id = 99"
+    withdraw: sql.Statement = "update translation set is_withdrawn = true where line_id = 99"
+    expect_refusal("verdict_has_its_status", cancel)
+    expect refusal_of_moving(99, "rejected").contains("status_moves_forward")
+    if status == "accepted" {
+      expect_refusal(rule, withdraw)
+      expect refusal_of_moving(99, "cancelled").contains("status_moves_forward")
+    } else {
+      expect_refusal("status_has_its_verdict", withdraw)
+      expect refusal_of_all([cancel, withdraw]) == "allowed"
+    }
   })
 }

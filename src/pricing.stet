@@ -186,7 +186,8 @@ pub fn Library.reprice_after(
   language: Language,
   cancelled: [Line],
 ) -> List<Repriced> {
-  gone = cancelled.map(each => each.source.wording_id)
+  // A reused line earned no discount, since its wording's accepted line came first and stays.
+  gone = cancelled.filter(each => each.kind is not :reused).map(each => each.source.wording_id)
   discounted = tx.all<Discounted>("""
     select line.*, new_rate, similar_rate, repeat_rate
     from {discounted_by(writer, gone)} join {writer.orders()} on translation_order.id = order_id

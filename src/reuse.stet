@@ -30,6 +30,15 @@ pub fn copy_translations(writer: Writer, edit tx: Tx, added: [Line]) {
     """)
 }
 
+// Takes the reused ones out of the reviewers' queue.
+pub fn withdraw_translations(writer: Writer, edit tx: Tx, cancelled: [Line]) {
+  ids = reused_ids(cancelled)
+  if ids.is_empty() { return }
+  tx.execute(
+    "update {writer.copied_translations()} set is_withdrawn = true where line_id = any({ids})"
+  )
+}
+
 fn reused_ids(lines: [Line]) -> List<Int> {
   lines.filter(each => each.kind is :reused).map(each => each.id)
 }

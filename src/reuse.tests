@@ -134,3 +134,45 @@ test "an agency can't deliver or bill a reused line, and the original is still p
     expect team.lingua.invoice("N1", [(6, 0.40)]).text_at("status") == "approved"
   })
 }
+
+// Its amount, and then its items.
+fn change_order(job: Job, number: Int) -> List<Text> {
+  id = admin().get("/orders/{job.order}/change-orders").int_at("items.{number - 1}.id")
+  shown = admin().get("/change-orders/{id}")
+  expect shown.int_at("number") == number
+  [shown.json_at("amount")] + describe(shown, "items", ["key", "action", "amount"])
+}
+
+const renumbered: List<Text> = ["p1: {drain}", "p2: {stop}", "p3: {open}", "p4: {wait}"]
+
+test "renumbering holds up only what's new or in a new context, and can be undone" {
+  after_manual_a(team => {
+    job = team.start(manual_a, reuse: true)
+    expect blockers(job) == [] and shipped(job) == ["TS", "TO", "TW"]
+
+    _ = scenes.revise(team.writer, job.manual, renumbered)
+    expect change_order(job, 1) == [
+      "0.40", "a kept 0.00", "b kept 0.00", "c kept 0.00",
+      "p1 added 0.40", "p2 added 0.00", "p3 added 0.00", "p4 added 0.00",
+    ]
+    expect blockers(job) == ["p1 awaiting_delivery", "p2 awaiting_review"]
+    waiting = team.reviewer.get("/translations/pending").int_at("items.0.id")
+
+    _ = scenes.revise(team.writer, job.manual, manual_a)
+    expect change_order(job, 2) == [
+      "-0.40", "a restored 0.00", "b restored 0.00", "c restored 0.00",
+      "p1 cancelled -0.40", "p2 cancelled 0.00", "p3 kept 0.00", "p4 kept 0.00",
+    ]
+    expect queue(team) == []
+    for verdict in ["accepted", "rejected"] {
+      expect scenes.review(team.reviewer, waiting, verdict).status() == 409
+    }
+
+    expect team.lingua.deliver(job.order, [8]).text_at("translations.0.outcome") == "cancelled"
+    expect blockers(job) == [] and totals(job) == "total 0.00, saved 0.42"
+
+    // That wasn't a rejection, so p2 can be reused again.
+    _ = scenes.revise(team.writer, job.manual, renumbered)
+    expect queue(team) == ["p2 TS true"]
+  })
+}

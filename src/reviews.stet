@@ -33,7 +33,7 @@ fn list_pending(viewer: Viewer, edit tx: Tx, paging: owned.Wanted<500>) -> Page<
     from {viewer.translations()}
     join {viewer.lines_to_review()} on line.id = line_id
     join {viewer.wordings()} on wording.id = wording_id
-    where verdict is null
+    where verdict is null and not is_withdrawn
     """
   tx.page<Pending>(pending, "id", paging.page())
 }
@@ -44,7 +44,7 @@ Verdict is Row
 type Comment = Text where it.char_count() <= 2_000
 data Review is Json { verdict: Verdict, comment: Comment = "" }
 
-data Delivered is Row { id: Int, line_id: Int, verdict: Verdict? }
+data Delivered is Row { id: Int, line_id: Int, verdict: Verdict?, is_withdrawn: Bool }
 
 // A review names a translation and not its line, so it can't land on a later one that the reviewer
 // hasn't read.
@@ -52,6 +52,10 @@ fn review(reviewer: Reviewer, edit tx: Tx, id: Int, new: Review) {
   delivered = error.found(tx.find<Delivered>(reviewer.translations(), id))
   if delivered.verdict is not none {
     fail error.conflict("That translation has been reviewed.", code: "already_reviewed")
+  }
+
+  if delivered.is_withdrawn {
+    fail error.conflict("An edit has cancelled that translation's line.", code: "cancelled")
   }
 
   if new.verdict is :rejected and new.comment.is_blank() {

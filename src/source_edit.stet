@@ -29,12 +29,16 @@ pub data Plan {
 
 // `lines` are the manual's in one language, for at least the passages that the edit touches.
 pub fn Edit.plan(self, lines: [Line]) -> Plan {
-  // Work that was delivered is never cancelled, whatever its reviewer has said so far.
-  claim every each in result.cancelled { each.status is :ordered and @dropped.has(each.source) }
+  // Work that an agency delivered is never cancelled, whatever its reviewer has said so far.
+  claim every each in result.cancelled {
+    (each.status is :ordered or is_waiting_copy(each)) and @dropped.has(each.source)
+  }
 
-  // Nobody goes on translating, at our cost, a wording that's gone.
+  // Nobody goes on translating, at our cost, a wording that's gone, or reviews its reuse.
   claim every each in lines {
-    if each.status is :ordered and @dropped.has(each.source) { result.cancelled.has(each) }
+    if (each.status is :ordered or is_waiting_copy(each)) and @dropped.has(each.source) {
+      result.cancelled.has(each)
+    }
   }
 
   // Each new wording is ordered, unless it's been ordered already.
@@ -46,6 +50,7 @@ pub fn Edit.plan(self, lines: [Line]) -> Plan {
     result.kept.has(each)
       == (lines.has(each)
         and each.status is :delivered | :rejected | :accepted
+        and not is_waiting_copy(each)
         and @dropped.has(each.source))
   }
 
@@ -68,12 +73,22 @@ pub fn Edit.plan(self, lines: [Line]) -> Plan {
   (dropped, introduced) = (Set.of(@dropped), Set.of(@introduced))
   ordered = Set.of(live.map(each => each.source))
   Plan {
-    cancelled: live.filter(each => dropped.has(each.source) and each.status is :ordered),
-    kept: live.filter(each => dropped.has(each.source) and each.status is not :ordered),
+    cancelled: live.filter(each => dropped.has(each.source) and ends_with_wording(each)),
+    kept: live.filter(each => dropped.has(each.source) and not ends_with_wording(each)),
     restored: live.filter(each => introduced.has(each.source)),
     added: @introduced.filter(source => not ordered.has(source)),
   }
 }
+
+fn ends_with_wording(each: Line) -> Bool {
+  match each.status {
+    :ordered => true
+    :delivered => each.kind is :reused
+    :rejected | :accepted | :cancelled => false
+  }
+}
+
+spec fn is_waiting_copy(each: Line) -> Bool { each.kind is :reused and each.status is :delivered }
 
 spec fn is_ordered(source: Source, lines: [Line]) -> Bool {
   any each in lines { each.source == source and each.status is not :cancelled }
