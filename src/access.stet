@@ -225,7 +225,7 @@ pub type Lines {}
 
 Lines is tables.Shared {
   name = "line"
-  fixed = ["order_id", "key", "wording_id", "context", "reused_from", "saving"]
+  fixed = ["order_id", "key", "wording_id", "context", "reused_from", "saving", "reuse_rejection"]
 }
 
 pub type Deliveries {}
@@ -417,9 +417,27 @@ pub fn Agent.invoice_items(self) -> Editable<InvoiceItems> {
 // ## What a reviewer may change
 
 pub fn Reviewer.lines(self) -> Editable<Lines> {
-  Lines.rows().where("language = any({@languages}::text[])")
+  Lines.rows().restrict_to("language = any({@languages}::text[])")
 }
 
 pub fn Reviewer.translations(self) -> Editable<Translations> {
   Translations.rows().where("line_id in (select id from {@lines()})")
+}
+
+// The rest are for replacing a rejected reused line. They have prices, so don't reply with them.
+pub fn Reviewer.orders(self) -> sql.Rows<Orders> {
+  Orders.rows().read_only().where("language = any({@languages}::text[])")
+}
+
+pub fn Reviewer.passages(self) -> sql.Rows<Passages> { Passages.rows().read_only() }
+pub fn Reviewer.wordings(self) -> sql.Rows<Wordings> { Wordings.rows().read_only() }
+
+pub fn Reviewer.change_orders(self) -> Editable<ChangeOrders> {
+  ChangeOrders.rows().restrict_to("order_id in (select id from {@orders()})")
+}
+
+pub fn Reviewer.change_items(self) -> Editable<ChangeItems> {
+  ChangeItems.rows().restrict_to("""
+    exists (select 1 from {@change_orders()} where change_order.id = change_item.change_order_id)
+    """)
 }

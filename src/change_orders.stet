@@ -8,7 +8,7 @@ import server/http
 import server/owned
 import server/row
 import server/verbs { Verbs }
-import ./access { Viewer, Writer }
+import ./access { ChangeItems, ChangeOrders, Editable, Reviewer, Viewer, Writer }
 import ./changes { Action, Changed, Draft }
 import ./context { contexts_in }
 import ./line { Line, Source }
@@ -59,7 +59,7 @@ pub fn follow_edit(
     // A line from an order that has been closed is no concern of this one's agency.
     kept = plan.kept.filter(each => each.order_id == order.id)
     restored = plan.restored.filter(each => each.order_id == order.id)
-    issued += issue(writer, edit tx, Changed {
+    issued += issue(edit tx, writer.change_orders(), writer.change_items(), Changed {
       cancelled: plan.cancelled,
       repriced,
       kept,
@@ -76,7 +76,17 @@ pub fn withdraw(writer: Writer, edit tx: Tx, order: Terms, lines: [Line]) -> Lis
   edited = Edit { dropped: lines.map(each => each.source), introduced: [] }
   library = library_for(writer, edit tx, edited)
   repriced = cancel(writer, edit tx, library, order, lines)
-  issue(writer, edit tx, Changed { cancelled: lines, repriced })
+  changed = Changed { cancelled: lines, repriced }
+  issue(edit tx, writer.change_orders(), writer.change_items(), changed)
+}
+
+// Cancels a reused line that has been rejected, and gives its passage to the agency.
+pub fn replace_reused(reviewer: Reviewer, edit tx: Tx, rejected: Line, comment: Str) {
+  order = row.required(tx.find<Terms>(reviewer.orders(), rejected.order_id))
+  tx.must_change("update {reviewer.lines()} set status = 'cancelled' where id = {rejected.id}")
+  added = pricing.add_replacement(reviewer, edit tx, order, rejected.source, comment)
+  changed = Changed { cancelled: [rejected], repriced: [], added }
+  _ = issue(edit tx, reviewer.change_orders(), reviewer.change_items(), changed)
 }
 
 fn library_for(writer: Writer, edit tx: Tx, edited: Edit) -> Library {
@@ -103,26 +113,28 @@ fn cancel(
 
 data NewItem is Row { change_order_id: Int, line_id: Int, action: Action, amount: Money }
 
-fn issue(writer: Writer, edit tx: Tx, changed: Changed) -> List<Issued> {
+fn issue(
+  edit tx: Tx,
+  change_orders: Editable<ChangeOrders>,
+  change_items: Editable<ChangeItems>,
+  changed: Changed,
+) -> List<Issued> {
   var issued = List<Issued>()
   for draft in changed.drafts() {
     Draft { order_id, amount, items } = draft
-    earlier = row.required(
-      tx.one<Int>("select count(*) from {writer.change_orders()} where order_id = {order_id}")
-    )
+    earlier =
+      row.required(tx.one<Int>("select count(*) from {change_orders} where order_id = {order_id}"))
     added = row.required(tx.execute_one<Issued>("""
-      insert into {writer.change_orders()} (order_id, number, amount)
+      insert into {change_orders} (order_id, number, amount)
       values ({order_id}, {earlier + 1}, {amount}) returning *
       """))
-    _ = tx.insert_all(
-      writer.change_items(),
-      items.map(change => NewItem {
-        change_order_id: added.id,
-        line_id: change.line_id,
-        action: change.action,
-        amount: change.amount,
-      }),
-    )
+    _ = tx.insert_all(change_items, items.map(change => NewItem {
+      change_order_id: added.id,
+      line_id: change.line_id,
+      action: change.action,
+      amount: change.amount,
+    }))
+
     issued.push(added)
   }
 

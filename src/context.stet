@@ -7,7 +7,7 @@ pub type Context = Int
 // Wordings' ids begin at 1.
 pub const first_in_manual: Context = 0
 
-// `passages` are all of a manual's, in order.
+// `passages` are in order, and the first is taken for the manual's first.
 pub fn contexts_in(passages: [Source]) -> Map<Source, Context> {
   claim if passages.all_distinct(passage => passage.key) {
     every at in 0..passages.size {

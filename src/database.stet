@@ -514,5 +514,15 @@ pub Migrations is db.Schema {
         """,
     ),
     db_rules.drop("status_moves_forward"),  // The rule above still asks that of an agency's lines.
+
+    // A line that replaces a reused one keeps the comment that it was rejected with.
+    db.step(
+      "add_reuse_rejection",
+      """
+        alter table line add reuse_rejection text;
+        create index line_reuse_rejected on line (manual_id, language)
+          where reuse_rejection is not null
+        """,
+    ),
   ]
 }

@@ -168,7 +168,7 @@ data LineView is Row {
   invoice_id: Int?,
   is_current: Bool,    // whether the manual still has this passage, in this wording
   translation: Text?,  // the latest that was delivered
-  comment: Text?,      // its reviewer's
+  comment: Text?,      // its reviewer's, or before any delivery, why reuse was rejected
 
   // For a similar passage or a repeat, what it's based on, once that has been accepted. Of several
   // it's the earliest, since the order that rows are stored in shows which have been billed.
@@ -192,7 +192,8 @@ fn list_lines(
   if filter.status is some(status) { lines = lines.where("status = {status}") }
   views: sql.Rows<LineView> = """
     select line.*, wording.text as source, wording.words, latest.text as translation,
-      latest.comment, earlier.source as earlier_source, earlier.translation as earlier_translation,
+      case when latest.id is null then line.reuse_rejection else latest.comment end as comment,
+      earlier.source as earlier_source, earlier.translation as earlier_translation,
       exists (
         select 1 from {viewer.passages()}
         where passage.manual_id = line.manual_id and passage.key = line.key

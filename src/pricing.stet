@@ -2,8 +2,9 @@
 import json { Json }
 import sql { Row }
 import server/db { Tx }
-import ./access { Writer }
-import ./context { Context }
+import server/row
+import ./access { Reviewer, Writer }
+import ./context { Context, contexts_in }
 import ./language { Language }
 import ./line { Line, Source, Status }
 import ./matching { Comparison, Entry }
@@ -85,6 +86,7 @@ data NewLine is Row {
   status: Status = :ordered,
   reused_from: Int? = none,  // the line whose translation it takes
   saving: Money = 0,
+  reuse_rejection: Text? = none,
 }
 
 fn Terms.new_line(
@@ -154,14 +156,43 @@ pub fn Library.add_lines(
     order.new_line(wanted[at], @wording(sources[at].wording_id).words, found, choices[at])
   })
 
-  _ = tx.insert_all(writer.lines(), lines)
-
-  added = tx.all<Line>("""
-    select * from {writer.lines()}
-    where order_id = {order.id} order by id desc limit {lines.size}
-    """)
+  added = save_lines(edit tx, writer.lines(), order, lines)
   reuse.copy_translations(writer, edit tx, added)
   added
+}
+
+// Orders a passage whose reuse has been rejected. It's a repeat of the line that it had reused. The
+// manual still has it, or an edit would have cancelled its review.
+pub fn add_replacement(
+  reviewer: Reviewer,
+  edit tx: Tx,
+  order: Terms,
+  source: Source,
+  comment: Str,
+) -> List<Line> {
+  passages = reviewer.passages().where("manual_id = {order.manual_id}")
+  position = row.required(tx.one<Int>("select position from {passages} where key = {source.key}"))
+  contexts = contexts_in(tx.all<Source>("""
+    select key, wording_id from {passages}
+    where position in ({position - 1}, {position}) order by position
+    """))
+
+  words = row.required(tx.find<StoredWording>(reviewer.wordings(), source.wording_id)).words
+  repeat = Comparison { kind: :repeat, based_on: source.wording_id }
+  new = order.new_line(Wanted { source, context: contexts[source] }, words, repeat, none)
+  save_lines(edit tx, reviewer.lines(), order, [NewLine { ..new, reuse_rejection: comment }])
+}
+
+fn save_lines(
+  edit tx: Tx,
+  lines: access.Editable<access.Lines>,
+  order: Terms,
+  new: [NewLine],
+) -> List<Line> {
+  _ = tx.insert_all(lines, new)
+  tx.all<Line>(
+    "select * from {lines} where order_id = {order.id} order by id desc limit {new.size}"
+  )
 }
 
 // ## Pricing again after a cancellation

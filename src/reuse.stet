@@ -1,7 +1,7 @@
 // Fills an order's new lines with translations that have been accepted already.
 import server/db { Tx }
 import ./access { Writer }
-import ./line { Line }
+import ./line { Line, Source }
 import ./memory { AcceptedLine, Choice, Memory, Wanted }
 import ./pricing { Terms }
 
@@ -14,7 +14,14 @@ pub fn choose(writer: Writer, edit tx: Tx, order: Terms, wanted: [Wanted]) -> Li
     where language = {order.language} and status = 'accepted' and wording_id = any({wording_ids})
     group by wording_id, context
     """)
-  Memory { accepted, rejected: Set() }.choose(wanted)
+
+  // These count even once they're cancelled, or their order is closed.
+  rejected = tx.all<Source>("""
+    select key, wording_id from {writer.lines()}
+    where manual_id = {order.manual_id} and language = {order.language}
+      and reuse_rejection is not null
+    """)
+  Memory { accepted, rejected: Set.of(rejected) }.choose(wanted)
 }
 
 // Gives each reused line a translation of its own, so that it's reviewed and shipped like any

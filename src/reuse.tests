@@ -1,4 +1,5 @@
 import keys
+import tasks
 import server/scenarios
 import ./scenes { Job, Team, admin, describe, describe_lines, with_server, write_manual }
 
@@ -174,5 +175,97 @@ test "renumbering holds up only what's new or in a new context, and can be undon
     // That wasn't a rejection, so p2 can be reused again.
     _ = scenes.revise(team.writer, job.manual, renumbered)
     expect queue(team) == ["p2 TS true"]
+  })
+}
+
+const wrong_tense = `{"verdict":"rejected","comment":"Wrong tense"}`
+
+// Orders manual B, and rejects its d. Line 8 replaces that.
+fn reject_d(team: Team) -> Job {
+  job = team.start(manual_b, reuse: true)
+  expect team.reviewer.post("/translations/6/review", wrong_tense).status() == 204
+  job
+}
+
+fn comment_on(team: Team, job: Job, at: Int) -> Text {
+  team.lingua.client.get("/orders/{job.order}/lines").json_at("items.{at}.comment")
+}
+
+test "a rejected reused line is replaced by a repeat, and its passage is never reused again" {
+  after_manual_a(team => {
+    job = reject_d(team)
+    expect change_order(job, 1) == ["0.10", "d cancelled 0.00", "d added 0.10"]
+    expect lines_of(team, job)[3..] == ["d reused 0.00 cancelled TW", "d repeat 0.10 ordered null"]
+    expect comment_on(team, job, 4) == `"Wrong tense"`
+    expect totals(job) == "total 0.50, saved 0.14"
+    expect blockers(job) == ["c awaiting_delivery", "d awaiting_delivery"] and queue(team) == []
+
+    _ = scenes.revise(team.writer, job.manual, manual_b[..3])
+    expect change_order(job, 2) == ["-0.10", "d cancelled -0.10"]
+    _ = scenes.revise(team.writer, job.manual, manual_b)
+    expect describe_lines(job.order)[5..] == ["d repeat 0.10 ordered"]
+
+    // Nor is it on another order, in a context that it was accepted in. Another key is, though.
+    _ = team.writer.post("/orders/{job.order}/close", "")
+    _ = scenes.revise(team.writer, job.manual, ["b: {open}", "d: {wait}", "e: {wait}"])
+    next = team.order(job.manual, "de", team.lingua, reuse: true).int_at("id")
+    expect describe_lines(next) == ["d repeat 0.10 ordered", "e reused 0.00 delivered"]
+    expect describe_lines(team.start(["d: {wait}"], reuse: true).order)
+      == ["d reused 0.00 delivered"]
+  })
+}
+
+test "a wholly reused order takes the same context's translation, or else the latest" {
+  after_manual_a(team => {
+    earlier = reject_d(team)
+    deliver(team, earlier, 8, "TW2")
+    expect comment_on(team, earlier, 4) == "null"
+    team.accept([8])
+
+    job = team.start(["x: {open}", "y: {wait}", "z: {wait}"], reuse: true)
+    expect lines_of(team, job)
+      == ["x reused 0.00 delivered TO", "y reused 0.00 accepted TW", "z reused 0.00 delivered TW2"]
+    expect team.writer.get("/orders/{job.order}").json_at("first_total") == "0.00"
+    expect totals(job) == "total 0.00, saved 0.28"
+    expect team.writer.post("/orders/{job.order}/close", "").status() == 409
+    expect describe(team.lingua.deliver(job.order, [10, 11]), "translations", ["outcome"])
+      == ["already_accepted", "in_review"]
+
+    invoice = team.lingua.invoice("N1", [(10, 0.00)])
+    expect invoice.text_at("status") == "disputed"
+    expect invoice.text_at("lines.0.finding") == "not_ordered"
+  })
+}
+
+test "a reused line's replacement has the context that its passage has by then" {
+  after_manual_a(team => {
+    job = team.start(manual_b, reuse: true)
+    _ = scenes.revise(team.writer, job.manual, manual_b.reversed())
+    team.reject([7])
+    deliver(team, job, 8, "TW2")
+    team.accept([8])
+    expect shipped(team.start(["x: {wait}"], reuse: true)) == ["TW2"]
+  })
+}
+
+test "if two rejections and an edit race for a reused line, it's replaced at most once" {
+  after_manual_a(team => {
+    job = team.start(manual_b, reuse: true)
+    reviewers = [team.reviewer, scenes.add_reviewer("rita", "de")]
+    statuses = simulate(only: [], () => tasks.map_index(3, at => {
+      if at < 2 {
+        _ = reviewers[at].get("/translations/pending")
+        reviewers[at].post("/translations/6/review", wrong_tense).status()
+      } else {
+        scenes.revise(team.writer, job.manual, manual_b[..3]).status()
+      }
+    }))
+
+    was_rejected = statuses.has(204)
+    expect statuses.sorted() == [200, if was_rejected { 204 } else { 409 }, 409]
+    var expected: List<Text> = ["d reused 0.00 cancelled"]
+    if was_rejected { expected.push("d repeat 0.10 cancelled") }
+    expect describe_lines(job.order)[3..] == expected
+    expect totals(job) == "total 0.40, saved 0.14" and queue(team) == []
   })
 }

@@ -5,9 +5,12 @@ import sql { Row }
 import server/db { Page, Tx }
 import server/http
 import server/owned
+import server/row
 import server/verbs { Verbs }
 import ./access { Reviewer, Viewer }
+import ./change_orders
 import ./language { Language }
+import ./line { Line }
 import ./turns
 
 pub fn add_routes(edit router: http.Router<access.Credential>) {
@@ -68,6 +71,13 @@ fn review(reviewer: Reviewer, edit tx: Tx, id: Int, new: Review) {
       reviewed_at = now()
     where id = {id}
     """)
+
+  if new.verdict is :rejected {
+    rejected = row.required(tx.find<Line>(reviewer.lines(), delivered.line_id))
+    if rejected.kind is :reused {
+      return change_orders.replace_reused(reviewer, edit tx, rejected, new.comment)
+    }
+  }
 
   // Each verdict is also the name of a line's status.
   tx.must_change(
