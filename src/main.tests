@@ -33,6 +33,7 @@ data ModelOrder {
   language: Int,
   agency: Int,
   rates: ModelRates,
+  reuse: Bool,
   is_open: Bool = true,
 }
 
@@ -40,15 +41,19 @@ data ModelOrder {
 data ModelLine {
   order: ModelOrder,
   passage: Passage,
+  context: Text,
   status: Text = "ordered",
   kind: Text = "",
-  translation: Text = "",  // the latest that was received
+  translation: Text = "null",  // the latest that was received, or the one that was reused
+  comment: Text = "null",
+  verdict: Text = "",  // the latest that a reviewer gave
   is_billed: Bool = false,
 }
 
 fn ModelLine.is_wanted(self) -> Bool { @status == "ordered" or @status == "rejected" }
 
 fn ModelLine.price(self) -> Money {
+  if @kind == "reused" { return 0 }
   ModelRates { new, similar, repeat } = @order.rates
   rate = if @kind == "new" { new } else if @kind == "similar" { similar } else { repeat }
   exact = rate * texts[@passage.text].words().count()
@@ -81,32 +86,57 @@ fn Model.outcome_for(self, order_id: Int, line_id: Int) -> Text {
 
 fn Model.finding_for(self, agency: Int, line_id: Int, amount: Money) -> Text {
   line = @lines.get(line_id - 1) else return "not_ordered"
-  if line.order.agency != agency { return "not_ordered" }
+  if line.order.agency != agency or line.kind == "reused" { return "not_ordered" }
   if line.status == "cancelled" { return "cancelled" }
   if line.status != "accepted" { return "not_accepted" }
   if line.is_billed { return "already_billed" }
   if amount == line.price() { "ok" } else { "wrong_amount" }
 }
 
+// `before` are the lines that there were before this order, edit or rejection.
+fn new_line(order: ModelOrder, passage: Passage, context: Str, before: [ModelLine]) -> ModelLine {
+  plain = ModelLine { order, passage, context }
+  same_text = before.filter(
+    line => line.order.language == order.language and line.passage.text == passage.text
+  )
+  was_rejected = same_text.any(line => {
+    line.order.manual == order.manual
+      and line.passage == passage
+      and line.kind == "reused"
+      and line.verdict == "rejected"
+  })
+
+  if not order.reuse or was_rejected { return plain }
+  accepted = same_text.filter(line => line.status == "accepted")
+  if accepted.last_where(line => line.context == context) is some(same) {
+    return ModelLine { ..plain, kind: "reused", status: "accepted", translation: same.translation }
+  }
+
+  latest = accepted.last() else return plain
+  ModelLine { ..plain, kind: "reused", status: "delivered", translation: latest.translation }
+}
+
 // Makes the lines follow the manuals, and prices them all from scratch.
 fn Model.settle(edit self) {
   for edit line in @lines {
-    if line.status == "ordered" and not @manuals[line.order.manual].has(line.passage) {
-      line.status = "cancelled"
-    }
+    can_go = line.status == "ordered" or (line.kind == "reused" and line.status == "delivered")
+    if can_go and not @manuals[line.order.manual].has(line.passage) { line.status = "cancelled" }
   }
 
+  before = copy @lines
   for order in @orders.filter(order => order.is_open) {
-    for passage in copy @manuals[order.manual] {
+    passages = copy @manuals[order.manual]
+    for at, passage in passages {
       if @line_for(order.manual, order.language, passage) is none {
-        @lines.push(ModelLine { order, passage })
+        context = if at == 0 { "first in the manual" } else { texts[passages[at - 1].text] }
+        @lines.push(new_line(order, passage, context, before))
       }
     }
   }
 
   for at in 0..@lines.size {
     line = copy @lines[at]
-    if line.is_billed or line.status == "cancelled" { continue }
+    if line.is_billed or line.status == "cancelled" or line.kind == "reused" { continue }
     earlier = @lines[..at]
       .filter(other => other.order.language == line.order.language and other.status != "cancelled")
       .map(other => other.passage.text)
@@ -129,6 +159,7 @@ data Run {
   agencies: List<TestAgency>,
   model: Model,
   rng: random.Rng,
+  may_reuse: Bool,
   last_number: Int = 0,
 }
 
@@ -167,7 +198,8 @@ fn Run.edit_manual(edit self) {
 
 fn Run.place_order(edit self) {
   (manual, language, agency) = (@rng.below(2), @rng.below(2), @rng.below(2))
-  reply = @team.order(manual + 1, languages[language], @agencies[agency])
+  reuse = @may_reuse and @rng.below(4) > 0
+  reply = @team.order(manual + 1, languages[language], @agencies[agency], reuse)
   is_taken = @model.orders.any(
     order => order.is_open and order.manual == manual and order.language == language
   )
@@ -176,7 +208,14 @@ fn Run.place_order(edit self) {
   expect reply.status() == if has_work and not is_taken { 201 } else { 409 }
   if reply.status() == 201 {
     rates = @model.rates[(agency, language)]
-    @model.orders.push(ModelOrder { id: reply.int_at("id"), manual, language, agency, rates })
+    @model.orders.push(ModelOrder {
+      id: reply.int_at("id"),
+      manual,
+      language,
+      agency,
+      rates,
+      reuse,
+    })
   }
 }
 
@@ -217,6 +256,7 @@ fn Run.deliver(edit self) {
     if outcome == "received" {
       @model.lines[id - 1].status = "delivered"
       @model.lines[id - 1].translation = text
+      @model.lines[id - 1].comment = "null"
     }
 
     batch.push(Delivered { line_id: id, text })
@@ -229,10 +269,20 @@ fn Run.deliver(edit self) {
 }
 
 fn Run.review(edit self) {
-  for at, edit line in @model.lines {
+  for at in 0..@model.lines.size {
+    edit line = @model.lines[at]
     if line.status != "delivered" or @rng.below(3) == 0 { continue }
-    line.status = if @rng.below(4) > 0 { "accepted" } else { "rejected" }
+    line.verdict = if @rng.below(4) > 0 { "accepted" } else { "rejected" }
+    line.status = line.verdict
+    line.comment = if line.verdict == "accepted" { "" } else { "Wrong term" }
     if line.status == "accepted" { @team.accept([at + 1]) } else { @team.reject([at + 1]) }
+
+    if line.status == "rejected" and line.kind == "reused" {
+      line.status = "cancelled"
+      replacement = @model.lines.size
+      @model.settle()
+      @model.lines[replacement].comment = "Wrong term"
+    }
   }
 }
 
@@ -277,8 +327,11 @@ fn amount_in(text: Str) -> Money { Money.read(text) else panic("that's an amount
 
 fn Run.compare_order(self, order: ModelOrder) {
   lines = @model.lines.filter(line => line.order.id == order.id)
-  expect scenes.describe_lines(order.id)
+  listed = @team.writer.get("/orders/{order.id}/lines")
+  expect describe(listed, "items", ["key", "kind", "price", "status"])
     == lines.map(line => "{line.passage.key} {line.kind} {line.price()} {line.status}")
+  expect describe(listed, "items", ["translation", "comment"])
+    == lines.map(line => "{line.translation} {line.comment}")
 
   shown = @team.writer.get("/orders/{order.id}")
   changes = describe(@team.writer.get("/orders/{order.id}/change-orders"), "items", ["amount"])
@@ -289,13 +342,16 @@ fn Run.compare_order(self, order: ModelOrder) {
     == lines.filter(line => line.status == "accepted").sum(line => line.price())
   expect amount_in(shown.json_at("billed"))
     == lines.filter(line => line.is_billed).sum(line => line.price())
+  reused = lines.filter(line => line.kind == "reused" and line.status != "cancelled")
+  expect amount_in(shown.json_at("saved"))
+    == reused.sum(line => ModelLine { ..line, kind: "repeat" }.price())
 }
 
 // A line may show only work that came before it and earns it a discount. It shows nothing while the
 // text that its discount rests on isn't accepted, or if that was cancelled after it was billed.
 fn Model.may_show_beside(self, at: Int) -> List<Text> {
   (line, nothing) = (@lines[at], "null null")
-  if line.status == "cancelled" or line.kind == "new" { return [nothing] }
+  if line.status == "cancelled" or line.kind == "new" or line.kind == "reused" { return [nothing] }
 
   earning = @lines[..at].filter(other => {
     other.order.language == line.order.language
@@ -355,7 +411,32 @@ fn Run.compare_manual(self, manual: Int, language: Int) {
   }
 }
 
+fn Run.compare_queue(self) {
+  var waiting = List<Text>()
+  for at, line in @model.lines {
+    is_reused = line.kind == "reused"
+    if line.status == "delivered" { waiting.push("{at + 1} {line.translation} {is_reused}") }
+  }
+
+  queue = @team.reviewer.get("/translations/pending")
+  expect describe(queue, "items", ["line_id", "translation", "reused"]).sorted() == waiting.sorted()
+}
+
+// However often a translation has been copied, a reviewer has accepted it in the place where it
+// ships.
+fn Model.has_all_been_read(self) -> Bool {
+  @lines.filter(line => line.status == "accepted").all(line => @lines.any(judged => {
+    judged.verdict == "accepted"
+      and judged.order.language == line.order.language
+      and judged.passage.text == line.passage.text
+      and judged.context == line.context
+      and judged.translation == line.translation
+  }))
+}
+
 fn Run.compare(self) {
+  expect @model.has_all_been_read()
+  @compare_queue()
   for order in @model.orders {
     @compare_order(order)
     @compare_earlier_work(order)
@@ -368,14 +449,23 @@ fn Run.compare(self) {
 
 test "the server agrees with a plain model" {
   set_time_limit(120s)
-  rng = random.new(each(0..12))
+  play(seed: each(0..12), may_reuse: false)
+}
+
+test "the server agrees with the model when most orders ask for reuse" {
+  set_time_limit(120s)
+  play(seed: each(12..24), may_reuse: true)
+}
+
+fn play(seed: Int, may_reuse: Bool) {
+  rng = random.new(seed)
   with_server(() => {
     team = Team { ..Team(), reviewer: scenes.add_reviewer_of("rita", languages) }
     agencies: List<TestAgency> = [team.lingua, scenes.add_agency("verba")]
     first = List.filled_by(3, key => Passage { key, text: key })
     for _ in 0..2 { _ = scenes.write_manual(team.writer, written(first)) }
 
-    var run = Run { team, agencies, model: Model { manuals: [first, first] }, rng }
+    var run = Run { team, agencies, model: Model { manuals: [first, first] }, rng, may_reuse }
     for agency in 0..2 {
       for language in 0..2 { run.change_rates(agency, language) }
     }

@@ -46,6 +46,13 @@ fn Rivals.finish(self) {
   // It guesses at the prices of Lingua's lines, and at its invoice's number.
   _ = @verba.invoice("N1", [(1, 3.00), (2, 1.00), (3, 12.00)])
   expect @verba.invoice("N1", [(5, 0.10), (6, 4.00)]).text_at("status") == "approved"
+
+  // Then an order of Verba's reuses its own work and Lingua's, and one of those is rejected.
+  reusing = Team { ..@team, lingua: @verba }
+  job = reusing.start(["p: Wait.", "q: Wait.", "r: Go.", "s: Wait."], reuse: true)
+  @team.reject([11])
+  expect describe(@verba.client.get("/orders/{job.order}/lines"), "items", ["translation"])
+    == ["Translation 5", "Translation 2", "null", "Translation 5", "null"]
 }
 
 test "an agency learns nothing of another's rates and prices, though they share discounts" {
