@@ -196,6 +196,17 @@ fn Run.edit_manual(edit self) {
   expect scenes.revise(@team.writer, manual + 1, written(passages)).status() == 200
 }
 
+// Random edits seldom bring back a passage whose reuse was rejected.
+fn Run.renumber_and_undo(edit self) {
+  manual = @rng.below(2)
+  before = copy @model.manuals[manual]
+  for passages in [before.map(each => Passage { ..each, key: each.key + 3 }), before] {
+    expect scenes.revise(@team.writer, manual + 1, written(passages)).status() == 200
+    @model.manuals[manual] = passages
+    @model.settle()
+  }
+}
+
 fn Run.place_order(edit self) {
   (manual, language, agency) = (@rng.below(2), @rng.below(2), @rng.below(2))
   reuse = @may_reuse and @rng.below(4) > 0
@@ -472,6 +483,7 @@ fn play(seed: Int, may_reuse: Bool) {
 
     for _ in 0..55 {
       match run.rng.below(14) {
+        0 if may_reuse => run.renumber_and_undo()
         0..=3 => run.edit_manual()
         4..=5 => run.place_order()
         6 => run.close_order()
