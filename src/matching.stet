@@ -34,6 +34,11 @@ pub fn compare_in_order<E>(entries: [Entry], pause: fn() fails E) -> List<Compar
     }
   }
 
+  // Pauses make no difference, whatever they do.
+  claim if succeeds {
+    compare_without_pauses(entries) returns _ and result == compare_without_pauses(entries)
+  }
+
   var comparisons = List<Comparison?>(), seen = Set<Int>(), index = similarity.Index()
   for done, entry in entries {
     invariant comparisons.size == done
@@ -45,7 +50,26 @@ pub fn compare_in_order<E>(entries: [Entry], pause: fn() fails E) -> List<Compar
       if comparisons[at] is some(found) { (found.kind is :repeat) == has_come_before(entries, at) }
     }
 
+    invariant identical(index, compare_without_pauses.given(entries).after(done).index)
+    invariant identical(seen, compare_without_pauses.given(entries).after(done).seen)
+    invariant comparisons == compare_without_pauses.given(entries).after(done).comparisons
+
     pause()
+    is_repeat = seen.has(entry.wording_id)
+    comparisons.push(if entry.needs_price { compare(entry, is_repeat, index) } else { none })
+    if not is_repeat {
+      seen.add(entry.wording_id)
+      index.add(entry.wording_id, entry.text)
+    }
+  }
+
+  comparisons
+}
+
+// Only the claims above call this.
+fn compare_without_pauses(entries: [Entry]) -> List<Comparison?> {
+  var comparisons = List<Comparison?>(), seen = Set<Int>(), index = similarity.Index()
+  for entry in entries {
     is_repeat = seen.has(entry.wording_id)
     comparisons.push(if entry.needs_price { compare(entry, is_repeat, index) } else { none })
     if not is_repeat {

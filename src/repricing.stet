@@ -1,4 +1,5 @@
 // Decides the new prices of the lines whose discount was for work that has been cancelled.
+import error
 import sql { Row }
 import ./matching { Comparison, Entry }
 import ./rates { Match, Money, Rates, WordCount }
@@ -62,8 +63,15 @@ fn Remaining.priced_as(self, comparison: Comparison?) -> Repriced? {
 }
 
 // This is where several agencies' rates meet. Whatever the other lines' rates and prices are, a
-// line is repriced in the same way, so its agency learns nothing of them.
-pub proof fn other_prices_stay_hidden(lines: [Remaining], others: [Remaining], own: Size) {
+// line is repriced in the same way, so its agency learns nothing of them. That's so however
+// the two runs pause. A claim can't make such calls, so this is a function, which nothing calls.
+pub fn other_prices_stay_hidden(
+  lines: [Remaining],
+  others: [Remaining],
+  own: Size,
+  pause: fn() fails error.Error,
+  other_pause: fn() fails error.Error,
+) -> Bool {
   require own < lines.size, lines.size == others.size, lines[own] == others[own]
   require every at in 0..lines.size {
     lines[at].wording_id == others[at].wording_id
@@ -71,13 +79,7 @@ pub proof fn other_prices_stay_hidden(lines: [Remaining], others: [Remaining], o
       and (lines[at].discounted is none) == (others[at].discounted is none)
   }
 
-  claim if reprice_without_pauses(lines) returns first
-      and reprice_without_pauses(others) returns second {
-    first[own] == second[own]
-  }
-}
+  claim if succeeds { result }
 
-// The prover can't compare two calls that each take a function.
-fn reprice_without_pauses(lines: [Remaining]) -> List<Repriced?> {
-  reprice(lines, () => {})
+  reprice(lines, pause)[own] == reprice(others, other_pause)[own]
 }
