@@ -34,6 +34,13 @@ pub fn compare_in_order<E>(entries: [Entry], pause: fn() fails E) -> List<Compar
     }
   }
 
+  // Only an accepted translation makes a line reused.
+  claim if succeeds {
+    every at in 0..entries.size {
+      if result[at] is some(found) { found.kind is not :reused }
+    }
+  }
+
   // Pauses make no difference, whatever they do.
   claim if succeeds {
     compare_without_pauses(entries) returns _ and result == compare_without_pauses(entries)

@@ -43,6 +43,13 @@ pub fn reprice<E>(lines: [Remaining], pause: fn() fails E) -> List<Repriced?> {
     }
   }
 
+  // A line that's with an agency never becomes reused, and so unpaid.
+  claim if succeeds {
+    every at in 0..lines.size {
+      if result[at] is some(new) { new.found.kind is not :reused }
+    }
+  }
+
   comparisons = matching.compare_in_order(entries_for(lines), pause)
   List.filled_by(lines.size, at => lines[at].priced_as(comparisons[at]))
 }
