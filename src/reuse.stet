@@ -29,11 +29,14 @@ pub fn choose(writer: Writer, edit tx: Tx, order: Terms, wanted: [Wanted]) -> Li
 pub fn copy_translations(writer: Writer, edit tx: Tx, added: [Line]) {
   ids = reused_ids(added)
   if ids.is_empty() { return }
+
+  // With a join, this can take minutes if Postgres's statistics say that little has been accepted.
   tx.execute("""
     insert into {writer.copied_translations()} (line_id, text, verdict)
-    select line.id, translation.text, nullif(line.status, 'delivered')
-    from {writer.lines()} join {writer.accepted_translations()} on line_id = line.reused_from
-    where line.id = any({ids}) order by line.id
+    select id,
+      (select text from {writer.accepted_translations()} where line_id = line.reused_from),
+      nullif(status, 'delivered')
+    from {writer.lines()} where id = any({ids}) order by id
     """)
 }
 
