@@ -40,6 +40,39 @@ def draft_manual():
     return [{"key": f"p{n}", "text": text} for n, text in enumerate(texts)]
 
 
+def reuse_in_sister_manual(passages, agency_id, reviewer):
+    """`passages` have all been accepted in the first language."""
+    manual = call(ADMIN, "POST", "/manuals", {"title": "Sister", "passages": passages})["id"]
+    wanted = {"manual_id": manual, "language": LANGUAGES[0], "agency_id": agency_id, "reuse": True}
+    order = call(ADMIN, "POST", "/orders", wanted)
+    assert order["first_total"] == 0 < order["saved"]
+
+    # Edits changed what's just before these two, after their first lines were added.
+    waiting = all_pages(reviewer, "/translations/pending")
+    assert [each["key"] for each in waiting] == ["p1", f"p{PASSAGES // 2}"]
+    for pending in waiting:
+        call(reviewer, "POST", f"/translations/{pending['id']}/review", {"verdict": "accepted"})
+
+    # Each passage gets a new key, and nearly all a new context. One is rejected, and then all go.
+    backward = [{"key": f"r{n}", "text": each["text"]} for n, each in enumerate(passages[::-1])]
+    call(ADMIN, "PUT", f"/manuals/{manual}/passages", {"based_on": 1, "passages": backward})
+    waiting = all_pages(reviewer, "/translations/pending")
+    assert len(waiting) > 0.99 * PASSAGES
+    assert all(each["reused"] and each["translation"] == each["source"].upper() for each in waiting)
+    rejection = {"verdict": "rejected", "comment": "Wrong tense"}
+    call(reviewer, "POST", f"/translations/{waiting[-1]['id']}/review", rejection)
+    assert call(ADMIN, "GET", f"/orders/{order['id']}")["total"] > 0
+    call(ADMIN, "PUT", f"/manuals/{manual}/passages", {"based_on": 2, "passages": passages})
+
+    assert all_pages(reviewer, "/translations/pending") == []
+    shown = call(ADMIN, "GET", f"/orders/{order['id']}")
+    lines = all_pages(ADMIN, f"/orders/{order['id']}/lines")
+    words = sum(line["words"] for line in lines if line["status"] == "accepted")
+    assert (shown["total"], shown["saved"]) == (0, words * order["rates"]["repeat"])
+    shipped = call(ADMIN, "GET", f"/manuals/{manual}/translations/{LANGUAGES[0]}")["passages"]
+    assert shipped == [{"key": each["key"], "text": each["text"].upper()} for each in passages]
+
+
 def run_job():
     agency_id = call(ADMIN, "POST", "/agencies", {"name": "Lingua"})["id"]
     agency = add_account(role="agency", agency_id=agency_id)
@@ -97,6 +130,8 @@ def run_job():
 
     call(ADMIN, "POST", f"/orders/{orders[-1]}/close")
     assert all_pages(agency, "/orders")[-1]["total"] == 0
+
+    reuse_in_sister_manual(passages, agency_id, reviewer)
 
 
 with_server(run_job)
