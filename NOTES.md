@@ -9,8 +9,8 @@ Each has the answer that the service gives today.
 
 ## Rules that must always hold
 1. We pay the full rate for a text only once in each language, whichever manual or agency it's for.
-2. Work that an agency delivered before its source changed is still paid for, and work that was
-   cancelled before it was delivered costs nothing.
+2. Work that an agency delivered before its source changed is still paid for once it's accepted, and
+   work that was cancelled before it was delivered costs nothing.
 3. An invoice is approved only for that agency's accepted work, at the ordered price, and no work
    is paid for twice.
 4. A manual is ready in a language only when every current passage has an accepted translation of

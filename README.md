@@ -3,7 +3,8 @@
 An HTTP service on Postgres for a documentation team that has its manuals translated. It prices each
 ordered passage as new, similar or a repeat, issues change orders when writers edit the original,
 matches agencies' deliveries and invoices to the order, and shows what keeps each language from
-shipping. NOTES.md has the rules, and the decisions that SPEC.md left open.
+shipping. An order can also reuse accepted translations, at no charge. NOTES.md has the rules, and
+the decisions that SPEC.md left open.
 
 ## Running it
 `stet build` writes tmp/main. It needs `ADMIN_TOKEN` (16 bytes or more) and `DATABASE_URL` (Postgres
@@ -35,8 +36,9 @@ Once it's listening, this takes a manual through a job:
 The red valve was delivered before the edit, so its invoice is approved. The blue one is added at the
 similar rate, and holds the manual up until it's accepted.
 
-To upgrade a database that lacks the migration `add_line_standing`, stop the running build first.
-That upgrade rewrites two tables, and fails if the stored totals, invoices or statuses disagree.
+To upgrade from a build that lacks reuse, stop it first. It would take reused lines for an agency's
+work, so it won't start on that database again. If the migration `add_line_standing` hasn't run
+either, the upgrade rewrites two tables, and fails if the stored totals, invoices or statuses disagree.
 
 ## Routes
 A *line* is one passage, in one wording, on one order. "Team" is writers and admins, and an agency
@@ -51,13 +53,13 @@ sees only what's its own.
 | `POST /manuals` | team | |
 | `PUT /manuals/:id/passages` | team | Replaces all passages, if `based_on` is the latest revision, and issues change orders |
 | `GET /manuals`, `/manuals/:id` | team, reviewer | |
-| `POST /orders` | team | Orders the passages that aren't yet translated |
+| `POST /orders` | team | Orders the passages that aren't yet translated, and takes `"reuse": true` |
 | `POST /orders/:id/close` | team | Cancels what's undelivered or rejected, and stops following edits |
-| `GET /orders?manual_id=`, `/orders/:id` | team, agency | Has `first_total`, `total`, `accepted` and `billed` |
+| `GET /orders?manual_id=`, `/orders/:id` | team, agency | Has `reuse`, `first_total`, `total`, `accepted`, `billed` and `saved` |
 | `GET /orders/:id/lines?status=` | team, agency | Statuses are `ordered`, `delivered`, `rejected`, `accepted` and `cancelled` |
 | `GET /orders/:id/change-orders`, `/change-orders/:id` | team, agency | Items are `added`, `cancelled`, `kept`, `restored` or `repriced` |
 | `POST /orders/:id/deliveries` | agency | Each item is `received`, or else `not_ordered`, `cancelled`, `in_review` or `already_accepted` |
-| `GET /translations/pending` | reviewer | What's waiting in their languages |
+| `GET /translations/pending` | reviewer | What's waiting in their languages, and whether it's `reused` |
 | `POST /translations/:id/review` | reviewer | `accepted`, or `rejected` with a `comment` |
 | `POST /invoices` | agency | It's `approved` or `disputed`. Each charge is `ok`, or else `not_ordered`, `listed_twice`, `cancelled`, `not_accepted`, `already_billed` or `wrong_amount`, and `payable` adds up those that are `ok` |
 | `GET /invoices?status=`, `/invoices/:id` | team, agency | |
@@ -70,26 +72,57 @@ A list has `items`, and a `next` to pass as `?after=`. A write that's repeated w
 `Idempotency-Key` header is done once, apart from those on tokens. An error has an `error`, and often
 a `code`.
 
+## Reuse
+Place an order with `"reuse": true`, which can't be changed later. Whenever it gains a line, then or
+by an edit, the service looks for accepted lines with that exact wording in that language, from any
+manual or agency. If there are any, the new line has the kind `reused`, costs 0.00 and carries the
+translation of one. The order's `saved` is what its uncancelled reused lines would have cost as
+repeats. Restoring an old line still comes first, and a line that's with the agency stays there.
+
+A line's *context* is the wording that was just before it when it was added, or "first in the
+manual". Lines from before reuse have none, so the first reuse of one is always reviewed.
+
+| If | The new line takes | And is |
+|-|-|-|
+| Some of the accepted lines have its context | The latest added of those | `accepted` at once |
+| None has | The latest added of all | `delivered`, so it holds up shipping and closing until it's reviewed |
+
+- **Rejecting** a reused line cancels it. One change order shows that, and adds an `ordered` repeat,
+  which shows the reviewer's comment until it's delivered. That key and wording are never reused
+  again in that manual and language.
+- **An edit** cancels a waiting reused line whose wording goes, and reviewing it then gets 409. An
+  accepted one is kept and restored like any other.
+- **Agencies** see the reused lines on their own orders. A delivery for one is refused according to
+  its status, and a charge for one is `not_ordered`.
+- **To have an accepted passage translated again** now takes a new key and an order without reuse.
+  If the open order has reuse, close it before you change the key, or it will fill the new key too.
+
 ## What's proved, and what's tested
 **Proved,** of the functions that make each decision, for whatever rows they're given. The proofs
 cover calls that return, and stop at the SQL that loads those rows and saves the decisions.
-- A passage is a repeat exactly when its wording came earlier, so no wording is new twice. The same
-  goes for a line that's priced again after a cancellation. Each discount names a wording that it
-  rests on, and a repeat names its own.
+- A passage is found to be a repeat exactly when its wording came earlier, so no wording is new
+  twice. The same goes for a line that's priced again after a cancellation. Each discount names a
+  wording that it rests on, and a repeat names its own.
 - A price is the words times the rate, to the nearest cent, and a closer match never costs more.
 - A line is priced again at the rates that it was loaded with, and no other line's rates or price
-  make any difference to it.
-- An edit cancels the undelivered lines whose wording has gone, once each, and no others. It keeps
-  exactly the delivered ones whose wording has gone. For each new wording, it either restores the
-  line that's there or orders one, and never both.
+  make any difference to it. That covers the run that the service makes, with its pauses, which
+  change no match. Pricing a line again never makes it reused.
+- A passage's context is the wording just before it, or first in the manual.
+- A passage is chosen for reuse exactly when an accepted line has its wording, and its reuse hasn't
+  been rejected. It gets the latest such line in the same context, and only then skips review, or
+  else the latest of all. Its line costs nothing, and saves the price of a repeat.
+- Of the lines whose wording has gone, an edit cancels those that are undelivered, or reused and in
+  review, once each. It cancels no others, and keeps exactly the rest. For each new wording, it
+  either restores the line that's there or adds one, and never both.
 - Closing an order is refused exactly when a delivery is in review. Otherwise it cancels all that's
   undelivered or rejected, and nothing else.
 - A change order's amount is the sum of its items, which are all for its own order. It's exactly what
   the added, cancelled and repriced lines move that order's total by, and each order whose total
   they move gets one.
 - A translation is received exactly when its line is undelivered or rejected.
-- An invoice is approved exactly when each charge is for an accepted, unbilled line, listed once and
-  at its price, and the total is their sum. `payable` is the sum of the charges that pass that test.
+- An invoice is approved exactly when each charge is for an accepted, unbilled line that isn't
+  reused, listed once and at its price, and the total is their sum. `payable` is the sum of the
+  charges that pass that test.
 - A passage holds a manual up exactly when it has no accepted line in its exact wording, and the
   reason that's given is true.
 - A translated manual has every passage, in order, each with the text that was loaded for its key
@@ -105,12 +138,16 @@ cover calls that return, and stop at the SQL that loads those rows and saves the
 tries to break each.
 - At most one of a wording's lines in a language is neither a repeat nor cancelled.
 - A line is accepted, or in review, exactly when one of its translations is. A verdict is final, and
-  is in the name of a reviewer of that language.
-- A line's status only moves forward, or from rejected to delivered again. One that's accepted or in
-  review is never cancelled, and a rejected one only once its order is closed, which is final.
+  is in the name of a reviewer of that language, unless a reused line skipped review.
+- A reused line's translation is a copy of an earlier line's accepted one, in the same language and
+  wording. It starts as accepted only if the two have the same context, and contexts never change.
+- A reused line costs nothing and is never billed, and no other line becomes reused.
+- A line's status only moves forward, or from rejected to delivered again. One that's accepted is
+  never cancelled, one in review only if it's reused, and a rejected one only once its order is
+  closed, which is final.
 - An order's total is its first total plus its change orders, and each of those is the sum of its
-  items. Its agency and rates never change, nor does a first total that isn't 0, a change order's
-  amount or an item.
+  items. Its agency, rates and `reuse` never change, nor does its first total, even of 0.00, a
+  change order's amount or an item.
 - Only accepted lines are billed, each by an approved invoice of its own agency. An approved
   invoice's total is the price of the lines that it billed. An invoice's status and amounts never
   change, and nor do a billed line's price and invoice.
@@ -119,16 +156,20 @@ tries to break each.
 - The SQL that loads rows and saves decisions, including that a line gets its own order's rates.
   Random jobs compare the server with a plain model after each step. They have two agencies whose
   rates differ and change, edits, deliveries and invoices of several lines, and translated manuals.
+- For reuse, that's loading the accepted lines and the rejections, replacing a rejected line, the
+  reviewers' queue, adding up `saved`, and that reuse leaves agencies' lines and prices alone. Half
+  of the random jobs ask for it.
 - That an agency learns nothing of another's rates, prices or billing, since a proof can't see which
   rows a statement returns. src/privacy.tests plays one job twice, with another agency's rates or
-  invoice changed, and compares every route's replies. The two share a language, discounts and
-  earlier translations, and one's cancellations reprice the other's lines. It doesn't compare
-  timing, and NOTES.md says what ids give away.
+  invoice changed, and compares every route's replies. The two share a language, discounts, and
+  earlier and reused translations, and one's cancellations reprice the other's lines. It doesn't
+  compare timing, and NOTES.md says what ids give away.
 - Signing in, who may read what, counting words, finding similar passages, the reason that's given
   for a dispute or a refused delivery, the action that a change order's item names, and races and
   retries. So is which earlier translation a line shows, and that reads don't wait for writes.
-- The largest sizes. Scripts take the built program through a whole job of 10,000 passages, and
-  through orders of long passages with few different words, while they watch its health check.
+- The largest sizes. Scripts take the built program through a whole job of 10,000 passages and its
+  reuse, and through orders of long passages with few different words, while they watch its health
+  check.
 
 ## Speed
 Writes take turns, and reads don't wait for them, however many are waiting. Each account gets its
@@ -139,3 +180,7 @@ on order, editing one passage takes 0.5 s, and rewriting them all takes 45 s, of
 database's checks are nearly a third. A 12 MB manual takes 3 s to order and 4 s to rewrite, for each
 language. A write that runs out of time (5 minutes, or 30 s for a review or an admin's) is rolled
 back. Until a long write ends, that can also stop a token from being revoked, so retry after a 503.
+
+Reusing all 10,000 passages takes 1.5 s, and renumbering them about 2 s for each language. Each
+reused line stores its own copy of the translation, so reusing the most that the limits allow,
+800 MB, takes a minute.
