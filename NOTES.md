@@ -3,9 +3,14 @@
 ## Open questions
 Each has the answer that the service gives today.
 
-- **Should there be a way to retire a translation that was accepted by mistake?** There's none. It
-  goes on skipping review in each context that it was accepted in, until a later line is accepted
-  there. Rejecting a copy of it only stops reuse for that key and wording, in that manual.
+- **Should the acceptance of a billed line be taken back?** It's refused, since an approval is final,
+  and its invoice would then stand for rejected work (rule 3). So a billed translation can't be
+  retired, and goes on being reused. Allowing it needs a credit, or a rule for corrections owed.
+- **Should copies go with the acceptance that they rest on?** They do, or they'd ship a text that no
+  reviewer stands by (rule 8). So one call can hold up other manuals, and add repeats to their orders.
+- **Should a closed order's agency be given a reused line that's taken back?** It isn't, since that's
+  new work. The passage goes to the manual's open order, or waits for the next. The agency does
+  correct its own line on a closed order.
 
 ## Rules that must always hold
 1. We pay the full rate for a text only once in each language, whichever manual or agency it's for.
@@ -18,13 +23,16 @@ Each has the answer that the service gives today.
 5. An order's total is always what was first ordered plus its change orders, and each of those is
    the sum of its items.
 6. An agency sees only its own orders, rates and invoices, and nothing that it's sent shows what
-   another charges or has billed. Only a language's own reviewers judge its translations.
+   another charges or has billed. Only a language's own reviewers judge its translations, or take
+   back its acceptances.
 7. Once a token has been revoked or replaced, nothing more is saved with it, even by a request that
    was already waiting.
 8. A reused line carries a translation that one of its language's reviewers accepted for that exact
-   wording, and skips review only if a reviewer accepted that translation in the same context.
+   wording, and skips review only if a reviewer accepted that translation in the same context. An
+   acceptance that has been taken back doesn't count, so a line that's left without one is cancelled.
 9. Nobody is paid for a reused line, and reuse never takes away or reprices work already ordered
    from an agency.
+10. Once its acceptance is taken back, a line never ships unless a new translation of it is accepted.
 
 ## Other rules
 - Texts are identical if they match after trimming and Unicode composition (NFC). Case, punctuation
@@ -35,7 +43,9 @@ Each has the answer that the service gives today.
 - A passage is known by its key. Moving it changes nothing, and a new key gets it a new line.
 - Without reuse, an accepted translation doesn't count for the same wording in another passage. That
   is ordered, delivered and reviewed too, at the repeat rate.
-- "Earlier" means on any order in that language, delivered or not, unless it was cancelled.
+- "Earlier" means on any order in that language, delivered or not, unless it was cancelled. A reused
+  line earns no discount, even if it outlasts its original, so then its replacement may not be a
+  repeat.
 - Language tags ignore case, and `pt` and `pt-br` are different languages.
 - All amounts are in one currency, without tax. Rates have four places, and each line is rounded to
   a cent, with halves going up. The repeat rate has to be below the full rate, with the similar rate
@@ -48,7 +58,7 @@ Each has the answer that the service gives today.
   corrected, even if its source has changed. If it stands rejected at closing, it's unpaid.
 - If the line with the full rate is cancelled, the earliest remaining line of that text takes that
   over, by a change order. A billed discount is final, so then nobody may get the full rate.
-- An acceptance or an approval can't be taken back.
+- An approval, a rejection and the taking back of an acceptance are final.
 - A line that one edit both reprices and keeps or restores has two items in the change order.
 - A change order takes effect at once, with no approval. A delivery for a line that it cancelled is
   refused, and the rest of that batch is taken.
