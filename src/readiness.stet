@@ -1,5 +1,6 @@
 // Which passages keep a manual from shipping in a language, and its translation once none does.
 import json { Json }
+import sql { Row }
 import ./line { Line, Source, Status }
 
 pub type Reason = not_ordered | awaiting_delivery | awaiting_review | rejected
@@ -66,27 +67,42 @@ fn reasons_for(lines: [Line]) -> Map<Source, Reason> {
   reasons
 }
 
-pub data TranslatedPassage is Json { key: Text, text: Text }
+pub data AcceptedText is Row { translation_id: Int, text: Text }
+pub data TranslatedPassage is Json { key: Text, text: Text, translation_id: Int }
 
 // `accepted` has the translations that reviewers have accepted. Returns none if a passage lacks
 // one.
-pub fn translate(passages: [Source], accepted: Map<Source, Text>) -> List<TranslatedPassage>? {
+pub fn translate(
+  passages: [Source],
+  accepted: Map<Source, AcceptedText>,
+) -> List<TranslatedPassage>? {
   claim (result is not none) == every passage in passages { accepted.has(passage) }
 
-  // No passage is left out, out of place, or given the translation of another.
+  // No passage is left out, out of place, or given the translation of another, or its id.
   claim if result is some(manual) {
     manual.size == passages.size and every at in 0..passages.size {
-      manual[at].key == passages[at].key and accepted.get(passages[at]) == manual[at].text
+      manual[at].key == passages[at].key
+        and accepted.get(passages[at]) is some(own)
+        and own.text == manual[at].text
+        and own.translation_id == manual[at].translation_id
     }
   }
 
   if not passages.all(source => accepted.has(source)) { return none }
-  passages.map(source => TranslatedPassage { key: source.key, text: accepted[source] })
+  passages.map(source => TranslatedPassage {
+    key: source.key,
+    text: accepted[source].text,
+    translation_id: accepted[source].translation_id,
+  })
 }
 
 // Readiness goes by lines' statuses, and the translation by reviewers' verdicts. The database keeps
 // those in step, and so a manual is called ready just when all of it can be handed out.
-pub proof fn ready_means_whole(passages: [Source], lines: [Line], accepted: Map<Source, Text>) {
+pub proof fn ready_means_whole(
+  passages: [Source],
+  lines: [Line],
+  accepted: Map<Source, AcceptedText>,
+) {
   require every passage in passages { is_translated(passage, lines) == accepted.has(passage) }
 
   claim blockers(passages, lines).is_empty() == (translate(passages, accepted) is not none)
@@ -94,9 +110,10 @@ pub proof fn ready_means_whole(passages: [Source], lines: [Line], accepted: Map<
 
 test "a manual with a passage missing isn't translated at all" {
   (first, second) = (Source { key: "a", wording_id: 1 }, Source { key: "b", wording_id: 1 })
-  var accepted = Map<Source, Text>()
-  accepted[first] = "Halt."
-  accepted[Source { ..second, wording_id: 2 }] = "Los."
-  expect translate([first], accepted) == [TranslatedPassage { key: "a", text: "Halt." }]
+  var accepted = Map<Source, AcceptedText>()
+  accepted[first] = AcceptedText { translation_id: 7, text: "Halt." }
+  accepted[Source { ..second, wording_id: 2 }] = AcceptedText { translation_id: 8, text: "Los." }
+  expect translate([first], accepted)
+    == [TranslatedPassage { key: "a", text: "Halt.", translation_id: 7 }]
   expect translate([first, second], accepted) is none
 }

@@ -9,7 +9,7 @@ import ./access { Viewer }
 import ./language { Language }
 import ./line { Line, Source }
 import ./manuals { Manual }
-import ./readiness { Blocker, Reason, TranslatedPassage }
+import ./readiness { AcceptedText, Blocker, Reason, TranslatedPassage }
 
 pub fn add_routes(edit router: http.Router<access.Credential>) {
   router.query("GET /manuals/:id/readiness", show_languages)
@@ -59,7 +59,7 @@ fn show_blockers(viewer: Viewer, edit tx: Tx, id: Int, language: Language) -> Re
   }
 }
 
-data Accepted is Row { source: Source, text: Text }
+data Accepted is Row { source: Source, translation: AcceptedText }
 data Translation is Json { revision: Int, passages: List<TranslatedPassage> }
 
 fn show_translation(viewer: Viewer, edit tx: Tx, id: Int, language: Language) -> Translation {
@@ -80,13 +80,14 @@ fn Original.accepted_texts(
   viewer: Viewer,
   edit tx: Tx,
   language: Language,
-) -> Map<Source, Text> {
+) -> Map<Source, AcceptedText> {
   accepted = tx.all<Accepted>("""
-    select line.key, line.wording_id, translation.text from {viewer.passages()}
+    select line.key, line.wording_id, translation.id as translation_id, translation.text
+    from {viewer.passages()}
     join {viewer.live_lines_of(@id)} on line.manual_id = passage.manual_id
       and line.key = passage.key and line.wording_id = passage.wording_id
     join {viewer.translations()} on line_id = line.id and verdict = 'accepted'
     where language = {language}
     """)
-  Map.of(accepted, each => (each.source, each.text))
+  Map.of(accepted, each => (each.source, each.translation))
 }

@@ -53,3 +53,19 @@ test "a manual ships only while its exact wording has been accepted" {
     expect blockers_of(job.manual) == ["a not_ordered"]
   })
 }
+
+test "each translated passage has the id that its reviewer accepted" {
+  with_server(() => {
+    team = Team()
+    job = team.start(["a: Wait.", "b: Go."])
+    _ = team.lingua.deliver(job.order, [2, 1])
+    team.reject([1])
+    _ = team.lingua.deliver(job.order, [1])
+    expect describe(team.reviewer.get("/translations/pending"), "items", ["key", "id"])
+      == ["b 1", "a 3"]
+
+    team.accept([1, 2])
+    shipped = team.reviewer.get("/manuals/{job.manual}/translations/de")
+    expect describe(shipped, "passages", ["key", "translation_id"]) == ["a 3", "b 1"]
+  })
+}

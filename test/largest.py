@@ -40,6 +40,15 @@ def draft_manual():
     return [{"key": f"p{n}", "text": text} for n, text in enumerate(texts)]
 
 
+def check_shipped(manual, passages):
+    """Returns the id of each passage's translation."""
+    shipped = call(ADMIN, "GET", f"/manuals/{manual}/translations/{LANGUAGES[0]}")["passages"]
+    ids = [each.pop("translation_id") for each in shipped]
+    assert len(set(ids)) == len(passages)
+    assert shipped == [{"key": each["key"], "text": each["text"].upper()} for each in passages]
+    return ids
+
+
 def reuse_in_sister_manual(passages, agency_id, reviewer):
     """`passages` have all been accepted in the first language."""
     manual = call(ADMIN, "POST", "/manuals", {"title": "Sister", "passages": passages})["id"]
@@ -69,8 +78,7 @@ def reuse_in_sister_manual(passages, agency_id, reviewer):
     lines = all_pages(ADMIN, f"/orders/{order['id']}/lines")
     words = sum(line["words"] for line in lines if line["status"] == "accepted")
     assert (shown["total"], shown["saved"]) == (0, words * order["rates"]["repeat"])
-    shipped = call(ADMIN, "GET", f"/manuals/{manual}/translations/{LANGUAGES[0]}")["passages"]
-    assert shipped == [{"key": each["key"], "text": each["text"].upper()} for each in passages]
+    check_shipped(manual, passages)
 
 
 def run_job():
@@ -117,8 +125,7 @@ def run_job():
 
     progress = call(ADMIN, "GET", f"/manuals/{manual}/readiness")["languages"]
     assert [each["language"] for each in progress if each["is_ready"]] == LANGUAGES[:1]
-    shipped = call(ADMIN, "GET", f"/manuals/{manual}/translations/{LANGUAGES[0]}")["passages"]
-    assert shipped == [{"key": each["key"], "text": each["text"].upper()} for each in passages]
+    check_shipped(manual, passages)
 
     total = sum(line["price"] for line in lines)
     charges = [{"line_id": line["id"], "amount": line["price"]} for line in lines]
