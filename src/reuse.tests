@@ -1,6 +1,7 @@
 import keys
 import tasks
 import server/scenarios
+import ./jobs { blockers, change_order, comment_on, deliver, lines_of, queue, shipped, totals }
 import ./scenes { Job, Team, admin, describe, describe_lines, with_server, write_manual }
 
 with scenarios
@@ -28,34 +29,6 @@ fn after_manual_a(scene: fn(Team)) {
     team.accept([1, 2, 3])
     scene(Team { ..team, lingua: verba })
   })
-}
-
-fn deliver(team: Team, job: Job, line_id: Int, text: Str) {
-  receipt = team.lingua.deliver_texts(job.order, [scenes.TestTranslation { line_id, text }])
-  expect receipt.text_at("translations.0.outcome") == "received"
-}
-
-fn totals(job: Job) -> Text {
-  order = admin().get("/orders/{job.order}")
-  "total {order.json_at("total")}, saved {order.json_at("saved")}"
-}
-
-// As its agency sees them.
-fn lines_of(team: Team, job: Job) -> List<Text> {
-  reply = team.lingua.client.get("/orders/{job.order}/lines")
-  describe(reply, "items", ["key", "kind", "price", "status", "translation"])
-}
-
-fn queue(team: Team) -> List<Text> {
-  describe(team.reviewer.get("/translations/pending"), "items", ["key", "translation", "reused"])
-}
-
-fn blockers(job: Job) -> List<Text> {
-  describe(admin().get("/manuals/{job.manual}/readiness/de"), "blockers", ["key", "reason"])
-}
-
-fn shipped(job: Job) -> List<Text> {
-  describe(admin().get("/manuals/{job.manual}/translations/de"), "passages", ["text"])
 }
 
 test "an order reuses accepted translations, and those in a new context are reviewed" {
@@ -136,14 +109,6 @@ test "an agency can't deliver or bill a reused line, and the original is still p
   })
 }
 
-// Its amount, and then its items.
-fn change_order(job: Job, number: Int) -> List<Text> {
-  id = admin().get("/orders/{job.order}/change-orders").int_at("items.{number - 1}.id")
-  shown = admin().get("/change-orders/{id}")
-  expect shown.int_at("number") == number
-  [shown.json_at("amount")] + describe(shown, "items", ["key", "action", "amount"])
-}
-
 const renumbered: List<Text> = ["p1: {drain}", "p2: {stop}", "p3: {open}", "p4: {wait}"]
 
 test "renumbering holds up only what's new or in a new context, and can be undone" {
@@ -185,10 +150,6 @@ fn reject_d(team: Team) -> Job {
   job = team.start(manual_b, reuse: true)
   expect team.reviewer.post("/translations/6/review", wrong_tense).status() == 204
   job
-}
-
-fn comment_on(team: Team, job: Job, at: Int) -> Text {
-  team.lingua.client.get("/orders/{job.order}/lines").json_at("items.{at}.comment")
 }
 
 test "a rejected reused line is replaced by a repeat, and its passage is never reused again" {
