@@ -69,6 +69,8 @@ Each has the answer that the service gives today.
   Disputed invoices have no quota, and each is kept for good.
 - Ids come from counters that all agencies share, so their gaps may show how busy the others are. A
   discount shows that a like text was ordered before, and losing one shows that it was cancelled.
+- A reviewer who's refused a take-back learns that the line has been billed, but no amount. An agency
+  that sees an earlier translation or a copy go can tell that it was taken back, and so was unbilled.
 - A manual that's too slow to price, such as thousands of long grids of digits, may hold up other
   writes for five minutes and then time out.
 - A manual, a batch or an invoice has 1 to 10,000 items, in up to 16 MiB. A passage has up to 5,000

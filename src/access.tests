@@ -40,7 +40,10 @@ fn set_up_agency(name: Str) -> Customer {
       "/translations/*",
     ],
     refused: [
-      (team.reviewer, "POST PUT DELETE /* except /translations/:id/review"),
+      (
+        team.reviewer,
+        "POST PUT DELETE /* except /translations/:id/review /translations/:id/take-back",
+      ),
       (team.writer, "POST PUT DELETE /* except /manuals/* /orders /orders/:id/close"),
     ],
   }

@@ -524,5 +524,36 @@ pub Migrations is db.Schema {
           where reuse_rejection is not null
         """,
     ),
+
+    // An acceptance can become a rejection, unless `only_accepted_is_billed` stops its line moving.
+    db_rules.on_update(
+      "verdict_is_final_or_taken_back",
+      "translation",
+      """
+        new.line_id = old.line_id and new.text = old.text
+          and (old.verdict is null or (old.verdict = 'accepted' and new.verdict = 'rejected'))
+        """,
+    ),
+    db_rules.on_update(
+      "status_moves_forward_or_taken_back",
+      "line",
+      """
+        case
+          when new.status = old.status then true
+          when old.status = 'accepted' then
+            new.status = (case old.kind when 'reused' then 'cancelled' else 'rejected' end)
+              and 'rejected'
+                = (select verdict from translation where line_id = new.id order by id desc limit 1)
+          when old.kind = 'reused' then
+            old.status = 'delivered' and new.status in ('accepted', 'cancelled')
+          else (old.status in ('ordered', 'rejected') and new.status in ('delivered', 'cancelled'))
+            or (old.status = 'delivered' and new.status in ('accepted', 'rejected'))
+        end
+        """,
+    ),
+
+    // The two rules above forbid all else that these did.
+    db_rules.drop("verdict_is_final"),
+    db_rules.drop("status_moves_forward_by_kind"),
   ]
 }

@@ -377,3 +377,44 @@ test "the database lets only a reused line that's in review be withdrawn" {
     }
   })
 }
+
+fn refusal_of_taking_back(id: Int, status: Str = "rejected", by: Str = "rolf") -> Text {
+  refusal_of_all([
+    """
+      update translation
+      set verdict = 'rejected', reviewer_id = (select id from account where name = {by})
+      where line_id = {id}
+      """,
+    "update line set status = {status} where id = {id}",
+  ])
+}
+
+test "the database lets an unbilled acceptance be taken back by its own reviewers, for good" {
+  with_server(() => {
+    set_up_lines()
+    _ = scenes.add_reviewer("fleur", "fr")
+    for name in ["fleur", "lingua", "wanda", "admin", "nobody"] {
+      expect refusal_of_taking_back(4, by: name).contains("judged_by_own_reviewer")
+    }
+
+    expect refusal_of_taking_back(1).contains("only_accepted_is_billed")
+    expect refusal_of_taking_back(4, "accepted").contains("status_has_its_verdict")
+    expect refusal_of_taking_back(4, "ordered").contains("status_moves_forward")
+
+    expect Copied {}.refusal() == "allowed"
+    expect refusal_of_taking_back(99).contains("status_moves_forward")
+    expect refusal_of_taking_back(99, "cancelled") == "allowed"
+    expect refusal_of_taking_back(4) == "allowed"
+
+    // Each of these moves of the line would be allowed for a new translation.
+    for status in ["delivered", "accepted"] {
+      expect refusal_of_all([
+        "update translation set verdict = nullif({status}, 'delivered') where line_id = 4",
+        "update line set status = 'delivered' where id = 4",
+        "update line set status = {status} where id = 4",
+      ]).contains("verdict_is_final")
+    }
+
+    expect_refusal("status_has_its_verdict", "update line set status = 'accepted' where id = 4")
+  })
+}

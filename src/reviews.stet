@@ -1,4 +1,5 @@
-// Local reviewers accept or reject what agencies deliver, and what's reused in a new context.
+// Local reviewers accept or reject what agencies deliver, and what's reused in a new context. They
+// can take an acceptance back.
 import error
 import json { Json }
 import sql { Row }
@@ -11,11 +12,13 @@ import ./access { Reviewer, Viewer }
 import ./change_orders
 import ./language { Language }
 import ./line { Line }
+import ./take_back
 import ./turns
 
 pub fn add_routes(edit router: http.Router<access.Credential>) {
   router.query("GET /translations/pending", list_pending)
   turns.change(edit router, "POST /translations/:id/review", review)
+  turns.change(edit router, "POST /translations/:id/take-back", take_back_acceptance)
 }
 
 data Pending is Json, Row {
@@ -61,26 +64,53 @@ fn review(reviewer: Reviewer, edit tx: Tx, id: Int, new: Review) {
     fail error.conflict("An edit has cancelled that translation's line.", code: "cancelled")
   }
 
-  if new.verdict is :rejected and new.comment.is_blank() {
+  match new.verdict {
+    :accepted => {
+      save_verdict(reviewer, edit tx, [id], new)
+      tx.must_change(
+        "update {reviewer.lines()} set status = 'accepted' where id = {delivered.line_id}"
+      )
+    }
+    :rejected => {
+      rejected = row.required(tx.find<Line>(reviewer.lines(), delivered.line_id))
+      reject(reviewer, edit tx, id, rejected, new.comment)
+    }
+  }
+}
+
+data TakeBack is Json { comment: Comment = "" }
+
+fn take_back_acceptance(reviewer: Reviewer, edit tx: Tx, id: Int, new: TakeBack) {
+  delivered = error.found(tx.find<Delivered>(reviewer.translations(), id))
+  its_line = row.required(tx.find<Line>(reviewer.lines(), delivered.line_id))
+  if take_back.refusal(delivered.verdict == :accepted, its_line) is some(refusal) {
+    fail match refusal {
+      :not_accepted => error.conflict("That translation isn't accepted.", code: "not_accepted")
+      :already_billed => error.conflict("That translation has been billed.", code: "already_billed")
+    }
+  }
+
+  reject(reviewer, edit tx, id, its_line, new.comment)
+}
+
+fn reject(reviewer: Reviewer, edit tx: Tx, id: Int, rejected: Line, comment: Comment) {
+  if comment.is_blank() {
     fail error.bad_request("A rejection needs a comment, for the agency.", code: "comment_needed")
   }
 
+  save_verdict(reviewer, edit tx, [id], Review { verdict: :rejected, comment })
+  if rejected.kind is :reused {
+    change_orders.replace_reused(reviewer, edit tx, rejected, comment)
+  } else {
+    tx.must_change("update {reviewer.lines()} set status = 'rejected' where id = {rejected.id}")
+  }
+}
+
+fn save_verdict(reviewer: Reviewer, edit tx: Tx, ids: [Int], new: Review) {
   tx.must_change("""
     update {reviewer.translations()}
     set verdict = {new.verdict}, comment = {new.comment}, reviewer_id = {reviewer.id},
       reviewed_at = now()
-    where id = {id}
+    where id = any({ids})
     """)
-
-  if new.verdict is :rejected {
-    rejected = row.required(tx.find<Line>(reviewer.lines(), delivered.line_id))
-    if rejected.kind is :reused {
-      return change_orders.replace_reused(reviewer, edit tx, rejected, new.comment)
-    }
-  }
-
-  // Each verdict is also the name of a line's status.
-  tx.must_change(
-    "update {reviewer.lines()} set status = {new.verdict} where id = {delivered.line_id}"
-  )
 }

@@ -136,6 +136,11 @@ pub fn review(reviewer: TestClient, translation: Int, verdict: Str) -> Reply {
   reviewer.post("/translations/{translation}/review", body.finish())
 }
 
+pub fn take_back(reviewer: TestClient, translation: Int, comment: Str = "Wrong valve") -> Reply {
+  body = json.object().text("comment", comment)
+  reviewer.post("/translations/{translation}/take-back", body.finish())
+}
+
 fn Team.judge(self, line_ids: [Int], verdict: Str) {
   pending = @reviewer.get("/translations/pending")
   waiting = List.filled_by(pending.int_at("items.size"), at => pending.int_at("items.{at}.line_id"))

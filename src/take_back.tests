@@ -1,0 +1,149 @@
+import keys
+import server/scenarios
+import ./jobs { blockers, change_order, comment_on, deliver, lines_of, queue, shipped, totals }
+import ./scenes { Job, Team, admin, describe, describe_lines, take_back, with_server }
+
+with scenarios
+with Keys, keys.KeyChecks = scenes.test_keys()
+
+const stop = "Stop the motor."
+const open = "Open the red valve."
+const both: List<Text> = ["a: {stop}", "b: {open}"]
+
+// The id of the translation TO.
+const to = 2
+
+// Manual A's lines, 1 and 2, have just been accepted as TS and TO.
+fn after_manual_a(scene: fn(Team, Job)) {
+  with_server(() => {
+    team = Team()
+    _ = admin().put("/agencies/1/rates/de", `{"new":0.20,"similar":0.10,"repeat":0.02}`)
+    a = team.start(both)
+    for at, text in ["TS", "TO"] { deliver(team, a, at + 1, text) }
+    expect team.reviewer.get("/translations/pending").int_at("items.1.id") == to
+    team.accept([1, 2])
+    scene(team, a)
+  })
+}
+
+fn shipped_id(job: Job, at: Int) -> Int {
+  admin().get("/manuals/{job.manual}/translations/de").int_at("passages.{at}.translation_id")
+}
+
+fn refusal_for(team: Team, translation: Int) -> Text {
+  reply = take_back(team.reviewer, translation)
+  "{reply.status()} {reply.text_at("code")}"
+}
+
+fn count_change_orders(job: Job) -> Int {
+  admin().get("/orders/{job.order}/change-orders").int_at("items.size")
+}
+
+test "an agency's line that's taken back is rejected, at the same price" {
+  after_manual_a((team, a) => {
+    expect shipped_id(a, 1) == to
+    expect take_back(team.reviewer, to).status() == 204
+    expect lines_of(team, a) == ["a new 0.60 accepted TS", "b new 0.80 rejected TO"]
+    expect comment_on(team, a, 1) == `"Wrong valve"`
+
+    order = team.writer.get("/orders/{a.order}")
+    expect order.json_at("total") == "1.40" and order.json_at("accepted") == "0.60"
+    expect count_change_orders(a) == 0
+    expect queue(team) == [] and blockers(a) == ["b rejected"]
+    expect team.writer.get("/manuals/{a.manual}/translations/de").status() == 409
+  })
+}
+
+test "a line that's taken back ships and is paid for once its correction is accepted" {
+  after_manual_a((team, a) => {
+    _ = take_back(team.reviewer, to)
+    early = team.lingua.invoice("N1", [(2, 0.80)])
+    expect early.text_at("status") == "disputed"
+    expect early.text_at("lines.0.finding") == "not_accepted"
+
+    deliver(team, a, 2, "TO2")
+    correction = team.reviewer.get("/translations/pending").int_at("items.0.id")
+    team.accept([2])
+    expect shipped(a) == ["TS", "TO2"] and shipped_id(a, 1) == correction
+    expect team.lingua.invoice("N1", [(1, 0.60), (2, 0.80)]).text_at("status") == "approved"
+  })
+}
+
+test "only a translation that stands accepted can be taken back" {
+  after_manual_a((team, a) => {
+    _ = take_back(team.reviewer, to)
+    expect refusal_for(team, to) == "409 not_accepted"
+    again = scenes.review(team.reviewer, to, "accepted")
+    expect again.status() == 409 and again.text_at("code") == "already_reviewed"
+
+    deliver(team, a, 2, "TO2")
+    expect refusal_for(team, 3) == "409 not_accepted"
+    team.accept([2])
+    expect refusal_for(team, to) == "409 not_accepted"
+    expect scenes.review(team.reviewer, 3, "rejected").text_at("code") == "already_reviewed"
+    expect shipped(a) == ["TS", "TO2"]
+  })
+}
+
+test "any reviewer of the language can take an acceptance back, with a comment, and nobody else" {
+  after_manual_a((team, a) => {
+    for body in [`{"comment":" "}`, `{}`] {
+      blank = team.reviewer.post("/translations/{to}/take-back", body)
+      expect blank.status() == 400 and blank.text_at("code") == "comment_needed"
+    }
+
+    expect take_back(team.reviewer, to, "é".repeat(2_001)).status() == 400
+    expect take_back(scenes.add_reviewer("fleur", "fr"), to).status() == 404
+    expect take_back(team.reviewer, 99).status() == 404
+    for other in [team.writer, admin(), team.lingua.client] {
+      expect take_back(other, to).status() == 403
+    }
+
+    expect blockers(a) == []
+    expect take_back(scenes.add_reviewer("rita", "de"), to, "é".repeat(2_000)).status() == 204
+  })
+}
+
+test "what's taken back is neither reused nor shown beside a repeat, but its correction is" {
+  after_manual_a((team, a) => {
+    _ = take_back(team.reviewer, to)
+    b = team.start(both, reuse: true)
+    lines = "/orders/{b.order}/lines"
+    expect lines_of(team, b) == ["a reused 0.00 accepted TS", "b repeat 0.08 ordered null"]
+    expect team.lingua.client.get(lines).json_at("items.1.earlier_translation") == "null"
+    expect totals(b) == "total 0.08, saved 0.06"
+
+    deliver(team, a, 2, "TO2")
+    team.accept([2])
+    expect team.lingua.client.get(lines).text_at("items.1.earlier_translation") == "TO2"
+    expect shipped(team.start(both, reuse: true)) == ["TS", "TO2"]
+  })
+}
+
+test "a reused line that's taken back goes to the agency, and its original stands" {
+  after_manual_a((team, a) => {
+    b = team.start(both, reuse: true)
+    copied = shipped_id(b, 1)
+    expect take_back(team.reviewer, copied, "Wrong for this model").status() == 204
+    expect change_order(b, 1) == ["0.08", "b cancelled 0.00", "b added 0.08"]
+    expect describe_lines(b.order)[1..] == ["b reused 0.00 cancelled", "b repeat 0.08 ordered"]
+    expect comment_on(team, b, 2) == `"Wrong for this model"`
+    expect totals(b) == "total 0.08, saved 0.06" and blockers(b) == ["b awaiting_delivery"]
+    expect shipped(a) == ["TS", "TO"]
+    expect refusal_for(team, copied) == "409 not_accepted"
+  })
+}
+
+test "a billed acceptance can't be taken back, though a disputed one or a copy can" {
+  after_manual_a((team, a) => {
+    expect team.lingua.invoice("N1", [(2, 0.80)]).text_at("status") == "approved"
+    expect team.lingua.invoice("N2", [(1, 0.61)]).text_at("status") == "disputed"
+    expect refusal_for(team, to) == "409 already_billed"
+    expect take_back(scenes.add_reviewer("fleur", "fr"), to).status() == 404
+    expect take_back(scenes.add_agency("verba").client, to).status() == 403
+    expect shipped(a) == ["TS", "TO"]
+
+    expect take_back(team.reviewer, shipped_id(team.start(both, reuse: true), 1)).status() == 204
+    expect take_back(team.reviewer, shipped_id(a, 0)).status() == 204
+  })
+}
