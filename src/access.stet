@@ -225,7 +225,7 @@ pub type Lines {}
 
 Lines is tables.Shared {
   name = "line"
-  fixed = ["order_id", "key", "wording_id", "context", "reused_from", "saving", "reuse_rejection"]
+  fixed = ["order_id", "key", "wording_id", "context", "reused_from", "saving"]
 }
 
 pub type Deliveries {}

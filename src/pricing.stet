@@ -161,8 +161,8 @@ pub fn Library.add_lines(
   added
 }
 
-// Orders a passage whose reuse has been rejected. It's a repeat of the line that it had reused. The
-// manual still has it, or an edit would have cancelled its review.
+// Orders a passage whose reuse has been rejected. It's a repeat of the line that it had reused.
+// Nothing is ordered if the manual no longer has it.
 pub fn add_replacement(
   reviewer: Reviewer,
   edit tx: Tx,
@@ -171,7 +171,9 @@ pub fn add_replacement(
   comment: Str,
 ) -> List<Line> {
   passages = reviewer.passages().where("manual_id = {order.manual_id}")
-  position = row.required(tx.one<Int>("select position from {passages} where key = {source.key}"))
+  position = tx.one<Int>(
+    "select position from {passages} where key = {source.key} and wording_id = {source.wording_id}"
+  ) else return []
   contexts = contexts_in(tx.all<Source>("""
     select key, wording_id from {passages}
     where position in ({position - 1}, {position}) order by position

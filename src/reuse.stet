@@ -15,7 +15,8 @@ pub fn choose(writer: Writer, edit tx: Tx, order: Terms, wanted: [Wanted]) -> Li
     group by wording_id, context
     """)
 
-  // These count even once they're cancelled, or their order is closed.
+  // These are the rejected lines and their replacements. They count even once they're cancelled, or
+  // their order is closed.
   rejected = tx.all<Source>("""
     select key, wording_id from {writer.lines()}
     where manual_id = {order.manual_id} and language = {order.language}

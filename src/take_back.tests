@@ -1,5 +1,5 @@
 import keys
-import server/scenarios
+import server/scenarios { Reply }
 import ./jobs { blockers, change_order, comment_on, deliver, lines_of, queue, shipped, totals }
 import ./scenes { Job, Team, admin, describe, describe_lines, take_back, with_server }
 
@@ -145,5 +145,40 @@ test "a billed acceptance can't be taken back, though a disputed one or a copy c
 
     expect take_back(team.reviewer, shipped_id(team.start(both, reuse: true), 1)).status() == 204
     expect take_back(team.reviewer, shipped_id(a, 0)).status() == 204
+  })
+}
+
+fn close(job: Job) -> Reply { admin().post("/orders/{job.order}/close", "") }
+
+test "an outdated reused line that's taken back isn't replaced, nor reused if its wording returns" {
+  after_manual_a((team, _) => {
+    b = team.start(both, reuse: true)
+    copied = shipped_id(b, 1)
+    _ = scenes.revise(team.writer, b.manual, ["a: {stop}", "{each("b", "c")}: Drain it."])
+    expect take_back(team.reviewer, copied).status() == 204
+    expect change_order(b, 2) == ["0.00", "b cancelled 0.00"]
+
+    _ = scenes.revise(team.writer, b.manual, both)
+    expect describe_lines(b.order)[3..] == ["b repeat 0.08 ordered"]
+    expect blockers(b) == ["b awaiting_delivery"]
+  })
+}
+
+test "a closed order gains no work when a reused line is taken back, and the next order does" {
+  after_manual_a((team, _) => {
+    b = team.start(both, reuse: true)
+    (first, second) = (shipped_id(b, 0), shipped_id(b, 1))
+    expect close(b).status() == 200
+    expect take_back(team.reviewer, second).status() == 204
+    expect change_order(b, 1) == ["0.00", "b cancelled 0.00"] and blockers(b) == ["b not_ordered"]
+
+    verba = scenes.add_agency("verba")
+    verba.set_rates("de")
+    next = Job { ..b, order: team.order(b.manual, "de", verba, reuse: true).int_at("id") }
+    expect describe_lines(next.order) == ["b repeat 0.40 ordered"]
+
+    expect take_back(team.reviewer, first).status() == 204
+    expect change_order(b, 2) == ["0.00", "a cancelled 0.00"]
+    expect change_order(next, 1) == ["0.30", "a added 0.30"]
   })
 }
