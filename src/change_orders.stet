@@ -80,25 +80,33 @@ pub fn withdraw(writer: Writer, edit tx: Tx, order: Terms, lines: [Line]) -> Lis
   issue(edit tx, writer.change_orders(), writer.change_items(), changed)
 }
 
-// Cancels a reused line that has been rejected, and gives its passage to the agency of the manual's
-// open order. That's the line's own, unless an acceptance has been taken back since it was closed.
-pub fn replace_reused(reviewer: Reviewer, edit tx: Tx, rejected: Line, comment: Str) {
+// Cancels an order's rejected reused lines, and gives their passages to the agency of the manual's
+// open order. That's the same one, unless an acceptance has been taken back since it was closed.
+pub fn replace_reused(
+  reviewer: Reviewer,
+  edit tx: Tx,
+  order_id: Int,
+  rejected: [Line],
+  comment: Str,
+) {
+  ids = rejected.map(each => each.id)
   tx.must_change("""
     update {reviewer.lines()} set status = 'cancelled', reuse_rejection = {comment}
-    where id = {rejected.id}
+    where id = any({ids})
     """)
 
-  own = row.required(tx.find<Terms>(reviewer.orders(), rejected.order_id))
+  own = row.required(tx.find<Terms>(reviewer.orders(), order_id))
   open = tx.one<Terms>("""
     select * from {reviewer.orders()}
     where manual_id = {own.manual_id} and language = {own.language} and is_open
     """)
   var added = List<Line>()
   if open is some(order) {
-    added = pricing.add_replacement(reviewer, edit tx, order, rejected.source, comment)
+    sources = Set.of(rejected.map(each => each.source))
+    added = pricing.add_replacements(reviewer, edit tx, order, sources, comment)
   }
 
-  changed = Changed { cancelled: [rejected], repriced: [], added }
+  changed = Changed { cancelled: rejected, repriced: [], added }
   _ = issue(edit tx, reviewer.change_orders(), reviewer.change_items(), changed)
 }
 

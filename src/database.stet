@@ -555,5 +555,22 @@ pub Migrations is db.Schema {
     // The two rules above forbid all else that these did.
     db_rules.drop("verdict_is_final"),
     db_rules.drop("status_moves_forward_by_kind"),
+
+    // When a reviewer's acceptance goes, no context is left with only unreviewed copies of its
+    // text.
+    db_rules.on_update(
+      "copies_go_with_acceptance",
+      "translation",
+      """
+        old.verdict is null or (old.delivery_id is null and old.reviewer_id is null) or not exists (
+          select 1 from line own
+          join line twin on twin.language = own.language and twin.wording_id = own.wording_id
+          join translation its on its.line_id = twin.id
+          where own.id = new.line_id and twin.status = 'accepted'
+            and its.verdict = 'accepted' and its.text = new.text
+          group by twin.context
+          having bool_and(its.delivery_id is null and its.reviewer_id is null))
+        """,
+    ),
   ]
 }

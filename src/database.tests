@@ -402,6 +402,7 @@ test "the database lets an unbilled acceptance be taken back by its own reviewer
     expect refusal_of_taking_back(4, "ordered").contains("status_moves_forward")
 
     expect Copied {}.refusal() == "allowed"
+    expect refusal_of_taking_back(4).contains("copies_go_with_acceptance")
     expect refusal_of_taking_back(99).contains("status_moves_forward")
     expect refusal_of_taking_back(99, "cancelled") == "allowed"
     expect refusal_of_taking_back(4) == "allowed"

@@ -161,28 +161,36 @@ pub fn Library.add_lines(
   added
 }
 
-// Orders a passage whose reuse has been rejected. It's a repeat of the line that it had reused.
-// Nothing is ordered if the manual no longer has it.
-pub fn add_replacement(
+// Orders the passages whose reuse has been rejected, if the manual still has them. Each is a repeat
+// of the line that it had reused.
+pub fn add_replacements(
   reviewer: Reviewer,
   edit tx: Tx,
   order: Terms,
-  source: Source,
+  rejected: Set<Source>,
   comment: Str,
 ) -> List<Line> {
   passages = reviewer.passages().where("manual_id = {order.manual_id}")
-  position = tx.one<Int>(
-    "select position from {passages} where key = {source.key} and wording_id = {source.wording_id}"
-  ) else return []
-  contexts = contexts_in(tx.all<Source>("""
-    select key, wording_id from {passages}
-    where position in ({position - 1}, {position}) order by position
-    """))
+  keys = rejected.map(source => source.key)
+  positions = tx.all<Int>("select position from {passages} where key = any({keys}::text[])")
+  with_previous = positions + positions.map(position => position - 1)
+  nearby = tx.all<Source>(
+    "select key, wording_id from {passages} where position = any({with_previous}) order by position"
+  )
+  contexts = contexts_in(nearby)
 
-  words = row.required(tx.find<StoredWording>(reviewer.wordings(), source.wording_id)).words
-  repeat = Comparison { kind: :repeat, based_on: source.wording_id }
-  new = order.new_line(Wanted { source, context: contexts[source] }, words, repeat, none)
-  save_lines(edit tx, reviewer.lines(), order, [NewLine { ..new, reuse_rejection: comment }])
+  var lines = List<NewLine>()
+  sources = nearby.filter(source => rejected.has(source))
+  for wording_id, alike in sources.group_by(source => source.wording_id) {
+    words = row.required(tx.find<StoredWording>(reviewer.wordings(), wording_id)).words
+    repeat = Comparison { kind: :repeat, based_on: wording_id }
+    lines += alike.map(source => NewLine {
+      ..order.new_line(Wanted { source, context: contexts[source] }, words, repeat, none),
+      reuse_rejection: comment,
+    })
+  }
+
+  save_lines(edit tx, reviewer.lines(), order, lines)
 }
 
 fn save_lines(

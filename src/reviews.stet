@@ -12,13 +12,17 @@ import ./access { Reviewer, Viewer }
 import ./change_orders
 import ./language { Language }
 import ./line { Line }
-import ./take_back
+import ./take_back { Twin }
 import ./turns
 
 pub fn add_routes(edit router: http.Router<access.Credential>) {
   router.query("GET /translations/pending", list_pending)
   turns.change(edit router, "POST /translations/:id/review", review)
-  turns.change(edit router, "POST /translations/:id/take-back", take_back_acceptance)
+
+  // A translation may have been reused in any number of manuals.
+  router.with(http.Options { memory: 1 << 30, cpu: 60s, time_limit: 5m }, group => {
+    turns.change(edit group, "POST /translations/:id/take-back", take_back_acceptance)
+  })
 }
 
 data Pending is Json, Row {
@@ -73,7 +77,7 @@ fn review(reviewer: Reviewer, edit tx: Tx, id: Int, new: Review) {
     }
     :rejected => {
       rejected = row.required(tx.find<Line>(reviewer.lines(), delivered.line_id))
-      reject(reviewer, edit tx, id, rejected, new.comment)
+      reject(reviewer, edit tx, [id], [rejected], new.comment)
     }
   }
 }
@@ -90,19 +94,40 @@ fn take_back_acceptance(reviewer: Reviewer, edit tx: Tx, id: Int, new: TakeBack)
     }
   }
 
-  reject(reviewer, edit tx, id, its_line, new.comment)
+  copies = take_back.unsupported(twins_of(reviewer, edit tx, delivered))
+  ids = [id] + copies.map(each => each.translation_id)
+  reject(reviewer, edit tx, ids, [its_line] + copies.map(each => each.line), new.comment)
 }
 
-fn reject(reviewer: Reviewer, edit tx: Tx, id: Int, rejected: Line, comment: Comment) {
+// The `limit` has Postgres look each translation up by its line, whatever its statistics say.
+fn twins_of(reviewer: Reviewer, edit tx: Tx, accepted: Delivered) -> List<Twin> {
+  tx.all<Twin>("""
+    select line.*, latest.id as translation_id, latest.reviewer_id is not null as has_reviewer
+    from {reviewer.lines()}, lateral (
+      select * from {reviewer.translations()} where line_id = line.id order by id desc limit 1
+    ) latest
+    where (language, wording_id)
+        = (select language, wording_id from {reviewer.lines()} where id = {accepted.line_id})
+      and status <> 'cancelled' and line.id <> {accepted.line_id}
+      and latest.text = (select text from {reviewer.translations()} where id = {accepted.id})
+    order by line.id
+    """)
+}
+
+// `ids` are those of the lines' translations.
+fn reject(reviewer: Reviewer, edit tx: Tx, ids: [Int], lines: [Line], comment: Comment) {
   if comment.is_blank() {
     fail error.bad_request("A rejection needs a comment, for the agency.", code: "comment_needed")
   }
 
-  save_verdict(reviewer, edit tx, [id], Review { verdict: :rejected, comment })
-  if rejected.kind is :reused {
-    change_orders.replace_reused(reviewer, edit tx, rejected, comment)
-  } else {
+  save_verdict(reviewer, edit tx, ids, Review { verdict: :rejected, comment })
+  for rejected in lines.filter(each => each.kind is not :reused) {
     tx.must_change("update {reviewer.lines()} set status = 'rejected' where id = {rejected.id}")
+  }
+
+  reused = lines.filter(each => each.kind is :reused)
+  for order_id, rejected in reused.group_by(each => each.order_id) {
+    change_orders.replace_reused(reviewer, edit tx, order_id, rejected, comment)
   }
 }
 

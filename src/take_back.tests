@@ -182,3 +182,64 @@ test "a closed order gains no work when a reused line is taken back, and the nex
     expect change_order(next, 1) == ["0.30", "a added 0.30"]
   })
 }
+
+test "copies that nobody has reviewed go with the acceptance, and so do their copies" {
+  after_manual_a((team, _) => {
+    b = team.start(both + ["c: {open}"], reuse: true)
+    c = team.start(both, reuse: true)
+    expect close(c).status() == 200 and queue(team) == ["c TO true"]
+
+    expect take_back(team.reviewer, to).status() == 204
+    expect change_order(b, 1)
+      == ["0.16", "b cancelled 0.00", "c cancelled 0.00", "b added 0.08", "c added 0.08"]
+    expect comment_on(team, b, 3) == `"Wrong valve"` and comment_on(team, b, 4) == `"Wrong valve"`
+    expect blockers(b) == ["b awaiting_delivery", "c awaiting_delivery"] and queue(team) == []
+    expect blockers(c) == ["b not_ordered"]
+    expect describe_lines(team.start(both, reuse: true).order)[1] == "b repeat 0.08 ordered"
+  })
+}
+
+test "a copy of a copy rests on the original's acceptance, and not on the copy's" {
+  after_manual_a((team, _) => {
+    b = team.start(both, reuse: true)
+    c = team.start(both, reuse: true)
+    expect take_back(team.reviewer, shipped_id(b, 1)).status() == 204
+    expect shipped(c) == ["TS", "TO"]
+    expect take_back(team.reviewer, to).status() == 204
+    expect blockers(c) == ["b awaiting_delivery"]
+  })
+}
+
+test "a copy that a reviewer accepted stands, with those that rest on it, until it's taken back" {
+  after_manual_a((team, _) => {
+    same_as_a = team.start(both, reuse: true)
+    reviewed = team.start(["x: {open}"], reuse: true)
+    team.accept([5])
+    later = team.start(["x: {open}", "y: {open}"], reuse: true)
+
+    expect take_back(team.reviewer, to).status() == 204
+    expect blockers(same_as_a) == ["b awaiting_delivery"]
+    expect shipped(reviewed) == ["TO"] and blockers(later) == ["y awaiting_review"]
+
+    expect take_back(team.reviewer, shipped_id(reviewed, 0)).status() == 204
+    expect blockers(later) == ["x awaiting_delivery", "y awaiting_delivery"]
+  })
+}
+
+test "another acceptance keeps a copy only if its text, wording and language are the same" {
+  (text, wording, language) =
+    each(("TO", open, "de"), ("TO2", open, "de"), ("TO", "Drain it.", "de"), ("TO", open, "fr"))
+  after_manual_a((german, _) => {
+    team = Team { ..german, reviewer: scenes.add_reviewer_of("rita", ["de", "fr"]) }
+    team.lingua.set_rates("fr")
+    b = team.start(both, reuse: true)
+    manual = scenes.write_manual(team.writer, ["a: {stop}", "b: {wording}"])
+    other = Job { manual, order: team.order(manual, language, team.lingua).int_at("id") }
+    deliver(team, other, 6, text)
+    team.accept([6])
+
+    expect take_back(team.reviewer, to).status() == 204
+    expect blockers(b).is_empty() == (text == "TO" and wording == open and language == "de")
+    expect describe_lines(other.order)[1].ends_with("accepted")
+  })
+}
