@@ -114,7 +114,7 @@ fn library_for(writer: Writer, edit tx: Tx, edited: Edit) -> Library {
   dropped = edited.dropped.map(source => source.wording_id)
   introduced = edited.introduced.map(source => source.wording_id)
   discounted = pricing.wordings_based_on(writer, edit tx, dropped)
-  Library.around(writer, edit tx, introduced + discounted)
+  Library.around(edit tx, writer.wordings().read_only(), introduced + discounted)
 }
 
 // Returns the lines that have lost a discount by it.

@@ -82,7 +82,8 @@ fn place_order(writer: Writer, edit tx: Tx, new: NewOrder) -> Created<Order> {
     fail error.conflict("Every passage has been translated.", code: "nothing_to_order")
   }
 
-  library = Library.around(writer, edit tx, sources.map(source => source.wording_id))
+  library =
+    Library.around(edit tx, writer.wordings().read_only(), sources.map(source => source.wording_id))
   added = library.add_lines(writer, edit tx, order, sources, contexts_in(passages))
   total = added.sum(each => each.price)
   tx.must_change("update {writer.orders()} set first_total = {total} where id = {order.id}")

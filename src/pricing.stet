@@ -2,8 +2,7 @@
 import json { Json }
 import sql { Row }
 import server/db { Tx }
-import server/row
-import ./access { Reviewer, Writer }
+import ./access { Lines, Reviewer, Wordings, Writer }
 import ./context { Context, contexts_in }
 import ./language { Language }
 import ./line { Line, Source, Status }
@@ -26,22 +25,26 @@ pub type Library { wordings: Map<Int, StoredWording> }
 
 const search_batch = 2_000
 
-pub fn Library.around(writer: Writer, edit tx: Tx, wording_ids: [Int]) -> Library {
-  wanted = tx.all<StoredWording>(
-    "select id, text, words from {writer.wordings()} where id = any({wording_ids})"
-  )
-  var library = Library { wordings: Map.of(wanted, each => (each.id, each)) }
-  if wanted.is_empty() { return library }
+// This is enough if they're all repeats.
+fn Library.of_only(edit tx: Tx, wordings: sql.Rows<Wordings>, wording_ids: [Int]) -> Library {
+  wanted =
+    tx.all<StoredWording>("select id, text, words from {wordings} where id = any({wording_ids})")
+  Library { wordings: Map.of(wanted, each => (each.id, each)) }
+}
+
+pub fn Library.around(edit tx: Tx, wordings: sql.Rows<Wordings>, wording_ids: [Int]) -> Library {
+  var library = Library.of_only(edit tx, wordings, wording_ids)
+  if library.wordings.is_empty() { return library }
 
   var index = similarity.Index(), after = 0, pace = Pacer()
-  for each in wanted {
+  for _, each in library.wordings {
     pace.pause_if_due(edit tx)
     index.add(each.id, each.text)
   }
 
   loop {
     batch = tx.all<StoredWording>("""
-      select id, text, words from {writer.wordings()}
+      select id, text, words from {wordings}
       where id > {after} order by id limit {search_batch}
       """)
     after = batch.last()?.id else return library
@@ -64,14 +67,38 @@ fn Library.entry(self, wording_id: Int, needs_price: Bool) -> Entry {
 
 data LineWording is Row { id: Int, wording_id: Int }
 
-// The earliest line for each of the library's wordings. Cancelled work was never paid for, so it
-// earns no discount.
-fn Library.first_lines(self, writer: Writer, edit tx: Tx, language: Language) -> List<LineWording> {
+// The earliest line for each of the library's wordings. Nobody is paid for a cancelled or a reused
+// line, so those earn no discount.
+fn Library.first_lines(
+  self,
+  edit tx: Tx,
+  lines: sql.Rows<Lines>,
+  language: Language,
+) -> List<LineWording> {
   tx.all<LineWording>("""
-    select min(id) as id, wording_id from {writer.lines()}
-    where language = {language} and status <> 'cancelled' and wording_id = any({@wordings.keys()})
+    select min(id) as id, wording_id from {lines}
+    where language = {language} and status <> 'cancelled' and kind <> 'reused'
+      and wording_id = any({@wordings.keys()})
     group by wording_id order by 1
     """)
+}
+
+// Compares each source with the earlier lines, and with the sources before it.
+fn Library.compare(
+  self,
+  edit tx: Tx,
+  earlier: [LineWording],
+  sources: [Source],
+) -> Map<Source, Comparison> {
+  entries = earlier.map(first => @entry(first.wording_id, false))
+    + sources.map(source => @entry(source.wording_id, true))
+  var pace = Pacer(), found = Map<Source, Comparison>()
+  comparisons = matching.compare_in_order(entries, () => pace.pause_if_due(edit tx))
+  for at, source in sources {
+    found[source] = comparisons[earlier.size + at] else panic("each source needs a price")
+  }
+
+  found
 }
 
 data NewLine is Row {
@@ -143,16 +170,18 @@ pub fn Library.add_lines(
   contexts: Map<Source, Context>,
 ) -> List<Line> {
   if sources.is_empty() { return [] }
-  earlier = @first_lines(writer, edit tx, order.language)
-  entries = earlier.map(first => @entry(first.wording_id, false))
-    + sources.map(source => @entry(source.wording_id, true))
-  var pace = Pacer()
-  comparisons = matching.compare_in_order(entries, () => pace.pause_if_due(edit tx))
-
   wanted = sources.map(source => Wanted { source, context: contexts[source] })
   choices = reuse.choose(writer, edit tx, order, wanted)
+  var for_agency = List<Source>()
+  for at, source in sources {
+    if choices[at] is none { for_agency.push(source) }
+  }
+
+  earlier = @first_lines(edit tx, writer.lines().read_only(), order.language)
+  comparisons = @compare(edit tx, earlier, for_agency)
+  reused = Comparison { kind: :reused, based_on: none }
   lines = List.filled_by(sources.size, at => {
-    found = comparisons[earlier.size + at] else panic("each source needs a price")
+    found = if choices[at] is none { comparisons[sources[at]] } else { reused }
     order.new_line(wanted[at], @wording(sources[at].wording_id).words, found, choices[at])
   })
 
@@ -161,8 +190,8 @@ pub fn Library.add_lines(
   added
 }
 
-// Orders the passages whose reuse has been rejected, if the manual still has them. Each is a repeat
-// of the line that it had reused.
+// Orders the passages whose reuse has been rejected, if the manual still has them. Each is a
+// repeat, unless the agency's line that was copied has since been taken back and cancelled.
 pub fn add_replacements(
   reviewer: Reviewer,
   edit tx: Tx,
@@ -178,24 +207,30 @@ pub fn add_replacements(
     "select key, wording_id from {passages} where position = any({with_previous}) order by position"
   )
   contexts = contexts_in(nearby)
-
-  var lines = List<NewLine>()
   sources = nearby.filter(source => rejected.has(source))
-  for wording_id, alike in sources.group_by(source => source.wording_id) {
-    words = row.required(tx.find<StoredWording>(reviewer.wordings(), wording_id)).words
-    repeat = Comparison { kind: :repeat, based_on: wording_id }
-    lines += alike.map(source => NewLine {
-      ..order.new_line(Wanted { source, context: contexts[source] }, words, repeat, none),
-      reuse_rejection: comment,
-    })
+
+  wording_ids = sources.map(source => source.wording_id)
+  (wordings, stored) = (reviewer.wordings(), reviewer.lines().read_only())
+  var library = Library.of_only(edit tx, wordings, wording_ids)
+  var earlier = library.first_lines(edit tx, stored, order.language)
+  if earlier.size < library.wordings.size {
+    library = Library.around(edit tx, wordings, wording_ids)
+    earlier = library.first_lines(edit tx, stored, order.language)
   }
+
+  comparisons = library.compare(edit tx, earlier, sources)
+  lines = sources.map(source => {
+    wanted = Wanted { source, context: contexts[source] }
+    words = library.wording(source.wording_id).words
+    NewLine { ..order.new_line(wanted, words, comparisons[source], none), reuse_rejection: comment }
+  })
 
   save_lines(edit tx, reviewer.lines(), order, lines)
 }
 
 fn save_lines(
   edit tx: Tx,
-  lines: access.Editable<access.Lines>,
+  lines: access.Editable<Lines>,
   order: Terms,
   new: [NewLine],
 ) -> List<Line> {
@@ -213,7 +248,7 @@ pub fn wordings_based_on(writer: Writer, edit tx: Tx, wording_ids: [Int]) -> Lis
   tx.all<Int>("select distinct wording_id from {discounted_by(writer, wording_ids)}")
 }
 
-fn discounted_by(writer: Writer, wording_ids: [Int]) -> sql.Rows<access.Lines> {
+fn discounted_by(writer: Writer, wording_ids: [Int]) -> sql.Rows<Lines> {
   writer.lines().read_only().where("based_on = any({wording_ids}) and status <> 'cancelled'")
 }
 
@@ -227,7 +262,7 @@ pub fn Library.reprice_after(
   language: Language,
   cancelled: [Line],
 ) -> List<Repriced> {
-  // A reused line earned no discount, since its wording's accepted line came first and stays.
+  // A reused line earned no discount.
   gone = cancelled.filter(each => each.kind is not :reused).map(each => each.source.wording_id)
   discounted = tx.all<Discounted>("""
     select line.*, new_rate, similar_rate, repeat_rate
@@ -237,7 +272,8 @@ pub fn Library.reprice_after(
   if discounted.is_empty() { return [] }
 
   by_id = Map.of(discounted, each => (each.id, each))
-  var lines = @first_lines(writer, edit tx, language).filter(first => not by_id.has(first.id))
+  var lines = @first_lines(edit tx, writer.lines().read_only(), language)
+    .filter(first => not by_id.has(first.id))
   lines += discounted.map(each => LineWording { id: each.id, wording_id: each.wording_id })
   lines.sort_by_int(each => each.id)
   remaining = lines.map(each => Remaining {

@@ -243,3 +243,48 @@ test "another acceptance keeps a copy only if its text, wording and language are
     expect describe_lines(other.order)[1].ends_with("accepted")
   })
 }
+
+// Line 3 is a copy of TO that a reviewer has accepted.
+fn review_a_copy(team: Team) -> Job {
+  job = team.start(["x: {open}"], reuse: true)
+  team.accept([3])
+  job
+}
+
+test "the full rate passes over a copy that outlasts its original" {
+  after_manual_a((team, a) => {
+    copied = review_a_copy(team)
+    repeat = team.start(["y: {open}"])
+    _ = take_back(team.reviewer, to)
+    expect describe(close(a), "change_orders", ["amount"]) == ["-0.80", "0.72"]
+    expect describe_lines(repeat.order) == ["y new 0.80 ordered"]
+
+    _ = take_back(team.reviewer, shipped_id(copied, 0))
+    expect describe_lines(copied.order)[1] == "x repeat 0.08 ordered"
+  })
+}
+
+test "a copy's replacement is no repeat if no agency has its wording any more" {
+  (other, expected) = each(("Drain it.", "new 0.80"), ("Open the blue valve.", "similar 0.40"))
+  after_manual_a((team, a) => {
+    copied = review_a_copy(team)
+    _ = take_back(team.reviewer, to)
+    _ = close(a)
+    _ = team.start(["w: {other}"])
+
+    waiting = team.start(["a: {stop}", "y: {open}", "z: {open}"], reuse: true)
+    team.reject([6])
+    _ = take_back(team.reviewer, shipped_id(copied, 0))
+    expect describe_lines(waiting.order)[3..] == ["y {expected} ordered", "z repeat 0.08 ordered"]
+  })
+}
+
+test "a copy that outlasts its original earns no discount for a line that's added with it" {
+  after_manual_a((team, a) => {
+    _ = review_a_copy(team)
+    _ = take_back(team.reviewer, to)
+    _ = close(a)
+    job = team.start(["x: {open}", "y: Open the blue valve."], reuse: true)
+    expect describe_lines(job.order) == ["x reused 0.00 accepted", "y new 0.80 ordered"]
+  })
+}
