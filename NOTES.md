@@ -10,7 +10,7 @@ Each has the answer that the service gives today.
   reviewer stands by (rule 8). So one call can hold up other manuals, and add repeats to their orders.
 - **Should a closed order's agency be given a reused line that's taken back?** It isn't, since that's
   new work. The passage goes to the manual's open order, or waits for the next. The agency does
-  correct its own line on a closed order.
+  correct its own line on a closed order, and if it won't, closing again cancels that.
 
 ## Rules that must always hold
 1. We pay the full rate for a text only once in each language, whichever manual or agency it's for.

@@ -104,15 +104,16 @@ fn sources_to_order(writer: Writer, edit tx: Tx, order: Terms, current: [Source]
 data Closed is Json { change_orders: List<Issued> }
 
 // Ends a job, so that edits no longer change it, and another agency can be given what's left.
+// Taking back an acceptance leaves more, and then the order can be closed again.
 fn close_order(writer: Writer, edit tx: Tx, id: Int) -> Closed {
   order = error.found(tx.find<Terms>(writer.orders(), id))
   closed =
     tx.execute_and_count("update {writer.orders()} set is_open = false where id = {id} and is_open")
-  if closed == 0 {
+  lines = tx.all<Line>("select * from {writer.lines()} where order_id = {id} order by id")
+  if closed == 0 and lines.all(each => each.status is :accepted | :cancelled) {
     fail error.conflict("That order is closed.", code: "already_closed")
   }
 
-  lines = tx.all<Line>("select * from {writer.lines()} where order_id = {id} order by id")
   unfinished = cancelled_by_closing(lines)
     else fail error.conflict("Some deliveries haven't been reviewed.", code: "review_pending")
   Closed { change_orders: change_orders.withdraw(writer, edit tx, order, unfinished) }

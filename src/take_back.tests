@@ -288,3 +288,31 @@ test "a copy that outlasts its original earns no discount for a line that's adde
     expect describe_lines(job.order) == ["x reused 0.00 accepted", "y new 0.80 ordered"]
   })
 }
+
+test "an agency corrects and bills a line that's taken back after its order was closed" {
+  after_manual_a((team, a) => {
+    expect close(a).status() == 200
+    expect take_back(team.reviewer, to).status() == 204
+    expect blockers(a) == ["b rejected"]
+
+    deliver(team, a, 2, "TO2")
+    expect close(a).text_at("code") == "review_pending"
+    team.accept([2])
+    expect close(a).text_at("code") == "already_closed"
+    expect shipped(a) == ["TS", "TO2"] and count_change_orders(a) == 0
+    expect team.lingua.invoice("N1", [(2, 0.80)]).text_at("status") == "approved"
+  })
+}
+
+test "closing an order again frees a passage that its agency hasn't corrected" {
+  after_manual_a((team, a) => {
+    verba = scenes.add_agency("verba")
+    verba.set_rates("de")
+    _ = close(a)
+    _ = take_back(team.reviewer, to)
+    expect team.order(a.manual, "de", verba).text_at("code") == "nothing_to_order"
+
+    expect close(a).status() == 200 and change_order(a, 1) == ["-0.80", "b cancelled -0.80"]
+    expect describe_lines(team.order(a.manual, "de", verba).int_at("id")) == ["b new 4.00 ordered"]
+  })
+}
