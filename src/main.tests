@@ -4,6 +4,7 @@ import json { Json }
 import keys
 import random
 import server/scenarios
+import server/test_db
 import ./rates { Money, Rate }
 import ./scenes { Team, TestAgency, describe, with_server }
 
@@ -139,6 +140,7 @@ fn Model.settle(edit self) {
     if line.is_billed or line.status == "cancelled" or line.kind == "reused" { continue }
     earlier = @lines[..at]
       .filter(other => other.order.language == line.order.language and other.status != "cancelled")
+      .filter(other => other.kind != "reused")
       .map(other => other.passage.text)
     @lines[at].kind = if earlier.has(line.passage.text) {
       "repeat"
@@ -234,8 +236,9 @@ fn Run.close_order(edit self) {
   if @model.orders.is_empty() { return }
   edit order = @model.orders[@rng.below(@model.orders.size)]
   is_waiting = @model.lines.any(line => line.order.id == order.id and line.status == "delivered")
+  has_work = @model.lines.any(line => line.order.id == order.id and line.is_wanted())
   status = @team.writer.post("/orders/{order.id}/close", "").status()
-  expect status == if order.is_open and not is_waiting { 200 } else { 409 }
+  expect status == if (order.is_open or has_work) and not is_waiting { 200 } else { 409 }
   if status != 200 { return }
 
   order.is_open = false
@@ -293,6 +296,51 @@ fn Run.review(edit self) {
       replacement = @model.lines.size
       @model.settle()
       @model.lines[replacement].comment = "Wrong term"
+    }
+  }
+}
+
+// A manual only shows its translations' ids while it's ready.
+fn latest_translation(line_id: Int) -> Int? {
+  rows = test_db.rows("select line_id, id from translation order by id")
+  found = try rows.last_where(row => row[0] == "{line_id}")
+  found[1]?.to_int()
+}
+
+fn ModelLine.reject(edit self) {
+  @verdict = "rejected"
+  @comment = "Wrong valve"
+  @status = if @kind == "reused" { "cancelled" } else { "rejected" }
+}
+
+fn Model.take_back(edit self, at: Int) {
+  @lines[at].reject()
+  judged = @lines.filter(line => line.verdict == "accepted")
+  for edit line in @lines {
+    is_backed = judged.any(other => {
+      other.translation == line.translation
+        and (line.status == "delivered" or other.context == line.context)
+    })
+
+    if line.kind == "reused" and line.status != "cancelled" and not is_backed { line.reject() }
+  }
+
+  first_replacement = @lines.size
+  @settle()
+  for edit line in @lines[first_replacement..] { line.comment = "Wrong valve" }
+}
+
+fn Run.take_back(edit self) {
+  for id in @pick_lines(line => line.status == "accepted") {
+    translation = latest_translation(id) else continue
+    reply = scenes.take_back(@team.reviewer, translation)
+    if @model.lines[id - 1].status != "accepted" {
+      expect reply.status() == 409 and reply.text_at("code") == "not_accepted"
+    } else if @model.lines[id - 1].is_billed {
+      expect reply.status() == 409 and reply.text_at("code") == "already_billed"
+    } else {
+      expect reply.status() == 204
+      @model.take_back(id - 1)
     }
   }
 }
@@ -468,7 +516,12 @@ test "the server agrees with the model when most orders ask for reuse" {
   play(seed: each(12..24), may_reuse: true)
 }
 
-fn play(seed: Int, may_reuse: Bool) {
+test "the server agrees with the model when reviewers take acceptances back" {
+  set_time_limit(120s)
+  play(seed: each(24..40), may_reuse: true, may_take_back: true)
+}
+
+fn play(seed: Int, may_reuse: Bool, may_take_back: Bool = false) {
   rng = random.new(seed)
   with_server(() => {
     team = Team { ..Team(), reviewer: scenes.add_reviewer_of("rita", languages) }
@@ -488,10 +541,13 @@ fn play(seed: Int, may_reuse: Bool) {
         4..=5 => run.place_order()
         6 => run.close_order()
         7 => run.change_rates(run.rng.below(2), run.rng.below(2))
+        8..=9 if may_take_back => run.take_back()
         else => {
           if run.rng.below(4) > 0 { run.deliver() }
           run.review()
-          if run.rng.below(2) > 0 { run.send_invoice() }
+
+          // Invoices are rarer if they'd leave little that can be taken back.
+          if run.rng.below(if may_take_back { 8 } else { 2 }) == 1 { run.send_invoice() }
         }
       }
 
