@@ -53,6 +53,11 @@ fn Rivals.finish(self) {
   @team.reject([11])
   expect describe(@verba.client.get("/orders/{job.order}/lines"), "items", ["translation"])
     == ["Translation 5", "Translation 2", "null", "Translation 5", "null"]
+
+  // An acceptance of Lingua's is taken back, and Verba's copy goes with it.
+  expect scenes.take_back(@team.reviewer, 2).status() == 204
+  expect describe(@verba.client.get("/orders/{job.order}/change-orders"), "items", ["amount"])
+    == ["0.10", "0.10"]
 }
 
 test "an agency learns nothing of another's rates and prices, though they share discounts" {

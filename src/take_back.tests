@@ -1,4 +1,5 @@
 import keys
+import tasks
 import server/scenarios { Reply }
 import ./jobs { blockers, change_order, comment_on, deliver, lines_of, queue, shipped, totals }
 import ./scenes { Job, Team, admin, describe, describe_lines, take_back, with_server }
@@ -314,5 +315,43 @@ test "closing an order again frees a passage that its agency hasn't corrected" {
 
     expect close(a).status() == 200 and change_order(a, 1) == ["-0.80", "b cancelled -0.80"]
     expect describe_lines(team.order(a.manual, "de", verba).int_at("id")) == ["b new 4.00 ordered"]
+  })
+}
+
+test "of two take-backs and an invoice at once, just one succeeds" {
+  after_manual_a((team, a) => {
+    reviewers = [team.reviewer, scenes.add_reviewer("rita", "de")]
+    outcomes = simulate(only: [], () => tasks.map_index(3, at => {
+      if at == 2 {
+        return team.lingua.invoice("N1", [(2, 0.80)]).text_at("status")
+      }
+
+      reply = take_back(reviewers[at], to)
+      if reply.status() == 204 { "taken" } else { reply.text_at("code") }
+    }))
+
+    if outcomes.has("approved") {
+      expect outcomes == ["already_billed", "already_billed", "approved"] and blockers(a) == []
+    } else {
+      expect outcomes.sorted() == ["disputed", "not_accepted", "taken"]
+      expect blockers(a) == ["b rejected"]
+    }
+  })
+}
+
+test "an order that races a take-back never keeps the translation" {
+  after_manual_a((team, _) => {
+    manual = scenes.write_manual(team.writer, both)
+    (placed, taken) = simulate(
+      only: [],
+      () => tasks.all(
+        () => team.order(manual, "de", team.lingua, reuse: true),
+        () => take_back(team.reviewer, to),
+      ),
+    )
+
+    b = Job { manual, order: placed.int_at("id") }
+    expect taken.status() == 204
+    expect blockers(b) == ["b awaiting_delivery"] and totals(b) == "total 0.08, saved 0.06"
   })
 }
