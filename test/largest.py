@@ -5,7 +5,7 @@ PASSAGES, WORDS (a passage's most) and LANGUAGES change its size, for timing by 
 """
 import os
 
-from service import ADMIN, call, rng, vocabulary, weights, with_server
+from service import ADMIN, add_account, call, rng, vocabulary, weights, with_server
 
 PASSAGES = int(os.environ.get("PASSAGES", 10_000))
 WORDS = int(os.environ.get("WORDS", 30))
@@ -19,11 +19,6 @@ def all_pages(token, path):
         page = call(token, "GET", f"{path}?after={page['next']}")
         items += page["items"]
     return items
-
-
-def add_account(**account):
-    added = call(ADMIN, "POST", "/accounts", {"name": account["role"], **account})
-    return call(ADMIN, "POST", f"/accounts/{added['id']}/token")["token"]
 
 
 def draft_manual():
@@ -125,7 +120,16 @@ def run_job():
 
     progress = call(ADMIN, "GET", f"/manuals/{manual}/readiness")["languages"]
     assert [each["language"] for each in progress if each["is_ready"]] == LANGUAGES[:1]
-    check_shipped(manual, passages)
+    ids = check_shipped(manual, passages)
+
+    # Proofreading finds mistakes in 20 passages, and the agency delivers those again.
+    for translation in ids[-20:]:
+        call(reviewer, "POST", f"/translations/{translation}/take-back", {"comment": "Wrong valve"})
+    receipt = call(agency, "POST", f"{order}/deliveries", {"translations": batch})
+    assert sum(item["outcome"] == "received" for item in receipt["translations"]) == 20
+    for pending in all_pages(reviewer, "/translations/pending"):
+        call(reviewer, "POST", f"/translations/{pending['id']}/review", {"verdict": "accepted"})
+    assert set(ids) - set(check_shipped(manual, passages)) == set(ids[-20:])
 
     total = sum(line["price"] for line in lines)
     charges = [{"line_id": line["id"], "amount": line["price"]} for line in lines]

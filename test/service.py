@@ -31,6 +31,11 @@ def call(token, method, path, body=None):
     return json.loads(reply, parse_float=Decimal) if reply else None
 
 
+def add_account(**account):
+    added = call(ADMIN, "POST", "/accounts", {"name": account["role"], **account})
+    return call(ADMIN, "POST", f"/accounts/{added['id']}/token")["token"]
+
+
 def wait_until_up():
     for _ in range(300):
         try:
