@@ -542,8 +542,6 @@ pub Migrations is db.Schema {
           when new.status = old.status then true
           when old.status = 'accepted' then
             new.status = (case old.kind when 'reused' then 'cancelled' else 'rejected' end)
-              and 'rejected'
-                = (select verdict from translation where line_id = new.id order by id desc limit 1)
           when old.kind = 'reused' then
             old.status = 'delivered' and new.status in ('accepted', 'cancelled')
           else (old.status in ('ordered', 'rejected') and new.status in ('delivered', 'cancelled'))
@@ -552,7 +550,15 @@ pub Migrations is db.Schema {
         """,
     ),
 
-    // The two rules above forbid all else that these did.
+    // So a line stops being accepted only by a verdict. Asking that in the rule above, by a
+    // subquery, would slow every large edit.
+    db_rules.on_delete(
+      "acceptance_is_kept",
+      "translation",
+      "old.verdict is distinct from 'accepted'",
+    ),
+
+    // The three rules above forbid all else that these did.
     db_rules.drop("verdict_is_final"),
     db_rules.drop("status_moves_forward_by_kind"),
 

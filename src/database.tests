@@ -109,7 +109,13 @@ test "the database lets no line go back, even if its translation goes with it" {
   )
   with_server(() => {
     set_up_lines()
-    expect refusal_of_moving(id, status).contains("status_moves_forward")
+    rule = if id == 4 and status == "rejected" {
+      "acceptance_is_kept"
+    } else {
+      "status_moves_forward"
+    }
+
+    expect refusal_of_moving(id, status).contains(rule)
   })
 }
 
@@ -370,7 +376,7 @@ test "the database lets only a reused line that's in review be withdrawn" {
     expect refusal_of_moving(99, "rejected").contains("status_moves_forward")
     if status == "accepted" {
       expect_refusal(rule, withdraw)
-      expect refusal_of_moving(99, "cancelled").contains("status_moves_forward")
+      expect refusal_of_moving(99, "cancelled").contains("acceptance_is_kept")
     } else {
       expect_refusal("status_has_its_verdict", withdraw)
       expect refusal_of_all([cancel, withdraw]) == "allowed"

@@ -70,7 +70,7 @@ fn review(reviewer: Reviewer, edit tx: Tx, id: Int, new: Review) {
 
   match new.verdict {
     :accepted => {
-      save_verdict(reviewer, edit tx, [id], new)
+      save_verdict(reviewer, edit tx, "id = {id}", new)
       tx.must_change(
         "update {reviewer.lines()} set status = 'accepted' where id = {delivered.line_id}"
       )
@@ -120,7 +120,7 @@ fn reject(reviewer: Reviewer, edit tx: Tx, ids: [Int], lines: [Line], comment: C
     fail error.bad_request("A rejection needs a comment, for the agency.", code: "comment_needed")
   }
 
-  save_verdict(reviewer, edit tx, ids, Review { verdict: :rejected, comment })
+  save_verdict(reviewer, edit tx, "id = any({ids})", Review { verdict: :rejected, comment })
   for rejected in lines.filter(each => each.kind is not :reused) {
     tx.must_change("update {reviewer.lines()} set status = 'rejected' where id = {rejected.id}")
   }
@@ -131,11 +131,12 @@ fn reject(reviewer: Reviewer, edit tx: Tx, ids: [Int], lines: [Line], comment: C
   }
 }
 
-fn save_verdict(reviewer: Reviewer, edit tx: Tx, ids: [Int], new: Review) {
+// This takes a condition, since a list of one id would make each acceptance slower.
+fn save_verdict(reviewer: Reviewer, edit tx: Tx, which: sql.Fragment<Delivered>, new: Review) {
   tx.must_change("""
     update {reviewer.translations()}
     set verdict = {new.verdict}, comment = {new.comment}, reviewer_id = {reviewer.id},
       reviewed_at = now()
-    where id = any({ids})
+    where {which}
     """)
 }
