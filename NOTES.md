@@ -44,8 +44,8 @@ Each has the answer that the service gives today.
 - Without reuse, an accepted translation doesn't count for the same wording in another passage. That
   is ordered, delivered and reviewed too, at the repeat rate.
 - "Earlier" means on any order in that language, delivered or not, unless it was cancelled. A reused
-  line earns no discount, even if it outlasts its original, so then its replacement may not be a
-  repeat.
+  line earns no discount and never takes over the full rate, even if it outlasts its original, so
+  then its replacement may not be a repeat.
 - Language tags ignore case, and `pt` and `pt-br` are different languages.
 - All amounts are in one currency, without tax. Rates have four places, and each line is rounded to
   a cent, with halves going up. The repeat rate has to be below the full rate, with the similar rate

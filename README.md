@@ -3,8 +3,8 @@
 An HTTP service on Postgres for a documentation team that has its manuals translated. It prices each
 ordered passage as new, similar or a repeat, issues change orders when writers edit the original,
 matches agencies' deliveries and invoices to the order, and shows what keeps each language from
-shipping. An order can also reuse accepted translations, at no charge. NOTES.md has the rules, and
-the decisions that SPEC.md left open.
+shipping. An order can also reuse accepted translations, at no charge, and reviewers can take an
+acceptance back. NOTES.md has the rules, and the decisions that SPEC.md left open.
 
 ## Running it
 `stet build` writes tmp/main. It needs `ADMIN_TOKEN` (16 bytes or more) and `DATABASE_URL` (Postgres
@@ -61,11 +61,12 @@ sees only what's its own.
 | `POST /orders/:id/deliveries` | agency | Each item is `received`, or else `not_ordered`, `cancelled`, `in_review` or `already_accepted` |
 | `GET /translations/pending` | reviewer | What's waiting in their languages, and whether it's `reused` |
 | `POST /translations/:id/review` | reviewer | `accepted`, or `rejected` with a `comment` |
+| `POST /translations/:id/take-back` | reviewer | Rejects an accepted translation, with a `comment` |
 | `POST /invoices` | agency | It's `approved` or `disputed`. Each charge is `ok`, or else `not_ordered`, `listed_twice`, `cancelled`, `not_accepted`, `already_billed` or `wrong_amount`, and `payable` adds up those that are `ok` |
 | `GET /invoices?status=`, `/invoices/:id` | team, agency | |
 | `GET /manuals/:id/readiness` | team, reviewer | Whether each ordered language is ready |
 | `GET /manuals/:id/readiness/:language` | team, reviewer | The passages that are `not_ordered`, `awaiting_delivery`, `awaiting_review` or `rejected` |
-| `GET /manuals/:id/translations/:language` | team, reviewer | The translated manual, or 409 until it's ready |
+| `GET /manuals/:id/translations/:language` | team, reviewer | The translated manual, with each passage's `translation_id`, or 409 until it's ready |
 | `GET /healthz` | anyone | |
 
 A list has `items`, and a `next` to pass as `?after=`. A write that's repeated with the same
@@ -94,8 +95,34 @@ manual". Lines from before reuse have none, so the first reuse of one is always 
   accepted one is kept and restored like any other.
 - **Agencies** see the reused lines on their own orders. A delivery for one is refused according to
   its status, and a charge for one is `not_ordered`.
-- **To have an accepted passage translated again** now takes a new key and an order without reuse.
-  If the open order has reuse, close it before you change the key, or it will fill the new key too.
+- **To have an accepted passage translated again,** take its acceptance back. If it's been billed,
+  that takes a new key and an order without reuse instead. If the open order has reuse, close it
+  before you change the key, or it will fill the new key too.
+
+## Taking back an acceptance
+Any reviewer of the language can send `POST /translations/:id/take-back` with a `comment`, and gets
+204. The id is a passage's `translation_id` in the translated manual. Keep that reply while you
+proofread, since the first take-back makes the manual get 409 until it's ready again.
+
+The translation then counts as rejected, so new lines don't reuse it, and none shows it as an
+`earlier_translation`.
+- **An agency's line** becomes `rejected`, and the agency corrects it at the same price, even on a
+  closed order. If it won't, close the order (again), which cancels the line so that it can be
+  ordered elsewhere.
+- **A reused line** is cancelled and replaced, as when it's rejected, and its original stands. The
+  replacement goes on the manual's open order. If there's none, the passage is `not_ordered` until
+  the next, and if the manual no longer has the passage, nothing is ordered.
+- **Copies that nobody has reviewed** are taken back with the acceptance that they rest on, in every
+  manual, and with the same comment. One stays if a reviewer's acceptance of the same text for that
+  wording still stands, which has to be in its context if it skipped review.
+- **A copy that a reviewer accepted** stands, and can be reused, until it's taken back itself.
+
+| A refusal | Means |
+|-|-|
+| 400 `comment_needed` | The comment is blank |
+| 404 | There's no such translation in the reviewer's languages |
+| 409 `not_accepted` | It's waiting, withdrawn, rejected or already taken back |
+| 409 `already_billed` | An approved invoice has paid for its line, and that's final. Its copies can still be taken back, one at a time |
 
 ## What's proved, and what's tested
 **Proved,** of the functions that make each decision, for whatever rows they're given. The proofs
@@ -125,9 +152,12 @@ cover calls that return, and stop at the SQL that loads those rows and saves the
   charges that pass that test.
 - A passage holds a manual up exactly when it has no accepted line in its exact wording, and the
   reason that's given is true.
-- A translated manual has every passage, in order, each with the text that was loaded for its key
-  and wording. If statuses agree with verdicts, which the database checks, there's such a manual
-  exactly when nothing holds it up.
+- A translated manual has every passage, in order, each with the text and id that were loaded for
+  its key and wording. If statuses agree with verdicts, which the database checks, there's such a
+  manual exactly when nothing holds it up.
+- A translation qualifies to be taken back exactly when it's accepted and its line is unbilled.
+- The lines that are picked to go with it are exactly the reused ones that no reviewer's acceptance
+  stands behind. None is an agency's, or one that a reviewer accepted.
 - A write's handler runs only after its transaction has taken the lock, whatever its kind of caller.
   That's for routes that `turns.change` adds, and package.stet rules out the library's usual verbs.
 - Each of the four kinds of caller that may write takes the lock, and then reads its account. It's
@@ -137,14 +167,17 @@ cover calls that return, and stop at the SQL that loads those rows and saves the
 **Checked by the database at each commit,** and not proved of the stored rows. src/database.tests
 tries to break each.
 - At most one of a wording's lines in a language is neither a repeat nor cancelled.
-- A line is accepted, or in review, exactly when one of its translations is. A verdict is final, and
-  is in the name of a reviewer of that language, unless a reused line skipped review.
+- A line is accepted, or in review, exactly when one of its translations is. A rejection is final,
+  and an acceptance can only become one. Each verdict, and each taking back, is in the name of a
+  reviewer of that language, unless a reused line skipped review.
+- Taking back an acceptance leaves no accepted copy of its text in a context where no reviewer's
+  acceptance of that stands.
 - A reused line's translation is a copy of an earlier line's accepted one, in the same language and
   wording. It starts as accepted only if the two have the same context, and contexts never change.
 - A reused line costs nothing and is never billed, and no other line becomes reused.
-- A line's status only moves forward, or from rejected to delivered again. One that's accepted is
-  never cancelled, one in review only if it's reused, and a rejected one only once its order is
-  closed, which is final.
+- A line's status only moves forward, or from rejected to delivered again, unless its acceptance is
+  taken back. One that's accepted or in review is cancelled only if it's reused, and a rejected one
+  only once its order is closed, which is final.
 - An order's total is its first total plus its change orders, and each of those is the sum of its
   items. Its agency, rates and `reuse` never change, nor does its first total, even of 0.00, a
   change order's amount or an item.
@@ -157,19 +190,23 @@ tries to break each.
   Random jobs compare the server with a plain model after each step. They have two agencies whose
   rates differ and change, edits, deliveries and invoices of several lines, and translated manuals.
 - For reuse, that's loading the accepted lines and the rejections, replacing a rejected line, the
-  reviewers' queue, adding up `saved`, and that reuse leaves agencies' lines and prices alone. Half
+  reviewers' queue, adding up `saved`, and that reuse leaves agencies' lines and prices alone. Most
   of the random jobs ask for it.
+- For taking back, it's finding the lines with the same text, saving the rejections, where a
+  replacement goes and what it costs, that a reused line earns no discount, and closing again. Some
+  of the random jobs take acceptances back.
 - That an agency learns nothing of another's rates, prices or billing, since a proof can't see which
   rows a statement returns. src/privacy.tests plays one job twice, with another agency's rates or
   invoice changed, and compares every route's replies. The two share a language, discounts, and
   earlier and reused translations, and one's cancellations reprice the other's lines. It doesn't
-  compare timing, and NOTES.md says what ids give away.
+  compare timing, nor a take-back's refusal when the invoice differs. NOTES.md says what that and
+  ids give away.
 - Signing in, who may read what, counting words, finding similar passages, the reason that's given
   for a dispute or a refused delivery, the action that a change order's item names, and races and
   retries. So is which earlier translation a line shows, and that reads don't wait for writes.
 - The largest sizes. Scripts take the built program through a whole job of 10,000 passages and its
-  reuse, and through orders of long passages with few different words, while they watch its health
-  check.
+  reuse, through taking back 20,000 copies, and through orders of long passages with few different
+  words, while they watch its health check.
 
 ## Speed
 Writes take turns, and reads don't wait for them, however many are waiting. Each account gets its
@@ -184,3 +221,6 @@ back. Until a long write ends, that can also stop a token from being revoked, so
 Reusing all 10,000 passages takes 1.5 s, and renumbering them about 2 s for each language. Each
 reused line stores its own copy of the translation, so reusing the most that the limits allow,
 800 MB, takes a minute.
+
+Taking back an acceptance takes a few milliseconds, and 3 s more for each 10,000 copies that go with
+it, or 25 s if its text is the longest allowed.
