@@ -125,48 +125,50 @@ The translation then counts as rejected, so new lines don't reuse it, and none s
 | 409 `already_billed` | An approved invoice has paid for its line, and that's final. Its copies can still be taken back, one at a time |
 
 ## What's proved, and what's tested
-**Proved,** of the functions that make each decision, for whatever rows they're given. The proofs
-cover calls that return, and stop at the SQL that loads those rows and saves the decisions.
+**Proved,** of the functions that make each decision, whenever they return an answer. Loading the
+right rows, handing them to those functions and saving the answers is only tested.
 - A passage is found to be a repeat exactly when its wording came earlier, so no wording is new
   twice. The same goes for a line that's priced again after a cancellation. Each discount names a
-  wording that it rests on, and a repeat names its own.
+  wording, and a repeat names its own. That a similar passage names a like one is only tested.
 - A price is the words times the rate, to the nearest cent, and a closer match never costs more.
-- A line is priced again at the rates that it was loaded with, and no other line's rates or price
-  make any difference to it. That covers the run that the service makes, with its pauses, which
-  change no match. Pricing a line again never makes it reused.
+- When a cancellation changes a line's discount, it's priced again at its own rates. No other line's
+  rates or price make any difference to it, and it never becomes reused.
 - A passage's context is the wording just before it, or first in the manual.
-- A passage is chosen for reuse exactly when an accepted line has its wording, and its reuse hasn't
-  been rejected. It gets the latest such line in the same context, and only then skips review, or
-  else the latest of all. Its line costs nothing, and saves the price of a repeat.
+- On an order with reuse, a passage is reused exactly when an accepted line has its wording, and no
+  reuse for that passage has been rejected. Rejecting or taking back an agency's translation of the
+  passage doesn't prevent it. Its line costs nothing, and saves the price of a repeat.
+- A reused passage takes the latest accepted line in the same context, and skips review. If there's
+  none, it takes the latest of all, and is reviewed.
 - Of the lines whose wording has gone, an edit cancels those that are undelivered, or reused and in
   review, once each. It cancels no others, and keeps exactly the rest. For each new wording, it
   either restores the line that's there or adds one, and never both.
-- Closing an order is refused exactly when a delivery is in review. Otherwise it cancels all that's
-  undelivered or rejected, and nothing else.
+- Closing an open order is refused exactly when one of its lines is in review. Otherwise it cancels
+  all that's undelivered or rejected, and nothing else.
 - A change order's amount is the sum of its items, which are all for its own order. It's exactly what
   the added, cancelled and repriced lines move that order's total by, and each order whose total
   they move gets one.
 - A translation is received exactly when its line is undelivered or rejected.
 - An invoice is approved exactly when each charge is for an accepted, unbilled line that isn't
   reused, listed once and at its price, and the total is their sum. `payable` is the sum of the
-  charges that pass that test.
+  charges that pass that test. Refusing a number that's been approved before is only tested.
 - A passage holds a manual up exactly when it has no accepted line in its exact wording, and the
   reason that's given is true.
-- A translated manual has every passage, in order, each with the text and id that were loaded for
-  its key and wording. If statuses agree with verdicts, which the database checks, there's such a
-  manual exactly when nothing holds it up.
+- A translated manual has every passage, in order, each with the translation and id for its own key
+  and wording. There's such a manual exactly when nothing holds it up, provided that the accepted
+  lines are those with an accepted translation, which the database checks.
 - A translation qualifies to be taken back exactly when it's accepted and its line is unbilled.
-- The lines that are picked to go with it are exactly the reused ones that no reviewer's acceptance
-  stands behind. None is an agency's, or one that a reviewer accepted.
-- A write's handler runs only after its transaction has taken the lock, whatever its kind of caller.
-  That's for routes that `turns.change` adds, and package.stet rules out the library's usual verbs.
-- Each of the four kinds of caller that may write takes the lock, and then reads its account. It's
-  admitted only if that has its role, and still has the token that it signed in with. An agency's or
-  a reviewer's has that account's agency or languages.
+- An unreviewed copy is taken back with it exactly when no reviewer's acceptance of the same text is
+  left. For a copy that skipped review, only one in its own context counts. No agency's line goes
+  with it, nor any that a reviewer accepted, so the same text may still ship from those.
+- Each write takes a database lock before it does its work. That covers the routes that
+  `turns.change` adds, which today is all that write. That they all take the same lock, and so take
+  turns, is only tested.
+- Once it has the lock, a write goes ahead only if the caller's account has the right role, and still
+  has the token that it signed in with. It acts for that account's own agency or languages.
 
 **Checked by the database at each commit,** and not proved of the stored rows. src/database.tests
 tries to break each.
-- At most one of a wording's lines in a language is neither a repeat nor cancelled.
+- Of a wording's uncancelled lines in a language, at most one is new or similar.
 - A line is accepted, or in review, exactly when one of its translations is. A rejection is final,
   and an acceptance can only become one. Each verdict, and each taking back, is in the name of a
   reviewer of that language, unless a reused line skipped review.
