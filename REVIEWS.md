@@ -58,3 +58,51 @@ The ticket, README.md or NOTES.md allows each of these. I saw each, and each cou
   301 s. Revoking a token meanwhile got 503 too.
 - **Other limits.** A passage of 540 Japanese characters is priced as one word. A ready manual of
   800 MB gets 507. Ten disputed invoices of 10,000 charges were all taken, as there's no quota.
+
+## 2027-01-08, at 2367718
+The code is the same, so the findings above stand. I ran the built program on Postgres, and looked at
+the queue of writes, pricing, invoices and running the service. These held:
+- Keys and texts such as `NULL`, `{a,b}` and `\N`, odd whitespace, broken encodings, misspelt fields,
+  amounts with exponents or extra places, the largest invoice, and paging through 140 languages.
+- Repeating a manual, an order, an edit, a batch and an invoice of 10,000 items with an
+  `Idempotency-Key`, and using one key for another path or account, or after an upgrade.
+- Upgrading a database through the builds at 099faba and 3659bb0, and then taking back its old lines.
+- 150 races of orders, invoices and edits between two copies of the server, stalled uploads, and
+  cutting the database's connections during an edit.
+- A job of 10,000 passages after a few tiny ones, and on databases of 200,000 to 600,000 lines, apart
+  from the slow read below.
+
+The rates, S and O are TICKET.md's.
+
+### Bugs
+**3. An edit overtakes a delivery that arrived before it, so the delivered work isn't paid for.**
+- Input: order manual A (a=S, b=O), and order a manual of 10,000 passages in six languages. As the
+  admin, rewrite all of the large one, which takes about 10 s. A second into that, the agency sends A's
+  translations as two batches, a and then b, 0.1 s apart, without waiting for the first reply. Three
+  seconds later, while those still wait, a writer changes b to "Open the blue valve."
+- Right: b is `received`, and the change order has it `kept`, so it earns 0.80 once it's accepted.
+  SPEC.md and rule 2 say that work delivered before its source changed is still paid for. This was at
+  the server before the edit was even sent. The same calls on an idle server do keep it.
+- Seen: a is `received`, but b is `cancelled`, and its text isn't kept. The change order takes off
+  its 0.80, and an invoice for it is disputed, as `cancelled`. Of ten batches for a manual that was
+  then rewritten, nine were lost. It happened in all eight tries in which the agency had two or more
+  batches waiting, and in none of the five in which each agency had only one.
+
+### For the owner to decide
+README.md or NOTES.md allows each of these, or doesn't rule it out. I saw each.
+- **Renaming a key can move the full rate to another agency.** A is undelivered. A second agency, whose
+  full rate is 0.50, has translated O as a repeat, and its order is closed but unbilled. Rename A's b
+  to c. The first agency now gets 0.08 for the same work, in place of 0.80, and its delivery for the
+  old line is refused. The second's line goes from 0.08 to 2.00, and its invoice for 0.08 is disputed.
+- **A placeholder protects an agency from cancellation.** It delivers "TBD" for b, which is rejected,
+  and a writer then removes b. The agency can translate it afterwards, and is paid 0.80 if that's
+  accepted. The reviewers' queue doesn't show that the passage has gone.
+- **Sending a batch again puts rejected text back in review.** Without an `Idempotency-Key`, the same
+  text is `received` as a correction. The line stops showing the comment, the queue doesn't show that
+  the text was rejected, and the real correction is refused as `in_review`.
+- **An invisible character gets the full rate again.** S, S with a soft hyphen in "motor", and S after
+  a byte order mark are each `new`, at 0.60.
+- **A copy that skipped review can ship in another context.** Once A is accepted, order B (a=S, b=O)
+  with reuse, and then remove its a. B ships TO as its first passage, where no reviewer has seen it.
+- **A translated manual can take 16 to 19 s to read, in place of 0.1 s.** That was for 10,000 passages
+  just accepted in a new language, on two of four large databases. Where I read it again, it was quick.
