@@ -15,11 +15,11 @@ const both: List<Text> = ["a: {stop}", "b: {open}"]
 const to = 2
 
 // Manual A's lines, 1 and 2, have just been accepted as TS and TO.
-fn after_manual_a(scene: fn(Team, Job)) {
+fn after_manual_a(reuse: Bool = false, scene: fn(Team, Job)) {
   with_server(() => {
     team = Team()
     _ = admin().put("/agencies/1/rates/de", `{"new":0.20,"similar":0.10,"repeat":0.02}`)
-    a = team.start(both)
+    a = team.start(both, reuse)
     for at, text in ["TS", "TO"] { deliver(team, a, at + 1, text) }
     expect team.reviewer.get("/translations/pending").int_at("items.1.id") == to
     team.accept([1, 2])
@@ -353,5 +353,44 @@ test "an order that races a take-back never keeps the translation" {
     b = Job { manual, order: placed.int_at("id") }
     expect taken.status() == 204
     expect blockers(b) == ["b awaiting_delivery"] and totals(b) == "total 0.08, saved 0.06"
+  })
+}
+
+fn rename_b(team: Team, job: Job, key: Str) {
+  expect scenes.revise(team.writer, job.manual, ["a: {stop}", "{key}: {open}"]).status() == 200
+}
+
+// A's b becomes c, whose copy of TO is taken back. Line 4 replaces that, and the original stands.
+fn take_back_renumbered(team: Team, a: Job) {
+  rename_b(team, a, "c")
+  expect take_back(team.reviewer, shipped_id(a, 1)).status() == 204
+}
+
+test "a text that was taken back never skips review there again, even once it's accepted" {
+  after_manual_a(reuse: true, (team, a) => {
+    take_back_renumbered(team, a)
+    b = team.start(both, reuse: true)
+    expect lines_of(team, b) == ["a reused 0.00 accepted TS", "b reused 0.00 delivered TO"]
+    expect blockers(b) == ["b awaiting_review"]
+    team.accept([6])
+    expect shipped(b) == ["TS", "TO"]
+
+    rename_b(team, a, "d")
+    expect lines_of(team, a)[4..] == ["d reused 0.00 delivered TO"]
+    expect totals(a) == "total 1.40, saved 0.08"
+    expect team.writer.get("/manuals/{a.manual}/translations/de").status() == 409
+
+    // README.md gives this limit.
+    rename_b(team, a, "b")
+    expect shipped(a) == ["TS", "TO"]
+  })
+}
+
+test "the correction of a text that was taken back skips review" {
+  after_manual_a(reuse: true, (team, a) => {
+    take_back_renumbered(team, a)
+    deliver(team, a, 4, "TO2")
+    team.accept([4])
+    expect shipped(team.start(both, reuse: true)) == ["TS", "TO2"]
   })
 }
