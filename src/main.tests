@@ -66,6 +66,7 @@ data Model {
   rates: Map<(Int, Int), ModelRates> = Map(),  // by agency and language
   orders: List<ModelOrder> = [],
   lines: List<ModelLine> = [],
+  rejections: List<ModelLine> = [],  // each line as it was when it was rejected or taken back
 }
 
 fn Model.line_for(self, manual: Int, language: Int, passage: Passage) -> ModelLine? {
@@ -94,8 +95,20 @@ fn Model.finding_for(self, agency: Int, line_id: Int, amount: Money) -> Text {
   if amount == line.price() { "ok" } else { "wrong_amount" }
 }
 
+fn ModelLine.is_twin_of(self, other: ModelLine) -> Bool {
+  @order.language == other.order.language
+    and @passage.text == other.passage.text
+    and @translation == other.translation
+}
+
 // `before` are the lines that there were before this order, edit or rejection.
-fn new_line(order: ModelOrder, passage: Passage, context: Str, before: [ModelLine]) -> ModelLine {
+fn Model.new_line(
+  self,
+  order: ModelOrder,
+  passage: Passage,
+  context: Str,
+  before: [ModelLine],
+) -> ModelLine {
   plain = ModelLine { order, passage, context }
   same_text = before.filter(
     line => line.order.language == order.language and line.passage.text == passage.text
@@ -110,7 +123,9 @@ fn new_line(order: ModelOrder, passage: Passage, context: Str, before: [ModelLin
   if not order.reuse or was_rejected { return plain }
   accepted = same_text.filter(line => line.status == "accepted")
   if accepted.last_where(line => line.context == context) is some(same) {
-    return ModelLine { ..plain, kind: "reused", status: "accepted", translation: same.translation }
+    is_suspect = @rejections.any(line => line.is_twin_of(same) and line.context == context)
+    status = if is_suspect { "delivered" } else { "accepted" }
+    return ModelLine { ..plain, kind: "reused", status, translation: same.translation }
   }
 
   latest = accepted.last() else return plain
@@ -130,7 +145,7 @@ fn Model.settle(edit self) {
     for at, passage in passages {
       if @line_for(order.manual, order.language, passage) is none {
         context = if at == 0 { "first in the manual" } else { texts[passages[at - 1].text] }
-        @lines.push(new_line(order, passage, context, before))
+        @lines.push(@new_line(order, passage, context, before))
       }
     }
   }
@@ -162,6 +177,9 @@ data Run {
   model: Model,
   rng: random.Rng,
   may_reuse: Bool,
+
+  // It's all in one language, and agencies have just two translations, so texts keep coming back.
+  is_narrow: Bool,
   last_number: Int = 0,
 }
 
@@ -209,8 +227,26 @@ fn Run.renumber_and_undo(edit self) {
   }
 }
 
+// Gives about half of a manual's passages keys that it doesn't have now, though it may have had
+// them.
+fn Run.renumber(edit self) {
+  manual = @rng.below(2)
+  edit passages = @model.manuals[manual]
+  var unused = List
+    .filled_by(2 * passages.size, key => Int(key))
+    .filter(key => passages.all(passage => passage.key != key))
+  @rng.shuffle(edit unused)
+  for at in 0..passages.size {
+    if @rng.below(2) == 0 { passages[at].key = unused[at] }
+  }
+
+  expect scenes.revise(@team.writer, manual + 1, written(passages)).status() == 200
+}
+
 fn Run.place_order(edit self) {
-  (manual, language, agency) = (@rng.below(2), @rng.below(2), @rng.below(2))
+  manual = @rng.below(2)
+  language = if @is_narrow { 0 } else { @rng.below(2) }
+  agency = @rng.below(2)
   reuse = @may_reuse and @rng.below(4) > 0
   reply = @team.order(manual + 1, languages[language], @agencies[agency], reuse)
   is_taken = @model.orders.any(
@@ -265,7 +301,7 @@ fn Run.deliver(edit self) {
   order = copy @model.orders[@rng.below(@model.orders.size)]
   var batch = List<Delivered>(), outcomes = List<Text>()
   for id in @pick_lines(line => line.order.id == order.id and line.is_wanted()) {
-    text = "Translation {@next_number()}"
+    text = "Translation {if @is_narrow { @rng.below(2) } else { @next_number() }}"
     outcome = @model.outcome_for(order.id, id)
     if outcome == "received" {
       @model.lines[id - 1].status = "delivered"
@@ -290,6 +326,7 @@ fn Run.review(edit self) {
     line.status = line.verdict
     line.comment = if line.verdict == "accepted" { "" } else { "Wrong term" }
     if line.status == "accepted" { @team.accept([at + 1]) } else { @team.reject([at + 1]) }
+    if line.status == "rejected" { @model.rejections.push(line) }
 
     if line.status == "rejected" and line.kind == "reused" {
       line.status = "cancelled"
@@ -315,14 +352,17 @@ fn ModelLine.reject(edit self) {
 
 fn Model.take_back(edit self, at: Int) {
   @lines[at].reject()
+  @rejections.push(@lines[at])
   judged = @lines.filter(line => line.verdict == "accepted")
   for edit line in @lines {
     is_backed = judged.any(other => {
-      other.translation == line.translation
-        and (line.status == "delivered" or other.context == line.context)
+      other.is_twin_of(line) and (line.status == "delivered" or other.context == line.context)
     })
 
-    if line.kind == "reused" and line.status != "cancelled" and not is_backed { line.reject() }
+    if line.kind == "reused" and line.status != "cancelled" and not is_backed {
+      line.reject()
+      @rejections.push(line)
+    }
   }
 
   first_replacement = @lines.size
@@ -485,11 +525,7 @@ fn Run.compare_queue(self) {
 // ships.
 fn Model.has_all_been_read(self) -> Bool {
   @lines.filter(line => line.status == "accepted").all(line => @lines.any(judged => {
-    judged.verdict == "accepted"
-      and judged.order.language == line.order.language
-      and judged.passage.text == line.passage.text
-      and judged.context == line.context
-      and judged.translation == line.translation
+    judged.verdict == "accepted" and judged.is_twin_of(line) and judged.context == line.context
   }))
 }
 
@@ -521,7 +557,39 @@ test "the server agrees with the model when reviewers take acceptances back" {
   play(seed: each(24..40), may_reuse: true, may_take_back: true)
 }
 
+test "the server agrees with the model when the same texts keep coming back" {
+  set_time_limit(120s)
+  take_steps(seed: each(40..56), may_reuse: true, is_narrow: true, run => match run.rng.below(16) {
+    0..=2 => run.renumber()
+    3 => run.edit_manual()
+    4..=6 => run.place_order()
+    7..=9 => run.close_order()
+    10..=11 => run.take_back()
+    else => run.translate(invoice_odds: 8)
+  })
+}
+
+fn Run.translate(edit self, invoice_odds: Int) {
+  if @rng.below(4) > 0 { @deliver() }
+  @review()
+  if @rng.below(invoice_odds) == 1 { @send_invoice() }
+}
+
 fn play(seed: Int, may_reuse: Bool, may_take_back: Bool = false) {
+  take_steps(seed, may_reuse, is_narrow: false, run => match run.rng.below(14) {
+    0 if may_reuse => run.renumber_and_undo()
+    0..=3 => run.edit_manual()
+    4..=5 => run.place_order()
+    6 => run.close_order()
+    7 => run.change_rates(run.rng.below(2), run.rng.below(2))
+    8..=9 if may_take_back => run.take_back()
+
+    // Invoices are rarer if they'd leave little that can be taken back.
+    else => run.translate(invoice_odds: if may_take_back { 8 } else { 2 })
+  })
+}
+
+fn take_steps(seed: Int, may_reuse: Bool, is_narrow: Bool, step: fn(edit Run)) {
   rng = random.new(seed)
   with_server(() => {
     team = Team { ..Team(), reviewer: scenes.add_reviewer_of("rita", languages) }
@@ -529,28 +597,14 @@ fn play(seed: Int, may_reuse: Bool, may_take_back: Bool = false) {
     first = List.filled_by(3, key => Passage { key, text: key })
     for _ in 0..2 { _ = scenes.write_manual(team.writer, written(first)) }
 
-    var run = Run { team, agencies, model: Model { manuals: [first, first] }, rng, may_reuse }
+    model = Model { manuals: [first, first] }
+    var run = Run { team, agencies, model, rng, may_reuse, is_narrow }
     for agency in 0..2 {
       for language in 0..2 { run.change_rates(agency, language) }
     }
 
     for _ in 0..55 {
-      match run.rng.below(14) {
-        0 if may_reuse => run.renumber_and_undo()
-        0..=3 => run.edit_manual()
-        4..=5 => run.place_order()
-        6 => run.close_order()
-        7 => run.change_rates(run.rng.below(2), run.rng.below(2))
-        8..=9 if may_take_back => run.take_back()
-        else => {
-          if run.rng.below(4) > 0 { run.deliver() }
-          run.review()
-
-          // Invoices are rarer if they'd leave little that can be taken back.
-          if run.rng.below(if may_take_back { 8 } else { 2 }) == 1 { run.send_invoice() }
-        }
-      }
-
+      step(edit run)
       run.model.settle()
       run.compare()
     }
