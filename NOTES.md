@@ -33,6 +33,7 @@ Each has the answer that the service gives today.
 9. Nobody is paid for a reused line, and reuse never takes away or reprices work already ordered
    from an agency.
 10. Once its acceptance is taken back, a line never ships unless a new translation of it is accepted.
+11. A rejected or taken-back text never again skips review for that wording, context and language.
 
 ## Other rules
 - Texts are identical if they match after trimming and Unicode composition (NFC). Case, punctuation
@@ -79,6 +80,9 @@ Each has the answer that the service gives today.
   allow, 800 MB, gets 507.
 - A line reuses only what was accepted before its order or edit, and never a line that's added
   with it.
+- Rule 11 goes by the translation's exact characters, and by the context that its line was added in.
+  So it doesn't cover a rejection on a line that's older than contexts. It does cover the copies that
+  were taken back with an acceptance, each in its own context.
 - The line that replaces a rejected reused one takes its context from the manual as it is at the
   rejection. Only that line shows the comment, and not one that a later edit or order adds.
 - A reused line shows no `earlier_translation`, nor the comment on the translation that it copies.

@@ -85,9 +85,11 @@ manual". Lines from before reuse have none, so the first reuse of one is always 
 
 | If | The new line takes | And is |
 |-|-|-|
-| Some of the accepted lines have its context | The latest added of those | `accepted` at once |
+| Some of the accepted lines have its context | The latest added of those | `accepted` at once, unless that text has been rejected there |
 | None has | The latest added of all | `delivered`, so it holds up shipping and closing until it's reviewed |
 
+- **Once a text is rejected or taken back,** a new reused line with that text, wording, context and
+  language starts as `delivered`, in any manual, even if the text has been accepted since.
 - **Rejecting** a reused line cancels it. One change order shows that, and adds an `ordered` repeat,
   which shows the reviewer's comment until it's delivered. That key and wording are never reused
   again in that manual and language.
@@ -116,6 +118,9 @@ The translation then counts as rejected, so new lines don't reuse it, and none s
   manual, and with the same comment. One stays if a reviewer's acceptance of the same text for that
   wording still stands, which has to be in its context if it skipped review.
 - **A copy that a reviewer accepted** stands, and can be reused, until it's taken back itself.
+- **Undoing a renumbering can bring the text back.** If b is renamed to c on an order with reuse, c
+  has only a copy, and taking that back leaves b's line accepted. Renaming c back to b restores that
+  line, which ships with no new review. The manual then shows its id, so it can be taken back too.
 
 | A refusal | Means |
 |-|-|

@@ -382,6 +382,11 @@ pub fn Writer.accepted_translations(self) -> sql.Rows<Translations> {
   Translations.rows().read_only().where("verdict = 'accepted'")
 }
 
+// These include the ones that were taken back.
+pub fn Writer.rejected_translations(self) -> sql.Rows<Translations> {
+  Translations.rows().read_only().where("verdict = 'rejected'")
+}
+
 // Those of reused lines, and never an agency's.
 pub fn Writer.copied_translations(self) -> Editable<Translations> {
   Translations.rows().restrict_to("delivery_id is null")

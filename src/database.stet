@@ -578,5 +578,13 @@ pub Migrations is db.Schema {
           having bool_and(its.delivery_id is null and its.reviewer_id is null))
         """,
     ),
+
+    db.step(
+      "index_translation_rejected",
+      """
+        create index concurrently if not exists translation_rejected on translation (line_id)
+          where verdict = 'rejected'
+        """,
+    ),
   ]
 }

@@ -3,11 +3,18 @@ import sql { Row }
 import ./context { Context }
 import ./line { Source }
 
-// A line that's older than contexts has none.
-pub data AcceptedLine is Row { id: Int, wording_id: Int, context: Context? }
+// A line that's older than contexts has none. `text_hash` stands for its translation.
+pub data AcceptedLine is Row { id: Int, wording_id: Int, context: Context?, text_hash: List<u8> }
 
-// Some of a language's accepted lines, and one manual's passages whose reuse has been rejected.
-pub data Memory { accepted: List<AcceptedLine>, rejected: Set<Source> }
+// A translation that was rejected or taken back, and where.
+pub data Rejection is Row { wording_id: Int, context: Context?, text_hash: List<u8> }
+
+// What one language's reviewers have said of some wordings.
+pub data Memory {
+  accepted: List<AcceptedLine>,
+  rejections: Set<Rejection>,  // in any manual
+  rejected: Set<Source>,       // one manual's passages whose reuse has been rejected
+}
 
 pub data Wanted { source: Source, context: Context }
 pub data Choice { line_id: Int, skips_review: Bool }
@@ -37,22 +44,58 @@ pub fn Memory.choose(self, wanted: [Wanted]) -> List<Choice?> {
     every each in @accepted {
       if result[at] is some(choice) and each.wording_id == wanted[at].source.wording_id {
         if each.context == wanted[at].context {
-          choice.skips_review and each.id <= choice.line_id
+          @is_in_context(choice, wanted[at]) and each.id <= choice.line_id
         } else {
-          choice.skips_review or each.id <= choice.line_id
+          @is_in_context(choice, wanted[at]) or each.id <= choice.line_id
         }
       }
     }
   }
 
+  // No acceptance, earlier or later, lets a text skip review where it was rejected. Any other does
+  // skip it in the context where it was accepted.
+  claim every at in 0..wanted.size {
+    if result[at] is some(choice) {
+      choice.skips_review == (@is_in_context(choice, wanted[at]) and not @was_rejected(choice))
+    }
+  }
+
   latest = latest_lines(@accepted)
-  wanted.map(each => if @rejected.has(each.source) { none } else { each.choose_from(latest) })
+  doubted = Set.of(@accepted.filter(each => @rejections.has(each.rejection())).map(each => each.id))
+  wanted.map(each => if @rejected.has(each.source) {
+    none
+  } else {
+    each.choose_from(latest, doubted)
+  })
 }
 
-fn Wanted.choose_from(self, latest: Map<Search, Int>) -> Choice? {
+spec fn Memory.is_in_context(self, choice: Choice, wanted: Wanted) -> Bool {
+  any each in @accepted {
+    each.id == choice.line_id
+      and each.wording_id == wanted.source.wording_id
+      and each.context == wanted.context
+  }
+}
+
+spec fn Memory.was_rejected(self, choice: Choice) -> Bool {
+  any each in @accepted {
+    each.id == choice.line_id and any rejection in @rejections {
+      rejection.wording_id == each.wording_id
+        and rejection.context == each.context
+        and rejection.text_hash == each.text_hash
+    }
+  }
+}
+
+// The rejection that would contradict this acceptance.
+fn AcceptedLine.rejection(self) -> Rejection {
+  Rejection { wording_id: @wording_id, context: @context, text_hash: @text_hash }
+}
+
+fn Wanted.choose_from(self, latest: Map<Search, Int>, doubted: Set<Int>) -> Choice? {
   wording_id = @source.wording_id
   if latest.get(Search { wording_id, only_in: @context }) is some(line_id) {
-    return Choice { line_id, skips_review: true }
+    return Choice { line_id, skips_review: not doubted.has(line_id) }
   }
 
   Choice { line_id: try latest.get(Search { wording_id, only_in: none }), skips_review: false }

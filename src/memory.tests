@@ -6,13 +6,14 @@ fn wanted(key: Str, wording_id: Int, context: Context) -> Wanted {
 
 test "the same context comes first, and then the latest line, however the rows are sorted" {
   accepted: List<AcceptedLine> = [
-    AcceptedLine { id: 1, wording_id: 7, context: 5 },
-    AcceptedLine { id: 2, wording_id: 7, context: 5 },
-    AcceptedLine { id: 3, wording_id: 7, context: none },
-    AcceptedLine { id: 4, wording_id: 8, context: first_in_manual },
+    AcceptedLine { id: 1, wording_id: 7, context: 5, text_hash: [1] },
+    AcceptedLine { id: 2, wording_id: 7, context: 5, text_hash: [2] },
+    AcceptedLine { id: 3, wording_id: 7, context: none, text_hash: [3] },
+    AcceptedLine { id: 4, wording_id: 8, context: first_in_manual, text_hash: [4] },
   ]
   memory = Memory {
     accepted: if each(true, false) { accepted } else { accepted.reversed() },
+    rejections: Set(),
     rejected: Set.of([Source { key: "r", wording_id: 7 }]),
   }
 
@@ -30,4 +31,22 @@ test "the same context comes first, and then the latest line, however the rows a
       none,
       Choice { line_id: 4, skips_review: true },
     ]
+}
+
+test "a rejection counts only for its own wording, context and text" {
+  same = Rejection { wording_id: 7, context: 5, text_hash: [2] }
+  rejection = each(
+    same,
+    Rejection { ..same, wording_id: 8 },
+    Rejection { ..same, context: 6 },
+    Rejection { ..same, context: none },
+    Rejection { ..same, text_hash: [1] },
+  )
+  accepted: List<AcceptedLine> = [
+    AcceptedLine { id: 1, wording_id: 7, context: 5, text_hash: [1] },
+    AcceptedLine { id: 2, wording_id: 7, context: 5, text_hash: [2] },
+  ]
+  memory = Memory { accepted, rejections: Set.of([rejection]), rejected: Set() }
+  expect memory.choose([wanted("a", 7, 5)])
+    == [Choice { line_id: 2, skips_review: rejection != same }]
 }
