@@ -1,5 +1,12 @@
 // Helpers for the scenes that follow a job in German.
-import ./scenes { Job, Team, admin, describe }
+import ./scenes { Job, Team, TestAgency, admin, describe }
+
+pub fn add_dearer_agency() -> TestAgency {
+  verba = scenes.add_agency("verba")
+  rates = `{"new":0.50,"similar":0.25,"repeat":0.02}`
+  expect admin().put("/agencies/{verba.id}/rates/de", rates).status() == 204
+  verba
+}
 
 pub fn deliver(team: Team, job: Job, line_id: Int, text: Str) {
   receipt = team.lingua.deliver_texts(job.order, [scenes.TestTranslation { line_id, text }])

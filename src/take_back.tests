@@ -394,3 +394,49 @@ test "the correction of a text that was taken back skips review" {
     expect shipped(team.start(both, reuse: true)) == ["TS", "TO2"]
   })
 }
+
+// Manual B's lines, 3 and 4, have been delivered as TS and TO too.
+fn deliver_manual_b(team: Team) -> Job {
+  b = team.start(both)
+  for at, text in ["TS", "TO"] { deliver(team, b, at + 3, text) }
+  b
+}
+
+test "reuse never fills a passage whose agency's translation was taken back" {
+  after_manual_a((team, a) => {
+    b = deliver_manual_b(team)
+    team.accept([3, 4])
+    _ = take_back(team.reviewer, to)
+    _ = close(a)
+
+    next = team.order(a.manual, "de", jobs.add_dearer_agency(), reuse: true).int_at("id")
+    expect describe_lines(next) == ["b repeat 0.08 ordered"]
+    expect blockers(a) == ["b awaiting_delivery"] and shipped(b) == ["TS", "TO"]
+  })
+}
+
+test "reuse never fills a passage whose agency's translation was rejected" {
+  after_manual_a((team, a) => {
+    b = deliver_manual_b(team)
+    team.accept([3])
+    team.reject([4])
+    _ = close(b)
+
+    next = team.order(b.manual, "de", team.lingua, reuse: true).int_at("id")
+    expect describe_lines(next) == ["b repeat 0.08 ordered"] and shipped(a) == ["TS", "TO"]
+  })
+}
+
+test "a rejection in another language makes no difference to reuse" {
+  after_manual_a((german, _) => {
+    team = Team { ..german, reviewer: scenes.add_reviewer("fleur", "fr") }
+    team.lingua.set_rates("fr")
+    manual = scenes.write_manual(team.writer, both)
+    french = Job { manual, order: team.order(manual, "fr", team.lingua).int_at("id") }
+    deliver(team, french, 4, "TO")
+    team.reject([4])
+
+    order = team.order(manual, "de", team.lingua, reuse: true).int_at("id")
+    expect shipped(Job { manual, order }) == ["TS", "TO"]
+  })
+}
