@@ -113,11 +113,10 @@ fn Model.new_line(
   same_text = before.filter(
     line => line.order.language == order.language and line.passage.text == passage.text
   )
-  was_rejected = same_text.any(line => {
+  was_rejected = @rejections.any(line => {
     line.order.manual == order.manual
+      and line.order.language == order.language
       and line.passage == passage
-      and line.kind == "reused"
-      and line.verdict == "rejected"
   })
 
   if not order.reuse or was_rejected { return plain }
