@@ -91,8 +91,9 @@ manual". Lines from before reuse have none, so the first reuse of one is always 
 - **Once a text is rejected or taken back,** a new reused line with that text, wording, context and
   language starts as `delivered`, in any manual, even if the text has been accepted since.
 - **Rejecting** a reused line cancels it. One change order shows that, and adds an `ordered` repeat,
-  which shows the reviewer's comment until it's delivered. That key and wording are never reused
-  again in that manual and language.
+  which shows the reviewer's comment until it's delivered.
+- **A passage that has had a translation rejected or taken back,** whether a copy or an agency's, goes
+  to the agency. Reuse never fills that key and wording again in that manual and language.
 - **An edit** cancels a waiting reused line whose wording goes, and reviewing it then gets 409. An
   accepted one is kept and restored like any other.
 - **Agencies** see the reused lines on their own orders. A delivery for one is refused according to
@@ -140,10 +141,11 @@ right rows, handing them to those functions and saving the answers is only teste
   rates or price make any difference to it, and it never becomes reused.
 - A passage's context is the wording just before it, or first in the manual.
 - On an order with reuse, a passage is reused exactly when an accepted line has its wording, and no
-  reuse for that passage has been rejected. Rejecting or taking back an agency's translation of the
-  passage doesn't prevent it. Its line costs nothing, and saves the price of a repeat.
-- A reused passage takes the latest accepted line in the same context, and skips review. If there's
-  none, it takes the latest of all, and is reviewed.
+  translation of that passage has been rejected or taken back. Its line costs nothing, and saves the
+  price of a repeat.
+- A reused passage takes the latest accepted line in the same context, and skips review exactly when
+  that text has never been rejected or taken back for that wording and context. If there's no such
+  line, it takes the latest of all, and is reviewed. Finding the rejections is only tested.
 - Of the lines whose wording has gone, an edit cancels those that are undelivered, or reused and in
   review, once each. It cancels no others, and keeps exactly the rest. For each new wording, it
   either restores the line that's there or adds one, and never both.

@@ -586,5 +586,6 @@ pub Migrations is db.Schema {
           where verdict = 'rejected'
         """,
     ),
+    db.step("drop_line_reuse_rejected", "drop index concurrently if exists line_reuse_rejected"),
   ]
 }

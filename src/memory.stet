@@ -13,7 +13,7 @@ pub data Rejection is Row { wording_id: Int, context: Context?, text_hash: List<
 pub data Memory {
   accepted: List<AcceptedLine>,
   rejections: Set<Rejection>,  // in any manual
-  rejected: Set<Source>,       // one manual's passages whose reuse has been rejected
+  rejected: Set<Source>,       // one manual's passages that have had a rejection
 }
 
 pub data Wanted { source: Source, context: Context }

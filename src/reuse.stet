@@ -1,7 +1,8 @@
 // Fills an order's new lines with translations that have been accepted already.
-import sql
+import sql { Row }
 import server/db { Tx }
 import ./access { Writer }
+import ./language { Language }
 import ./line { Line, Source }
 import ./memory { AcceptedLine, Choice, Memory, Rejection, Wanted }
 import ./pricing { Terms }
@@ -21,22 +22,30 @@ pub fn choose(writer: Writer, edit tx: Tx, order: Terms, wanted: [Wanted]) -> Li
       group by wording_id, context) latest
     """)
 
-  // The `limit` has Postgres look each line up by its id, whatever its statistics say.
-  rejections = tx.all<Rejection>("""
-    select distinct wording_id, context, {text_hash} as text_hash
+  rejected = rejected_in(writer, order.language, wording_ids)
+  rejections =
+    tx.all<Rejection>("select distinct wording_id, context, text_hash from {rejected} rejected")
+  passages = tx.all<Source>(
+    "select key, wording_id from {rejected} rejected where manual_id = {order.manual_id}"
+  )
+  Memory { accepted, rejections: Set.of(rejections), rejected: Set.of(passages) }.choose(wanted)
+}
+
+data RejectedTranslation is Row { manual_id: Int, key: Text, rejection: Rejection }
+
+// A rejection counts even once its line has been corrected or cancelled, or its order closed. The
+// `limit` has Postgres look each line up by its id, whatever its statistics say.
+fn rejected_in(
+  writer: Writer,
+  language: Language,
+  wording_ids: [Int],
+) -> sql.Rows<RejectedTranslation> {
+  """
+    select manual_id, key, wording_id, context, {text_hash} as text_hash
     from {writer.rejected_translations()},
       lateral (select * from {writer.lines()} where id = translation.line_id limit 1) its_line
-    where language = {order.language} and wording_id = any({wording_ids})
-    """)
-
-  // These are the rejected lines and their replacements. They count even once they're cancelled, or
-  // their order is closed.
-  rejected = tx.all<Source>("""
-    select key, wording_id from {writer.lines()}
-    where manual_id = {order.manual_id} and language = {order.language}
-      and reuse_rejection is not null
-    """)
-  Memory { accepted, rejections: Set.of(rejections), rejected: Set.of(rejected) }.choose(wanted)
+    where language = {language} and wording_id = any({wording_ids})
+    """
 }
 
 // Gives each reused line a translation of its own, so that it's reviewed and shipped like any
