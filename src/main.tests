@@ -43,6 +43,7 @@ data ModelLine {
   order: ModelOrder,
   passage: Passage,
   context: Text,
+  rank: Int,  // An earlier line has a lower one.
   status: Text = "ordered",
   kind: Text = "",
   translation: Text = "null",  // the latest that was received, or the one that was reused
@@ -109,7 +110,7 @@ fn Model.new_line(
   context: Str,
   before: [ModelLine],
 ) -> ModelLine {
-  plain = ModelLine { order, passage, context }
+  plain = ModelLine { order, passage, context, rank: @lines.size }
   same_text = before.filter(
     line => line.order.language == order.language and line.passage.text == passage.text
   )
@@ -131,8 +132,19 @@ fn Model.new_line(
   ModelLine { ..plain, kind: "reused", status: "delivered", translation: latest.translation }
 }
 
+// Those in its language that count as earlier, and aren't cancelled. The earliest comes first.
+fn Model.lines_before(self, line: ModelLine) -> List<ModelLine> {
+  @lines
+    .filter(other => other.order.language == line.order.language and other.status != "cancelled")
+    .filter(other => other.rank < line.rank)
+    .sorted_by(other => other.rank)
+}
+
 // Makes the lines follow the manuals, and prices them all from scratch.
 fn Model.settle(edit self) {
+  var leaving = @lines
+    .filter(line => line.status == "ordered" and not @manuals[line.order.manual].has(line.passage))
+    .sorted_by(line => line.rank)
   for edit line in @lines {
     can_go = line.status == "ordered" or (line.kind == "reused" and line.status == "delivered")
     if can_go and not @manuals[line.order.manual].has(line.passage) { line.status = "cancelled" }
@@ -144,7 +156,12 @@ fn Model.settle(edit self) {
     for at, passage in passages {
       if @line_for(order.manual, order.language, passage) is none {
         context = if at == 0 { "first in the manual" } else { texts[passages[at - 1].text] }
-        @lines.push(@new_line(order, passage, context, before))
+        var added = @new_line(order, passage, context, before)
+        place = leaving.find_where(
+          line => line.order.id == order.id and line.passage.text == passage.text
+        )
+        if added.kind != "reused" and place is some(free) { added.rank = leaving.remove(free).rank }
+        @lines.push(added)
       }
     }
   }
@@ -152,10 +169,8 @@ fn Model.settle(edit self) {
   for at in 0..@lines.size {
     line = copy @lines[at]
     if line.is_billed or line.status == "cancelled" or line.kind == "reused" { continue }
-    earlier = @lines[..at]
-      .filter(other => other.order.language == line.order.language and other.status != "cancelled")
-      .filter(other => other.kind != "reused")
-      .map(other => other.passage.text)
+    earlier =
+      @lines_before(line).filter(other => other.kind != "reused").map(other => other.passage.text)
     @lines[at].kind = if earlier.has(line.passage.text) {
       "repeat"
     } else if earlier.any(text => are_similar(text, line.passage.text)) {
@@ -230,7 +245,8 @@ fn Run.renumber_and_undo(edit self) {
 // them.
 fn Run.renumber(edit self) {
   manual = @rng.below(2)
-  edit passages = @model.manuals[manual]
+  before = copy @model.manuals[manual]
+  var passages = copy before
   var unused = List
     .filled_by(2 * passages.size, key => Int(key))
     .filter(key => passages.all(passage => passage.key != key))
@@ -239,7 +255,25 @@ fn Run.renumber(edit self) {
     if @rng.below(2) == 0 { passages[at].key = unused[at] }
   }
 
+  totals = @totals()
+  were_undelivered = @model.are_undelivered(manual, before.filter(each => not passages.has(each)))
   expect scenes.revise(@team.writer, manual + 1, written(passages)).status() == 200
+  @model.manuals[manual] = passages
+  @model.settle()
+
+  // However lines are priced, the same work under other keys costs the same, on every order.
+  if were_undelivered
+      and @model.are_undelivered(manual, passages.filter(each => not before.has(each))) {
+    expect @totals() == totals
+  }
+}
+
+fn Run.totals(self) -> List<Text> { describe(@team.writer.get("/orders"), "items", ["total"]) }
+
+fn Model.are_undelivered(self, manual: Int, passages: [Passage]) -> Bool {
+  @orders.filter(order => order.is_open and order.manual == manual).all(order => {
+    passages.all(passage => @line_for(manual, order.language, passage)?.status == "ordered")
+  })
 }
 
 fn Run.place_order(edit self) {
@@ -451,14 +485,12 @@ fn Model.may_show_beside(self, at: Int) -> List<Text> {
   (line, nothing) = (@lines[at], "null null")
   if line.status == "cancelled" or line.kind == "new" or line.kind == "reused" { return [nothing] }
 
-  earning = @lines[..at].filter(other => {
-    other.order.language == line.order.language
-      and other.status != "cancelled"
-      and if line.kind == "repeat" {
-        other.passage.text == line.passage.text
-      } else {
-        are_similar(other.passage.text, line.passage.text)
-      }
+  earning = @lines_before(line).filter(other => {
+    if line.kind == "repeat" {
+      other.passage.text == line.passage.text
+    } else {
+      are_similar(other.passage.text, line.passage.text)
+    }
   })
 
   var allowed = earning.map(basis => {
