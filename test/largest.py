@@ -51,9 +51,11 @@ def reuse_in_sister_manual(passages, agency_id, reviewer):
     order = call(ADMIN, "POST", "/orders", wanted)
     assert order["first_total"] == 0 < order["saved"]
 
-    # Edits changed what's just before these two, after their first lines were added.
+    # Edits changed what's just before the first two, after their first lines were added. The last
+    # 20 were taken back, though the same texts have been accepted since.
     waiting = all_pages(reviewer, "/translations/pending")
-    assert [each["key"] for each in waiting] == ["p1", f"p{PASSAGES // 2}"]
+    expected = [1, PASSAGES // 2, *range(PASSAGES - 20, PASSAGES)]
+    assert [each["key"] for each in waiting] == [f"p{n}" for n in expected]
     for pending in waiting:
         call(reviewer, "POST", f"/translations/{pending['id']}/review", {"verdict": "accepted"})
 
