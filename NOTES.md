@@ -34,6 +34,7 @@ Each has the answer that the service gives today.
    from an agency.
 10. Once its acceptance is taken back, a line never ships unless a new translation of it is accepted.
 11. A rejected or taken-back text never again skips review for that wording, context and language.
+12. Renumbering undelivered passages changes no order's total, unless it restores or reuses a line.
 
 ## Other rules
 - Texts are identical if they match after trimming and Unicode composition (NFC). Case, punctuation
@@ -60,7 +61,10 @@ Each has the answer that the service gives today.
 - If the line with the full rate is cancelled, the earliest remaining line of that text takes that
   over, by a change order. A billed discount is final, so then nobody may get the full rate.
 - An approval, a rejection and the taking back of an acceptance are final.
-- A line that one edit both reprices and keeps or restores has two items in the change order.
+- A line that one edit both reprices and keeps or restores has two items in the change order. So has
+  a renumbered one whose discount the same edit ends: it's added at the old price, and repriced.
+- A line that takes another's place is just as early for prices and for `earlier_translation`. It
+  has its own id and context, and reuse's "latest added" goes by when it was really added.
 - A change order takes effect at once, with no approval. A delivery for a line that it cancelled is
   refused, and the rest of that batch is taken.
 - An agency is shown the accepted translation that one of its discounts rests on, and its source,

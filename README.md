@@ -36,9 +36,9 @@ Once it's listening, this takes a manual through a job:
 The red valve was delivered before the edit, so its invoice is approved. The blue one is added at the
 similar rate, and holds the manual up until it's accepted.
 
-To upgrade from a build that lacks reuse, stop it first. It would take reused lines for an agency's
-work, so it won't start on that database again. If the migration `add_line_standing` hasn't run
-either, the upgrade rewrites two tables, and fails if the stored totals, invoices or statuses disagree.
+To upgrade from a build that lacks the migration `add_inherited_rank`, stop it first. It would misprice
+renumbered lines, so it won't start on that database again. If `add_line_standing` hasn't run either,
+the upgrade rewrites two tables, and fails if the stored totals, invoices or statuses disagree.
 
 ## Routes
 A *line* is one passage, in one wording, on one order. "Team" is writers and admins, and an agency
@@ -72,6 +72,14 @@ sees only what's its own.
 A list has `items`, and a `next` to pass as `?after=`. A write that's repeated with the same
 `Idempotency-Key` header is done once, apart from those on tokens. An error has an `error`, and often
 a `code`.
+
+## Renumbering
+When one edit cancels an undelivered line, and adds one of that wording for the agency on the same
+order, the new line takes the old one's place. It has the same kind and price, and counts as just as
+early, also in later repricing, so no other line is repriced because of it. If a wording has several,
+the cancelled lines are paired, earliest first, with the added ones in the manual's order. A line
+that's restored or reused takes no place. The change order still shows `cancelled` and `added`, and a
+delivery for the old line is refused.
 
 ## Reuse
 Place an order with `"reuse": true`, which can't be changed later. Whenever it gains a line, then or
@@ -149,6 +157,9 @@ right rows, handing them to those functions and saving the answers is only teste
 - Of the lines whose wording has gone, an edit cancels those that are undelivered, or reused and in
   review, once each. It cancels no others, and keeps exactly the rest. For each new wording, it
   either restores the line that's there or adds one, and never both.
+- Of one wording's passages that an edit gives to the agency, the first takes the place of its
+  earliest undelivered line that the edit cancels, the second that of the next, and so on. None takes
+  the place of any other line. Passing on that line's price, and how early it is, is only tested.
 - Closing an open order is refused exactly when one of its lines is in review. Otherwise it cancels
   all that's undelivered or rejected, and nothing else.
 - A change order's amount is the sum of its items, which are all for its own order. It's exactly what
@@ -204,6 +215,8 @@ tries to break each.
 - For taking back, it's finding the lines with the same text, saving the rejections, where a
   replacement goes and what it costs, that a reused line earns no discount, and closing again. Some
   of the random jobs take acceptances back.
+- That renumbering undelivered passages changes no order's total. Some of the random jobs renumber
+  often, and have agencies deliver the same texts again and again.
 - That an agency learns nothing of another's rates, prices or billing, since a proof can't see which
   rows a statement returns. src/privacy.tests plays one job twice, with another agency's rates or
   invoice changed, and compares every route's replies. The two share a language, discounts, and

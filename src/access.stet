@@ -14,6 +14,7 @@ import server/row_ids
 import server/tables
 import server/verbs
 import ./language { Language }
+import ./line
 
 // ## Signing in
 
@@ -342,7 +343,7 @@ pub fn Viewer.lines_to_review(self) -> sql.Rows<Lines> {
 }
 
 pub data Accepted is Row {
-  line_id: Int,
+  rank: Int,  // its line's
   language: Language,
   wording_id: Int,
   source: Text,
@@ -353,7 +354,8 @@ pub data Accepted is Row {
 // us a discount on one of its lines, and its reused lines' copies.
 pub fn Viewer.accepted_translations(self) -> sql.Rows<Accepted> {
   """
-    select line_id, language, wording_id, wording.text as source, translation.text as translation
+    select {line.rank} as rank, language, wording_id,
+      wording.text as source, translation.text as translation
     from {Lines.rows()}
     join {@wordings()} on wording.id = wording_id
     join {@translations()} on line_id = line.id and verdict = 'accepted'

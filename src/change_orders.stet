@@ -53,8 +53,9 @@ pub fn follow_edit(
       """))
 
     // This comes first, so that a wording that's never translated earns its successor no discount.
-    repriced = cancel(writer, edit tx, library, order, plan.cancelled)
-    added = library.add_lines(writer, edit tx, order, plan.added, contexts)
+    cancel(writer, edit tx, plan.cancelled)
+    added = library.add_lines(writer, edit tx, order, plan.added, contexts, plan.cancelled)
+    repriced = library.reprice_after(writer, edit tx, order.language, plan.cancelled, added)
 
     // A line from an order that has been closed is no concern of this one's agency.
     kept = plan.kept.filter(each => each.order_id == order.id)
@@ -75,7 +76,8 @@ pub fn follow_edit(
 pub fn withdraw(writer: Writer, edit tx: Tx, order: Terms, lines: [Line]) -> List<Issued> {
   edited = Edit { dropped: lines.map(each => each.source), introduced: [] }
   library = library_for(writer, edit tx, edited)
-  repriced = cancel(writer, edit tx, library, order, lines)
+  cancel(writer, edit tx, lines)
+  repriced = library.reprice_after(writer, edit tx, order.language, lines)
   changed = Changed { cancelled: lines, repriced }
   issue(edit tx, writer.change_orders(), writer.change_items(), changed)
 }
@@ -117,19 +119,11 @@ fn library_for(writer: Writer, edit tx: Tx, edited: Edit) -> Library {
   Library.around(edit tx, writer.wordings().read_only(), introduced + discounted)
 }
 
-// Returns the lines that have lost a discount by it.
-fn cancel(
-  writer: Writer,
-  edit tx: Tx,
-  library: Library,
-  order: Terms,
-  lines: [Line],
-) -> List<Repriced> {
-  if lines.is_empty() { return [] }
+fn cancel(writer: Writer, edit tx: Tx, lines: [Line]) {
+  if lines.is_empty() { return }
   ids = lines.map(each => each.id)
   tx.execute("update {writer.lines()} set status = 'cancelled' where id = any({ids})")
   reuse.withdraw_translations(writer, edit tx, lines)
-  library.reprice_after(writer, edit tx, order.language, lines)
 }
 
 data NewItem is Row { change_order_id: Int, line_id: Int, action: Action, amount: Money }

@@ -587,5 +587,16 @@ pub Migrations is db.Schema {
         """,
     ),
     db.step("drop_line_reuse_rejected", "drop index concurrently if exists line_reuse_rejected"),
+
+    // An older build would go by ids alone, and could give the full rate to the wrong line.
+    db.step("add_inherited_rank", "alter table line add inherited_rank bigint").block_rollback(),
+    db.step(
+      "index_line_accepted_by_rank",
+      """
+        create index concurrently if not exists line_accepted_by_rank
+          on line (language, wording_id, coalesce(inherited_rank, id)) where status = 'accepted'
+        """,
+    ),
+    db.step("drop_line_accepted", "drop index concurrently if exists line_accepted"),
   ]
 }

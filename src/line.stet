@@ -19,5 +19,13 @@ pub data Line is Row {
   kind: Match,
   status: Status,
   price: Money,
-  invoice_id: Int? = none,  // the approved invoice that billed it
+  invoice_id: Int? = none,      // the approved invoice that billed it
+  based_on: Int? = none,        // the wording that its discount rests on
+  inherited_rank: Int? = none,  // that of the line whose place it took
 }
+
+// Of two lines, the one with the lower rank is the earlier.
+pub fn Line.rank(self) -> Int { @inherited_rank else @id }
+
+// The index line_accepted_by_rank has the same expression.
+pub const rank: Sql = "coalesce(line.inherited_rank, line.id)"

@@ -208,8 +208,8 @@ fn list_lines(
     left join lateral (
       select * from {viewer.accepted_translations()} memory
       where memory.language = line.language and memory.wording_id = line.based_on
-        and memory.line_id < line.id and line.status <> 'cancelled'
-      order by memory.line_id limit 1
+        and memory.rank < {line.rank} and line.status <> 'cancelled'
+      order by memory.rank limit 1
     ) earlier on true
     """
   tx.page<LineView>(views, "id", paging.page())

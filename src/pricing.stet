@@ -10,6 +10,7 @@ import ./matching { Comparison, Entry }
 import ./memory { Choice, Wanted }
 import ./pacer { Pacer }
 import ./rates { Match, Money, Rates, WordCount }
+import ./renumbering
 import ./repricing { Discounted, Remaining, Repriced }
 import ./reuse
 import ./similarity
@@ -65,7 +66,7 @@ fn Library.entry(self, wording_id: Int, needs_price: Bool) -> Entry {
   Entry { wording_id, text: @wording(wording_id).text, needs_price }
 }
 
-data LineWording is Row { id: Int, wording_id: Int }
+data LineWording is Row { rank: Int, wording_id: Int }
 
 // The earliest line for each of the library's wordings. Nobody is paid for a cancelled or a reused
 // line, so those earn no discount.
@@ -76,7 +77,7 @@ fn Library.first_lines(
   language: Language,
 ) -> List<LineWording> {
   tx.all<LineWording>("""
-    select min(id) as id, wording_id from {lines}
+    select min({line.rank}) as rank, wording_id from {lines}
     where language = {language} and status <> 'cancelled' and kind <> 'reused'
       and wording_id = any({@wordings.keys()})
     group by wording_id order by 1
@@ -114,6 +115,7 @@ data NewLine is Row {
   reused_from: Int? = none,  // the line whose translation it takes
   saving: Money = 0,
   reuse_rejection: Text? = none,
+  inherited_rank: Int? = none,
 }
 
 fn Terms.new_line(
@@ -159,8 +161,8 @@ fn Terms.new_line(
   }
 }
 
-// Adds a line to the order for each source. Their ids rise in that order, which is what makes one
-// earlier than another.
+// Adds a line to the order for each source. Each is later than all before it, unless it takes the
+// place of one that the same edit has `cancelled`.
 pub fn Library.add_lines(
   self,
   writer: Writer,
@@ -168,6 +170,7 @@ pub fn Library.add_lines(
   order: Terms,
   sources: [Source],
   contexts: Map<Source, Context>,
+  cancelled: [Line] = [],
 ) -> List<Line> {
   if sources.is_empty() { return [] }
   wanted = sources.map(source => Wanted { source, context: contexts[source] })
@@ -177,12 +180,28 @@ pub fn Library.add_lines(
     if choices[at] is none { for_agency.push(source) }
   }
 
-  earlier = @first_lines(edit tx, writer.lines().read_only(), order.language)
-  comparisons = @compare(edit tx, earlier, for_agency)
+  var places = Map<Source, Line>()
+  for at, predecessor in renumbering.predecessors(cancelled, for_agency) {
+    if predecessor is some(gone) { places[for_agency[at]] = gone }
+  }
+
+  var earlier = @first_lines(edit tx, writer.lines().read_only(), order.language)
+  earlier += places.map((source, gone) => LineWording {
+    rank: gone.rank(),
+    wording_id: source.wording_id,
+  })
+
+  earlier.sort_by_int(each => each.rank)
+  var comparisons = @compare(edit tx, earlier, for_agency.filter(source => not places.has(source)))
+  for source, gone in places {
+    comparisons[source] = Comparison { kind: gone.kind, based_on: gone.based_on }
+  }
+
   reused = Comparison { kind: :reused, based_on: none }
   lines = List.filled_by(sources.size, at => {
     found = if choices[at] is none { comparisons[sources[at]] } else { reused }
-    order.new_line(wanted[at], @wording(sources[at].wording_id).words, found, choices[at])
+    priced = order.new_line(wanted[at], @wording(sources[at].wording_id).words, found, choices[at])
+    NewLine { ..priced, inherited_rank: places.get(sources[at])?.rank() }
   })
 
   added = save_lines(edit tx, writer.lines(), order, lines)
@@ -254,33 +273,41 @@ fn discounted_by(writer: Writer, wording_ids: [Int]) -> sql.Rows<Lines> {
 
 // Prices again the lines, in any order, whose discount was for work that has now been cancelled.
 // Otherwise an agency would translate a text from scratch, and be paid for a repeat. A line that's
-// been billed is settled, so it's left out.
+// been billed is settled, so it's left out. `added` have been added since the cancellation.
 pub fn Library.reprice_after(
   self,
   writer: Writer,
   edit tx: Tx,
   language: Language,
   cancelled: [Line],
+  added: [Line] = [],
 ) -> List<Repriced> {
-  // A reused line earned no discount.
-  gone = cancelled.filter(each => each.kind is not :reused).map(each => each.source.wording_id)
+  // A reused line earned no discount, and one whose place has been taken leaves each as it was.
+  taken = Set.of(added.filter_map(each => each.inherited_rank))
+  gone = cancelled
+    .filter(each => each.kind is not :reused and not taken.has(each.rank()))
+    .map(each => each.source.wording_id)
+  if gone.is_empty() { return [] }
+
+  // The lines from this rank on were priced without the cancelled work.
+  first_new = added.map(each => each.id).min() else Int.max_value()
   discounted = tx.all<Discounted>("""
-    select line.*, new_rate, similar_rate, repeat_rate
+    select line.*, {line.rank} as rank, new_rate, similar_rate, repeat_rate
     from {discounted_by(writer, gone)} join {writer.orders()} on translation_order.id = order_id
-    where line.language = {language} and invoice_id is null
+    where line.language = {language} and invoice_id is null and {line.rank} < {first_new}
     """)
   if discounted.is_empty() { return [] }
 
-  by_id = Map.of(discounted, each => (each.id, each))
+  by_rank = Map.of(discounted, each => (each.rank, each))
   var lines = @first_lines(edit tx, writer.lines().read_only(), language)
-    .filter(first => not by_id.has(first.id))
-  lines += discounted.map(each => LineWording { id: each.id, wording_id: each.wording_id })
-  lines.sort_by_int(each => each.id)
+    .filter(first => first.rank < first_new and not by_rank.has(first.rank))
+  lines += discounted.map(each => LineWording { rank: each.rank, wording_id: each.wording_id })
+  lines.sort_by_int(each => each.rank)
   remaining = lines.map(each => Remaining {
     wording_id: each.wording_id,
     text: @wording(each.wording_id).text,
     words: @wording(each.wording_id).words,
-    discounted: by_id.get(each.id),
+    discounted: by_rank.get(each.rank),
   })
 
   var pace = Pacer()

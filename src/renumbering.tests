@@ -94,3 +94,17 @@ test "a renumbered passage that's reused takes no line's place" {
     expect describe_lines(a.order)[2] == "c reused 0.00 delivered"
   })
 }
+
+test "several renumbered passages of one wording take its places earliest first, once each" {
+  with_two_agencies((team, _) => {
+    job = team.start(["a: {open}", "b: {open}"])
+
+    // The earliest line now has the highest id.
+    _ = revise(team.writer, job.manual, ["b: {open}", "c: {open}"])
+    _ = revise(team.writer, job.manual, ["z: {open}", "y: {open}", "x: {open}"])
+    expect change_order(job, 2) == [
+      "0.08", "b cancelled -0.08", "c cancelled -0.80",
+      "z added 0.80", "y added 0.08", "x added 0.08",
+    ]
+  })
+}

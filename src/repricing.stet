@@ -7,6 +7,7 @@ import ./rates { Match, Money, Rates, WordCount }
 // `rates` are its own order's.
 pub data Discounted is Row {
   id: Int,
+  rank: Int,
   order_id: Int,
   wording_id: Int,
   kind: Match,
