@@ -1,6 +1,8 @@
+import json
 import keys
+import random
 import tasks
-import server/scenarios { Reply, wait }
+import server/scenarios { Reply, TestClient, wait }
 import ./jobs { change_order, deliver }
 import ./scenes { Job, Team, admin, during_slow_write, revise, with_server }
 
@@ -67,6 +69,76 @@ test "a closing doesn't overtake a delivery that's behind its agency's invoice" 
           expect team.writer.post("/orders/{job.order}/close", "").status() == 409
         },
       )
+    })
+  })
+}
+
+type Write = batch(Size) | invoice | rewrite | closing
+data Sent { write: Write, job: Job, by: TestClient, at: Duration }
+
+fn Sent.ends_at(self) -> Duration { @at + @by.send_duration }
+
+const lines_per_job = 8
+
+fn numbered(word: Str) -> List<Text> { List.filled_by(lines_per_job, at => "{at}: {word}{at}") }
+
+// Each batch is for a line of its own, and some are padded to be more than the server reads at
+// once.
+fn Sent.send(self, number: Int) -> Reply {
+  match @write {
+    :batch(padding) => {
+      item = scenes.TestTranslation {
+        line_id: (@job.order - 1) * lines_per_job + number + 1,
+        text: "T",
+      }
+
+      body = json.object().put("translations", [item]).finish() + " ".repeat(padding)
+      @by.post("/orders/{@job.order}/deliveries", body)
+    }
+    :invoice => @by.post("/invoices", `{"number":"N","total":1,"lines":[{"line_id":1,"amount":1}]}`)
+    :rewrite => {
+      body = json.object().int("based_on", 1).put("passages", scenes.passages(numbered("New")))
+      @by.put("/manuals/{@job.manual}/passages", body.finish())
+    }
+    :closing => @by.post("/orders/{@job.order}/close", "")
+  }
+}
+
+fn draw_writes(edit rng: random.Rng, team: Team, ordered: [Job]) -> List<Sent> {
+  List.filled_by(lines_per_job, number => {
+    writer = if rng.below(2) == 0 { team.writer } else { admin() }
+    (write, by) = match rng.below(number + 5) {
+      0..=1 => (Write.batch(0), team.lingua.client)
+      2 => (Write.batch(100_000), team.lingua.client)
+      3 => (Write.batch(100_000 * rng.below(2)), team.lingua.client.with_slow_body(2500ms))
+      4 => (Write.invoice, team.lingua.client)
+      else => (if rng.below(2) == 0 { Write.rewrite } else { Write.closing }, writer)
+    }
+
+    Sent { write, job: ordered[rng.below(ordered.size)], by, at: 1s * number }
+  })
+}
+
+test "whatever else is waiting, a batch is received if it arrived before its job's edits and closings" {
+  seed = each(0..24)
+  with_server(() => {
+    var rng = random.new(seed)
+    team = Team()
+    writes = draw_writes(edit rng, team, List.filled_by(2, _ => team.start(numbered("Old"))))
+    during_slow_write(() => {
+      _ = tasks.map_index(writes.size, number => {
+        own = writes[number]
+        wait(own.at)
+        reply = own.send(number)
+        is_late = writes.any(other => {
+          other.write is :rewrite | :closing and other.job == own.job and other.at <= own.ends_at()
+        })
+
+        expect reply.status() < 500
+        if own.write is :batch(_) and not is_late {
+          expect reply.text_at("translations.0.outcome") == "received"
+        }
+      })
     })
   })
 }
