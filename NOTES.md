@@ -35,6 +35,7 @@ Each has the answer that the service gives today.
 10. Once its acceptance is taken back, a line never ships unless a new translation of it is accepted.
 11. A rejected or taken-back text never again skips review for that wording, context and language.
 12. Renumbering undelivered passages changes no order's total, unless it restores or reuses a line.
+13. No edit or closing cancels work whose delivery had already arrived. README.md gives the limits.
 
 ## Other rules
 - Texts are identical if they match after trimming and Unicode composition (NFC). Case, punctuation

@@ -73,6 +73,15 @@ A list has `items`, and a `next` to pass as `?after=`. A write that's repeated w
 `Idempotency-Key` header is done once, apart from those on tokens. An error has an `error`, and often
 a `code`.
 
+## Deliveries go first
+A delivery that has arrived is dealt with before any edit of its manual, or closing of its order,
+that's sent later. Those wait for it, and other writes keep their share of the turns meanwhile.
+- **This holds only within one running server.** If you run several copies, send all deliveries, edits
+  and closings to the same one.
+- **A delivery has arrived once the server has read all of it,** so a stalled upload isn't waited for.
+  An edit that comes while a delivery's token is being looked up waits for that, and up to 0.2 s more.
+- **A delivery that's refused has been dealt with,** even by a 503 after five minutes in the queue.
+
 ## Renumbering
 When one edit cancels an undelivered line, and adds one of that wording for the agency on the same
 order, the new line takes the old one's place. It has the same kind and price, and counts as just as
@@ -217,6 +226,8 @@ tries to break each.
   of the random jobs take acceptances back.
 - That renumbering undelivered passages changes no order's total. Some of the random jobs renumber
   often, and have agencies deliver the same texts again and again.
+- That no edit or closing overtakes a delivery. src/arrivals.tests draws mixes of writes that wait
+  together.
 - That an agency learns nothing of another's rates, prices or billing, since a proof can't see which
   rows a statement returns. src/privacy.tests plays one job twice, with another agency's rates or
   invoice changed, and compares every route's replies. The two share a language, discounts, and

@@ -26,7 +26,7 @@ pub Role is Row
 pub const admin_id = 1
 
 // What a request signed in with. The first admin's has no hash, and nor does that account.
-pub type Credential { account_id: Int, token_hash: List<u8>? }
+pub type Credential { pub readonly account_id: Int, token_hash: List<u8>? }
 
 fn Credential.account_name(self) -> Text { "{@account_id}" }
 
@@ -269,6 +269,17 @@ pub type InvoiceItems {}
 InvoiceItems is tables.Shared { name = "invoice_item" }
 
 pub type Editable<T> = sql.Writable<T, sql.Everyone>
+
+// An account, and an order that it delivers for.
+pub data Sender is Row { account_id: Int, order_id: Int }
+
+// This is for the queue of writes, which comes before a caller is admitted, so don't reply with it.
+pub fn senders_for(orders: sql.Where<Orders>) -> List<Sender> {
+  db.all<Sender>("""
+    select account.id as account_id, translation_order.id as order_id
+    from {Orders.rows().where(orders)} join {Accounts.rows()} using (agency_id)
+    """)
+}
 
 // ## What each role may read
 

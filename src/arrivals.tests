@@ -1,8 +1,10 @@
 import json
 import keys
 import random
+import sim
 import tasks
 import server/scenarios { Reply, TestClient, wait }
+import server/test_db
 import ./jobs { change_order, deliver }
 import ./scenes { Job, Team, admin, during_slow_write, revise, with_server }
 
@@ -139,6 +141,121 @@ test "whatever else is waiting, a batch is received if it arrived before its job
           expect reply.text_at("translations.0.outcome") == "received"
         }
       })
+    })
+  })
+}
+
+fn close(job: Job) -> Reply { admin().post("/orders/{job.order}/close", "") }
+
+test "a closing doesn't overtake a delivery whose token is still being looked up" {
+  padding = each(0, 100_000)
+  with_server(() => {
+    team = Team()
+    job = team.start(["a: {stop}"])
+    sim.set_max_delay(1ms)
+    (_, receipt, closed) = simulate(
+      only: [],
+      () => tasks.all(
+        () => scenes.hold_lock("lock table account", 2500ms),
+        () => {
+          wait(1s)
+          Sent { write: :batch(padding), job, by: team.lingua.client, at: 1s }.send(0)
+        },
+        () => {
+          wait(2s)
+          close(job)
+        },
+      ),
+    )
+
+    expect receipt.text_at("translations.0.outcome") == "received" and closed.status() == 409
+  })
+}
+
+fn time_to_edit_and_close(job: Job) -> Duration {
+  began = Clock.monotonic()
+  expect revise(admin(), job.manual, ["a: Go."]).status() == 200 and close(job).status() == 200
+  Clock.monotonic() - began
+}
+
+test "a stalled upload holds up no edit or closing" {
+  padding = each(0, 100_000)
+  with_server(() => {
+    team = Team()
+    job = team.start(["a: {stop}"])
+    usual = time_to_edit_and_close(team.start(["a: {stop}"]))
+    stalled = Sent {
+      write: :batch(padding),
+      job,
+      by: team.lingua.client.with_slow_body(40s),
+      at: 0s,
+    }
+
+    (receipt, _) = tasks.all(
+      () => stalled.send(0),
+      () => {
+        wait(1s)
+        expect time_to_edit_and_close(job) <= usual
+      },
+    )
+
+    expect receipt.text_at("translations.0.outcome") == "cancelled"
+  })
+}
+
+// During a slow write, `client` sends 40 batches at once, and `others` runs beside them.
+fn flood(client: TestClient, job: Job, after: Duration, others: concurrent fn()) {
+  during_slow_write(() => {
+    _ = tasks.all(others, () => {
+      wait(after)
+      tasks.map_index(40, _ => Sent { write: :batch(0), job, by: client, at: after }.send(0))
+    })
+  })
+}
+
+fn count_deliveries() -> Int { test_db.rows("select id from delivery").size }
+
+test "a token can be revoked while a closing waits for that agency's flood of batches" {
+  with_server(() => {
+    team = Team()
+    job = team.start(["a: {stop}"])
+    flood(team.lingua.client, job, 0s, () => {
+      wait(1s)
+      _ = tasks.all(
+        () => tasks.map_index(3, _ => close(job)),
+        () => {
+          wait(1s)
+          expect admin().delete("/accounts/2/token").status() == 204
+        },
+      )
+    })
+
+    expect count_deliveries() <= 3
+  })
+}
+
+test "a closing waits for no batch that's later, for another order or from another agency" {
+  with_server(() => {
+    (team, verba) = (Team(), scenes.add_agency("verba"))
+    (job, other) = (team.start(["a: {stop}"]), team.start(["a: {stop}"]))
+    (client, flooded, after) = match each(0..3) {
+      0 => (team.lingua.client, job, 1500ms)
+      1 => (team.lingua.client, other, 0s)
+      else => (verba.client, job, 0s)
+    }
+
+    // If the closing were behind the flood, its token would be gone by then.
+    flood(client, flooded, after, () => {
+      wait(1s)
+      (closed, revoked) = tasks.all(
+        () => team.writer.post("/orders/{job.order}/close", ""),
+        () => {
+          wait(1s)
+          admin().delete("/accounts/3/token")
+        },
+      )
+
+      expect closed.status() == 200 and revoked.status() == 204
     })
   })
 }

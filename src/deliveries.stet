@@ -10,9 +10,10 @@ import ./access { Agent }
 import ./line { Line, Status }
 import ./pricing { Terms }
 import ./turns
+import ./arrivals
 
 pub fn add_routes(edit router: http.Router<access.Credential>) {
-  turns.change(edit router, "POST /orders/:id/deliveries", deliver)
+  turns.change(edit router, "POST /orders/:id/deliveries", deliver, effect: arrivals.delivers)
 }
 
 type Outcome = received | not_ordered | cancelled | in_review | already_accepted

@@ -23,6 +23,7 @@ import ./deliveries
 import ./orders
 import ./manuals
 import ./turns
+import ./arrivals
 
 // Whatever its kind of caller, a write's handler runs only once its transaction has the lock.
 claim before turns.run_handler(_, _, _, _) inside verbs.change_once { Tx.lock returned _ }
@@ -72,14 +73,17 @@ pub fn main() {
   // Up to four cores serve requests. They share what's created above, and the database's
   // connections. Each has its own copy of anything that's created inside this call
   // (`stet doc SERVICE.cores`).
-  with slots.Slots = slots.SlotTable.new() {
+  with slots.Slots = slots.SlotTable.new(), arrivals.Arrivals = arrivals.UnderWay() {
     cores.each(config.core_count(port), _ => {
       with Db = opened {
         http.serve(
           host,
           port,
           http_config,
-          request => access.sign_in(request, admin_token),
+          request => arrivals.while_checking(
+            request.without_body(),
+            () => access.sign_in(request, admin_token),
+          ),
           http.json_errors,
           add_routes,
         )

@@ -14,12 +14,13 @@ import ./change_orders { Issued }
 import ./line { Source }
 import ./wording { Wording }
 import ./turns
+import ./arrivals
 
 pub fn add_routes(edit router: http.Router<access.Credential>) {
   router.query("GET /manuals", list_manuals)
   router.query("GET /manuals/:id", show_manual)
   turns.change(edit router, "POST /manuals", add_manual)
-  turns.change(edit router, "PUT /manuals/:id/passages", revise)
+  turns.change(edit router, "PUT /manuals/:id/passages", revise, effect: arrivals.edits_manual)
 }
 
 pub data Manual is Json, Row { id: Id<Manuals>, title: Text, revision: Int }

@@ -18,10 +18,11 @@ import ./pricing { Library, Terms }
 import ./rates { Match, Money, Rates }
 import ./source_edit { Edit }
 import ./turns
+import ./arrivals
 
 pub fn add_routes(edit router: http.Router<access.Credential>) {
   turns.change(edit router, "POST /orders", place_order)
-  turns.change(edit router, "POST /orders/:id/close", close_order)
+  turns.change(edit router, "POST /orders/:id/close", close_order, effect: arrivals.closes_order)
   router.query("GET /orders", list_orders)
   router.query("GET /orders/:id", show_order)
   router.query("GET /orders/:id/lines", list_lines)

@@ -2,6 +2,7 @@
 // and clock.
 import json { Json }
 import keys { FakeKeys }
+import sql
 import tasks
 import server/db { Schema }
 import server/scenarios { Reply, TestClient, as_user, wait }
@@ -165,7 +166,7 @@ pub fn TestAgency.invoice(self, number: Str, charges: [(Int, Money)]) -> Reply {
 // Runs `scene` beside a write that has its turn for the next ten seconds, as a large edit would.
 pub fn during_slow_write(scene: concurrent fn()) {
   _ = tasks.all(
-    () => keep_manuals_locked(12s),
+    () => hold_lock("lock table manual in share mode", 12s),
     () => {
       wait(1s)
       _ = write_manual(admin(), ["a: Slowly."])
@@ -177,12 +178,12 @@ pub fn during_slow_write(scene: concurrent fn()) {
   )
 }
 
-fn keep_manuals_locked(time: Duration) {
+pub fn hold_lock(lock: sql.Statement, time: Duration) {
   var connection = test_db.of_scene()
   connection.idle_transaction_timeout = none
   with db.Pool = db.new_pool(), db.Db = connection {
     db.transaction_no_retry(tx => {
-      _ = tx.execute_and_count("lock table manual in share mode")
+      _ = tx.execute_and_count(lock)
       wait(time)
     })
   }
