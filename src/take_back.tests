@@ -440,3 +440,61 @@ test "a rejection in another language makes no difference to reuse" {
     expect shipped(Job { manual, order }) == ["TS", "TO"]
   })
 }
+
+const waiting_passage = "c: Wait for two full minutes."
+
+// Closes A's order, rewrites A and orders it from a second agency. Then TO is taken back.
+fn take_back_behind_next_order(
+  team: Team,
+  a: Job,
+  written: [Text],
+  reuse: Bool = false,
+) -> (Team, Job) {
+  dearer = Team { ..team, lingua: jobs.add_dearer_agency() }
+  _ = close(a)
+  _ = scenes.revise(team.writer, a.manual, written)
+  order = team.order(a.manual, "de", dearer.lingua, reuse).int_at("id")
+  expect take_back(team.reviewer, to).status() == 204
+  (dearer, Job { ..a, order })
+}
+
+fn close_for_changes(job: Job) -> List<Text> {
+  describe(close(job), "change_orders", ["order_id", "amount"])
+}
+
+test "closing an order again adds its passage to the manual's open order" {
+  after_manual_a((team, a) => {
+    (dearer, next) = take_back_behind_next_order(team, a, both + [waiting_passage])
+    expect totals(next) == "total 2.50, saved 0.00"
+    expect close_for_changes(a) == ["1 -0.80", "2 2.00"]
+    expect describe_lines(next.order) == ["c new 2.50 ordered", "b new 2.00 ordered"]
+    expect totals(a) == "total 0.60, saved 0.00" and totals(next) == "total 4.50, saved 0.00"
+
+    for at, text in ["TW", "TO2"] { deliver(dearer, next, at + 3, text) }
+    team.accept([3, 4])
+    expect shipped(a) == ["TS", "TO2", "TW"]
+
+    // The new line has b's context.
+    expect shipped(team.start(both, reuse: true)) == ["TS", "TO2"]
+  })
+}
+
+test "closing an order again adds no passage that the manual has lost" {
+  after_manual_a((team, a) => {
+    _ = take_back_behind_next_order(team, a, ["a: {stop}", each("b: Drain it.", waiting_passage)])
+    expect close_for_changes(a) == ["1 -0.80"]
+  })
+}
+
+test "closing an order again can both reprice the open order and add to it, and reuses nothing" {
+  after_manual_a((team, a) => {
+    (_, next) =
+      take_back_behind_next_order(team, a, both + ["c: Open the blue valve."], reuse: true)
+    other = team.start(["x: {open}"])
+    deliver(team, other, 4, "TO2")
+    team.accept([4])
+
+    expect close_for_changes(a) == ["1 -0.80", "2 1.08", "3 0.32"]
+    expect change_order(next, 1) == ["1.08", "c repriced 1.00", "b added 0.08"]
+  })
+}
