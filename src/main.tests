@@ -303,7 +303,20 @@ fn Run.place_order(edit self) {
 
 fn Run.close_order(edit self) {
   if @model.orders.is_empty() { return }
-  edit order = @model.orders[@rng.below(@model.orders.size)]
+  @close(@rng.below(@model.orders.size))
+}
+
+// Closes again each order that has had a line taken back since it was closed.
+fn Run.close_again(edit self) {
+  for at, order in copy @model.orders {
+    has_work = @model.lines.any(line => line.order.id == order.id and line.is_wanted())
+    if has_work and not order.is_open { @close(at) }
+    @model.settle()
+  }
+}
+
+fn Run.close(edit self, at: Int) {
+  edit order = @model.orders[at]
   is_waiting = @model.lines.any(line => line.order.id == order.id and line.status == "delivered")
   has_work = @model.lines.any(line => line.order.id == order.id and line.is_wanted())
   status = @team.writer.post("/orders/{order.id}/close", "").status()
@@ -530,6 +543,14 @@ fn Run.compare_manual(self, manual: Int, language: Int) {
   }
 
   report = @team.writer.get("/manuals/{manual + 1}/readiness/{languages[language]}")
+
+  // While there's an open order no other can be placed, so a passage that it lacked would be stuck.
+  if @model.orders.any(
+    each => each.is_open and each.manual == manual and each.language == language
+  ) {
+    expect not describe(report, "blockers", ["reason"]).has("not_ordered")
+  }
+
   expect describe(report, "blockers", ["key", "reason"]) == blockers
   expect report.json_at("is_ready") == "{blockers.is_empty()}"
 
@@ -596,6 +617,24 @@ test "the server agrees with the model when the same texts keep coming back" {
     4..=6 => run.place_order()
     7..=9 => run.close_order()
     10..=11 => run.take_back()
+    else => run.translate(invoice_odds: 8)
+  })
+}
+
+test "the server agrees with the model when orders are closed again behind later ones" {
+  set_time_limit(120s)
+  take_steps(seed: each(56..64), may_reuse: true, is_narrow: true, run => match run.rng.below(8) {
+    0..=2 => {
+      run.close_order()
+      run.model.settle()
+      run.edit_manual()
+      run.model.settle()
+      run.place_order()
+    }
+    3 => {
+      run.take_back()
+      run.close_again()
+    }
     else => run.translate(invoice_odds: 8)
   })
 }
