@@ -66,6 +66,8 @@ Each has the answer that the service gives today.
   a renumbered one whose discount the same edit ends: it's added at the old price, and repriced.
 - A line that takes another's place is just as early for prices and for `earlier_translation`. It
   has its own id and context, and reuse's "latest added" goes by when it was really added.
+- If closing an order again both reprices the open order's lines and adds to them, one change order
+  shows both. The added line is priced as the latest, since it's on another order.
 - A change order takes effect at once, with no approval. A delivery for a line that it cancelled is
   refused, and the rest of that batch is taken.
 - An agency is shown the accepted translation that one of its discounts rests on, and its source,

@@ -128,7 +128,8 @@ The translation then counts as rejected, so new lines don't reuse it, and none s
 `earlier_translation`.
 - **An agency's line** becomes `rejected`, and the agency corrects it at the same price, even on a
   closed order. If it won't, close the order (again), which cancels the line so that it can be
-  ordered elsewhere.
+  ordered elsewhere. If the manual still has the passage, and has an open order, closing adds it to
+  that as an edit would. The reply lists that change order too.
 - **A reused line** is cancelled and replaced, as when it's rejected, and its original stands. The
   replacement goes on the manual's open order. If there's none, the passage is `not_ordered` until
   the next, and if the manual no longer has the passage, nothing is ordered.
@@ -222,8 +223,8 @@ tries to break each.
   reviewers' queue, adding up `saved`, and that reuse leaves agencies' lines and prices alone. Most
   of the random jobs ask for it.
 - For taking back, it's finding the lines with the same text, saving the rejections, where a
-  replacement goes and what it costs, that a reused line earns no discount, and closing again. Some
-  of the random jobs take acceptances back.
+  replacement goes and what it costs, that a reused line earns no discount, and closing again, with
+  what that adds to the open order. Some of the random jobs take acceptances back.
 - That renumbering undelivered passages changes no order's total. Some of the random jobs renumber
   often, and have agencies deliver the same texts again and again.
 - That no edit or closing overtakes a delivery. src/arrivals.tests draws mixes of writes that wait

@@ -17,6 +17,7 @@ import ./rates { Money }
 import ./repricing { Repriced }
 import ./reuse
 import ./source_edit { Edit }
+import ./manuals
 
 pub fn add_routes(edit router: http.Router<access.Credential>) {
   router.query("GET /orders/:id/change-orders", list_change_orders)
@@ -72,14 +73,35 @@ pub fn follow_edit(
   issued
 }
 
-// Cancels some of an order's lines, though their source hasn't changed.
+// Cancels some of a closed order's lines, though their source hasn't changed. If the manual has
+// been ordered again, the open order gets those passages that it still has.
 pub fn withdraw(writer: Writer, edit tx: Tx, order: Terms, lines: [Line]) -> List<Issued> {
-  edited = Edit { dropped: lines.map(each => each.source), introduced: [] }
+  open = open_order_for(edit tx, writer.orders().read_only(), order)
+  var passages = List<Source>()
+  if open is not none {
+    passages = manuals.current_sources(edit tx, writer.passages().read_only(), order.manual_id)
+  }
+
+  freed = Set.of(lines.map(each => each.source))
+  edited = Edit { dropped: freed.keys(), introduced: passages.filter(source => freed.has(source)) }
   library = library_for(writer, edit tx, edited)
   cancel(writer, edit tx, lines)
   repriced = library.reprice_after(writer, edit tx, order.language, lines)
-  changed = Changed { cancelled: lines, repriced }
+  var added = List<Line>()
+  if open is some(next) {
+    added = library.add_lines(writer, edit tx, next, edited.introduced, contexts_in(passages))
+  }
+
+  changed = Changed { cancelled: lines, repriced, added }
   issue(edit tx, writer.change_orders(), writer.change_items(), changed)
+}
+
+// It's for the same manual and language as `order`, and may be that one.
+fn open_order_for(edit tx: Tx, orders: sql.Rows<access.Orders>, order: Terms) -> Terms? {
+  tx.one<Terms>("""
+    select * from {orders}
+    where manual_id = {order.manual_id} and language = {order.language} and is_open
+    """)
 }
 
 // Cancels an order's rejected reused lines, and gives their passages to the agency of the manual's
@@ -98,10 +120,7 @@ pub fn replace_reused(
     """)
 
   own = row.required(tx.find<Terms>(reviewer.orders(), order_id))
-  open = tx.one<Terms>("""
-    select * from {reviewer.orders()}
-    where manual_id = {own.manual_id} and language = {own.language} and is_open
-    """)
+  open = open_order_for(edit tx, reviewer.orders(), own)
   var added = List<Line>()
   if open is some(order) {
     sources = Set.of(rejected.map(each => each.source))
