@@ -42,5 +42,12 @@ def run_job():
         blockers = call(ADMIN, "GET", f"/manuals/{order['manual_id']}/readiness/de")["blockers"]
         assert blockers == [{"key": f"p{n}", "reason": "awaiting_delivery"} for n in range(1, PASSAGES)]
 
+    # The same text is accepted again, but now each copy of it needs a review.
+    call(agency, "POST", "/orders/1/deliveries", {"translations": batch[1:]})
+    [again] = call(reviewer, "GET", "/translations/pending")["items"]
+    call(reviewer, "POST", f"/translations/{again['id']}/review", {"verdict": "accepted"})
+    blockers = call(ADMIN, "GET", f"/manuals/{order_warnings(PASSAGES)['manual_id']}/readiness/de")["blockers"]
+    assert blockers == [{"key": f"p{n}", "reason": "awaiting_review"} for n in range(1, PASSAGES)]
+
 
 with_server(run_job)
