@@ -226,7 +226,7 @@ pub type Lines {}
 
 Lines is tables.Shared {
   name = "line"
-  fixed = ["order_id", "key", "wording_id", "context", "reused_from", "saving"]
+  fixed = ["order_id", "key", "wording_id", "context", "reused_from", "saving", "inherited_rank"]
 }
 
 pub type Deliveries {}
