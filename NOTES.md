@@ -70,6 +70,8 @@ Each has the answer that the service gives today.
   shows both. The added line is priced as the latest, since it's on another order.
 - A change order takes effect at once, with no approval. A delivery for a line that it cancelled is
   refused, and the rest of that batch is taken.
+- While an edit or a closing waits for earlier deliveries, later writes may pass it, even its own
+  account's.
 - An agency is shown the accepted translation that one of its discounts rests on, and its source,
   even if another agency made it. If there are several, it's the one that was ordered first. Work
   that was ordered after the line is never shown, and a cancelled line shows none.

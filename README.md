@@ -239,8 +239,9 @@ tries to break each.
   for a dispute or a refused delivery, the action that a change order's item names, and races and
   retries. So is which earlier translation a line shows, and that reads don't wait for writes.
 - The largest sizes. Scripts take the built program through a whole job of 10,000 passages and its
-  reuse, through taking back 20,000 copies, and through orders of long passages with few different
-  words, while they watch its health check.
+  reuse, through renumbering as many and delivering them ahead of an edit, through taking back 20,000
+  copies, and through orders of long passages with few different words, while they watch its health
+  check.
 
 ## Speed
 Writes take turns, and reads don't wait for them, however many are waiting. Each account gets its

@@ -1,4 +1,6 @@
 # Reviews
+Since these reviews, bugs 1 to 3 have been fixed, and so has "Renaming a key can move the full rate".
+Of "After renumbering, a take-back misses the original", only renaming back remains, as README.md says.
 
 ## 2027-01-08, at d206573
 I ran the built program on Postgres, and looked hardest at taking back an acceptance. These held:
