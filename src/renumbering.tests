@@ -108,3 +108,30 @@ test "several renumbered passages of one wording take its places earliest first,
     ]
   })
 }
+
+test "a renumbered passage takes its old place only in the languages where it's undelivered" {
+  with_two_agencies((team, _) => {
+    _ = admin().put("/agencies/1/rates/fr", `{"new":0.20,"similar":0.10,"repeat":0.02}`)
+    german = team.start(both)
+    french = scenes.Job {
+      ..german,
+      order: team.order(german.manual, "fr", team.lingua).int_at("id"),
+    }
+
+    deliver(team, german, 2, "TO")
+
+    _ = revise(team.writer, german.manual, ["a: {stop}", "c: {open}"])
+    expect change_order(german, 1) == ["0.08", "b kept 0.00", "c added 0.08"]
+    expect change_order(french, 1) == ["0.00", "b cancelled -0.80", "c added 0.80"]
+  })
+}
+
+test "passages that swap keys keep their prices" {
+  with_two_agencies((team, dearer) => {
+    (a, other) = (team.start(both), dearer.start(["x: {open}"]))
+    expect issued(revise(team.writer, a.manual, ["b: {stop}", "a: {open}"])) == ["1 0.00"]
+    expect change_order(a, 1)
+      == ["0.00", "a cancelled -0.60", "b cancelled -0.80", "b added 0.60", "a added 0.80"]
+    expect describe_lines(other.order) == ["x repeat 0.08 ordered"]
+  })
+}

@@ -230,3 +230,20 @@ test "if two rejections and an edit race for a reused line, it's replaced at mos
     expect totals(job) == "total 0.40, saved 0.14" and queue(team) == []
   })
 }
+
+test "a regional variant neither reuses its language's translations nor repeats them" {
+  with_server(() => {
+    team = Team { ..Team(), reviewer: scenes.add_reviewer("paulo", "pt") }
+    for language in ["pt", "pt-BR"] {
+      _ = admin().put("/agencies/1/rates/{language}", `{"new":0.20,"similar":0.10,"repeat":0.02}`)
+    }
+
+    manual = write_manual(team.writer, ["a: {stop}", "b: {open}"])
+    portuguese = Job { manual, order: team.order(manual, "pt", team.lingua).int_at("id") }
+    for at, text in ["TS", "TO"] { deliver(team, portuguese, at + 1, text) }
+    team.accept([1, 2])
+
+    brazilian = team.order(manual, "pt-BR", team.lingua, reuse: true).int_at("id")
+    expect describe_lines(brazilian) == ["a new 0.60 ordered", "b new 0.80 ordered"]
+  })
+}

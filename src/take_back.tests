@@ -498,3 +498,50 @@ test "closing an order again can both reprice the open order and add to it, and 
     expect change_order(next, 1) == ["1.08", "c repriced 1.00", "b added 0.08"]
   })
 }
+
+test "a copy that went with its acceptance counts as rejected in its own context" {
+  after_manual_a((team, _) => {
+    job = team.start(["x: {open}"], reuse: true)
+    expect lines_of(team, job) == ["x reused 0.00 delivered TO"]
+    _ = take_back(team.reviewer, to)
+    expect describe_lines(job.order) == ["x reused 0.00 cancelled", "x repeat 0.08 ordered"]
+
+    deliver(team, job, 4, "TO")
+    team.accept([4])
+    later = team.start(["y: {open}"], reuse: true)
+    expect lines_of(team, later) == ["y reused 0.00 delivered TO"]
+  })
+}
+
+test "a correction that differs only in case is another text, and skips review" {
+  after_manual_a((team, a) => {
+    _ = take_back(team.reviewer, to)
+    deliver(team, a, 2, "To")
+    team.accept([2])
+    expect shipped(team.start(both, reuse: true)) == ["TS", "To"]
+  })
+}
+
+test "copies that are replaced together each have their own passage's context" {
+  after_manual_a((team, _) => {
+    written: List<Text> = ["p: Drain it.", "q: {open}", "r: Wait.", "s: Go.", "t: {open}"]
+    job = team.start(written, reuse: true)
+    _ = take_back(team.reviewer, to)
+    expect change_order(job, 1)
+      == ["0.16", "q cancelled 0.00", "t cancelled 0.00", "q added 0.08", "t added 0.08"]
+
+    deliver(team, job, 8, "TQ")
+    deliver(team, job, 9, "TT")
+    team.accept([8, 9])
+    later = team.start(written, reuse: true)
+    expect lines_of(team, later).filter(line => line.contains("reused"))
+      == ["q reused 0.00 accepted TQ", "t reused 0.00 accepted TT"]
+  })
+}
+
+test "a take-back may have no larger a body than a review" {
+  after_manual_a((team, _) => {
+    padded = `{"comment":"Wrong valve"}` + " ".repeat(65_536)
+    expect team.reviewer.post("/translations/{to}/take-back", padded).status() == 413
+  })
+}

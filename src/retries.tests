@@ -1,0 +1,59 @@
+// A write that's sent again with the same Idempotency-Key gets its first reply, and does nothing.
+import json
+import keys
+import server/scenarios { TestClient }
+import ./jobs { comment_on, lines_of, queue }
+import ./scenes { Job, Team, TestAgency, TestTranslation, admin, describe, with_server }
+
+with scenarios
+with Keys, keys.KeyChecks = scenes.test_keys()
+
+fn with_key(client: TestClient, key: Str) -> TestClient {
+  client.with_header("idempotency-key", key)
+}
+
+fn order_manual_a() -> (Team, Job) {
+  team = Team()
+  _ = admin().put("/agencies/1/rates/de", `{"new":0.20,"similar":0.10,"repeat":0.02}`)
+  job = team.start(["a: Stop the motor.", "b: Open the red valve."])
+  (team, job)
+}
+
+test "a batch that's sent again under its key doesn't put a rejected text back in review" {
+  with_server(() => {
+    (team, a) = order_manual_a()
+    keyed = TestAgency { ..team.lingua, client: with_key(team.lingua.client, "batch") }
+    batch = [TestTranslation { line_id: 2, text: "TO" }]
+    first = keyed.deliver_texts(a.order, batch)
+    rejection = `{"verdict":"rejected","comment":"Wrong valve"}`
+    expect team.reviewer.post("/translations/1/review", rejection).status() == 204
+
+    again = keyed.deliver_texts(a.order, batch)
+    expect first.status() == 201 and again.status() == 201 and again.body == first.body
+    expect lines_of(team, a)[1] == "b new 0.80 rejected TO"
+    expect comment_on(team, a, 1) == `"Wrong valve"` and queue(team) == []
+  })
+}
+
+fn expect_same_reply_twice(send: fn() -> scenarios.Reply) {
+  (first, again) = (send(), send())
+  expect first.status() == 200 and again.status() == 200 and again.body == first.body
+}
+
+test "an edit or a closing that's sent again under its key issues one change order" {
+  with_server(() => {
+    (team, a) = order_manual_a()
+    path = "/manuals/{a.manual}/passages"
+    without_b = scenes.passages(["a: Stop the motor."])
+    body = json.object().int("based_on", 1).put("passages", without_b).finish()
+    expect_same_reply_twice(() => with_key(team.writer, "edit").put(path, body))
+    expect team.writer.put(path, body).text_at("code") == "stale_revision"
+
+    expect_same_reply_twice(
+      () => with_key(team.writer, "closing").post("/orders/{a.order}/close", "")
+    )
+    expect team.writer.post("/orders/{a.order}/close", "").text_at("code") == "already_closed"
+    expect describe(team.writer.get("/orders/{a.order}/change-orders"), "items", ["amount"])
+      == ["-0.80", "-0.60"]
+  })
+}
