@@ -11,8 +11,10 @@ import server/verbs { Verbs }
 import ./access { ChangeItems, ChangeOrders, Editable, Reviewer, Viewer, Writer }
 import ./changes { Action, Changed, Draft }
 import ./context { contexts_in }
+import ./discounts
+import ./library { Library }
 import ./line { Line, Source }
-import ./pricing { Library, Terms }
+import ./pricing { Terms }
 import ./rates { Money }
 import ./repricing { Repriced }
 import ./reuse
@@ -55,8 +57,8 @@ pub fn follow_edit(
 
     // This comes first, so that a wording that's never translated earns its successor no discount.
     cancel(writer, edit tx, plan.cancelled)
-    added = library.add_lines(writer, edit tx, order, plan.added, contexts, plan.cancelled)
-    repriced = library.reprice_after(writer, edit tx, order.language, plan.cancelled, added)
+    added = pricing.add_lines(writer, edit tx, library, order, plan.added, contexts, plan.cancelled)
+    repriced = discounts.reprice(writer, edit tx, library, order.language, plan.cancelled, added)
 
     // A line from an order that has been closed is no concern of this one's agency.
     kept = plan.kept.filter(each => each.order_id == order.id)
@@ -86,10 +88,11 @@ pub fn withdraw(writer: Writer, edit tx: Tx, order: Terms, lines: [Line]) -> Lis
   edited = Edit { dropped: freed.keys(), introduced: passages.filter(source => freed.has(source)) }
   library = library_for(writer, edit tx, edited)
   cancel(writer, edit tx, lines)
-  repriced = library.reprice_after(writer, edit tx, order.language, lines)
+  repriced = discounts.reprice(writer, edit tx, library, order.language, lines, [])
   var added = List<Line>()
   if open is some(next) {
-    added = library.add_lines(writer, edit tx, next, edited.introduced, contexts_in(passages))
+    added =
+      pricing.add_lines(writer, edit tx, library, next, edited.introduced, contexts_in(passages))
   }
 
   changed = Changed { cancelled: lines, repriced, added }
@@ -134,7 +137,7 @@ pub fn replace_reused(
 fn library_for(writer: Writer, edit tx: Tx, edited: Edit) -> Library {
   dropped = edited.dropped.map(source => source.wording_id)
   introduced = edited.introduced.map(source => source.wording_id)
-  discounted = pricing.wordings_based_on(writer, edit tx, dropped)
+  discounted = discounts.wordings_based_on(writer, edit tx, dropped)
   Library.around(edit tx, writer.wordings().read_only(), introduced + discounted)
 }
 

@@ -12,9 +12,10 @@ import ./access { Lines, Orders, Viewer, Writer }
 import ./change_orders { Issued }
 import ./context { contexts_in }
 import ./language { Language }
+import ./library { Library }
 import ./line { Line, Source, Status }
 import ./manuals { Manual }
-import ./pricing { Library, Terms }
+import ./pricing { Terms }
 import ./rates { Match, Money, Rates }
 import ./source_edit { Edit }
 import ./turns
@@ -85,7 +86,7 @@ fn place_order(writer: Writer, edit tx: Tx, new: NewOrder) -> Created<Order> {
 
   library =
     Library.around(edit tx, writer.wordings().read_only(), sources.map(source => source.wording_id))
-  added = library.add_lines(writer, edit tx, order, sources, contexts_in(passages))
+  added = pricing.add_lines(writer, edit tx, library, order, sources, contexts_in(passages))
   total = added.sum(each => each.price)
   tx.must_change("update {writer.orders()} set first_total = {total} where id = {order.id}")
 
