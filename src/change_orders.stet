@@ -10,7 +10,7 @@ import server/row
 import server/verbs { Verbs }
 import ./access { ChangeItems, ChangeOrders, Editable, Reviewer, Viewer, Writer }
 import ./changes { Action, Changed, Draft }
-import ./context { contexts_in }
+import ./context { contexts_in, with_contexts }
 import ./discounts
 import ./library { Library }
 import ./line { Line, Source }
@@ -57,7 +57,8 @@ pub fn follow_edit(
 
     // This comes first, so that a wording that's never translated earns its successor no discount.
     cancel(writer, edit tx, plan.cancelled)
-    added = pricing.add_lines(writer, edit tx, library, order, plan.added, contexts, plan.cancelled)
+    wanted = with_contexts(plan.added, contexts)
+    added = pricing.add_lines(writer, edit tx, library, order, wanted, plan.cancelled)
     repriced = discounts.reprice(writer, edit tx, library, order.language, plan.cancelled, added)
 
     // A line from an order that has been closed is no concern of this one's agency.
@@ -91,8 +92,8 @@ pub fn withdraw(writer: Writer, edit tx: Tx, order: Terms, lines: [Line]) -> Lis
   repriced = discounts.reprice(writer, edit tx, library, order.language, lines, [])
   var added = List<Line>()
   if open is some(next) {
-    added =
-      pricing.add_lines(writer, edit tx, library, next, edited.introduced, contexts_in(passages))
+    wanted = with_contexts(edited.introduced, contexts_in(passages))
+    added = pricing.add_lines(writer, edit tx, library, next, wanted, cancelled: [])
   }
 
   changed = Changed { cancelled: lines, repriced, added }
@@ -127,7 +128,8 @@ pub fn replace_reused(
   var added = List<Line>()
   if open is some(order) {
     sources = Set.of(rejected.map(each => each.source))
-    added = pricing.add_replacements(reviewer, edit tx, order, sources, comment)
+    wanted = manuals.find_current(edit tx, reviewer.passages(), order.manual_id, sources)
+    added = pricing.add_replacements(reviewer, edit tx, order, wanted, comment)
   }
 
   changed = Changed { cancelled: rejected, repriced: [], added }

@@ -24,3 +24,10 @@ pub fn contexts_in(passages: [Source]) -> Map<Source, Context> {
 
   contexts
 }
+
+// A passage that needs a new line.
+pub data Wanted { source: Source, context: Context }
+
+pub fn with_contexts(sources: [Source], contexts: Map<Source, Context>) -> List<Wanted> {
+  sources.map(source => Wanted { source, context: contexts[source] })
+}

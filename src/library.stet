@@ -108,14 +108,10 @@ pub fn Library.compare(
   edit tx: Tx,
   earlier: [RankedWording],
   sources: [Source],
-) -> Map<Source, Comparison> {
+) -> List<Comparison> {
   entries = earlier.map(first => @entry(first.wording_id, false))
     + sources.map(source => @entry(source.wording_id, true))
-  var pace = Pacer(), found = Map<Source, Comparison>()
+  var pace = Pacer()
   comparisons = matching.compare_in_order(entries, () => pace.pause_if_due(edit tx))
-  for at, source in sources {
-    found[source] = comparisons[earlier.size + at] else panic("each source needs a price")
-  }
-
-  found
+  comparisons[earlier.size..].map(found => found else panic("each source needs a price"))
 }

@@ -11,6 +11,7 @@ import server/row_ids { Id }
 import server/verbs { Verbs }
 import ./access { Manuals, Viewer, Writer }
 import ./change_orders { Issued }
+import ./context { Wanted, contexts_in, with_contexts }
 import ./line { Source }
 import ./wording { Wording }
 import ./turns
@@ -90,6 +91,26 @@ pub fn current_sources(
   tx.all<Source>(
     "select key, wording_id from {passages} where manual_id = {manual_id} order by position"
   )
+}
+
+// Returns those of the sources that the manual still has, in its order, with their contexts.
+pub fn find_current(
+  edit tx: Tx,
+  passages: sql.Rows<access.Passages>,
+  manual_id: Int,
+  sources: Set<Source>,
+) -> List<Wanted> {
+  // They're usually a few among thousands, so this reads just them and the passage before each.
+  own = passages.where("manual_id = {manual_id}")
+  keys = sources.map(source => source.key)
+  positions = tx.all<Int>("select position from {own} where key = any({keys}::text[])")
+  with_previous = positions + positions.map(position => position - 1)
+  excerpt = tx.all<Source>(
+    "select key, wording_id from {own} where position = any({with_previous}) order by position"
+  )
+
+  // A passage that follows a gap in the excerpt gets a wrong context, but none of the sources does.
+  with_contexts(excerpt.filter(source => sources.has(source)), contexts_in(excerpt))
 }
 
 data NewWording is Row { hash: List<u8>, text: Text, words: Int }

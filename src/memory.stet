@@ -1,6 +1,6 @@
 // Decides which accepted translation a new line reuses, and whether that needs another review.
 import sql { Row }
-import ./context { Context }
+import ./context { Context, Wanted }
 import ./line { Source }
 
 // A line that's older than contexts has none. `text_hash` stands for its translation.
@@ -16,7 +16,6 @@ pub data Memory {
   rejected: Set<Source>,       // one manual's passages that have had a rejection
 }
 
-pub data Wanted { source: Source, context: Context }
 pub data Choice { line_id: Int, skips_review: Bool }
 
 // Has none for each passage that's left to the agency.
@@ -65,7 +64,7 @@ pub fn Memory.choose(self, wanted: [Wanted]) -> List<Choice?> {
   wanted.map(each => if @rejected.has(each.source) {
     none
   } else {
-    each.choose_from(latest, doubted)
+    choose_for(each, latest, doubted)
   })
 }
 
@@ -92,9 +91,9 @@ fn AcceptedLine.rejection(self) -> Rejection {
   Rejection { wording_id: @wording_id, context: @context, text_hash: @text_hash }
 }
 
-fn Wanted.choose_from(self, latest: Map<Search, Int>, doubted: Set<Int>) -> Choice? {
-  wording_id = @source.wording_id
-  if latest.get(Search { wording_id, only_in: @context }) is some(line_id) {
+fn choose_for(wanted: Wanted, latest: Map<Search, Int>, doubted: Set<Int>) -> Choice? {
+  wording_id = wanted.source.wording_id
+  if latest.get(Search { wording_id, only_in: wanted.context }) is some(line_id) {
     return Choice { line_id, skips_review: not doubted.has(line_id) }
   }
 

@@ -10,7 +10,7 @@ import server/row_ids { Id }
 import server/verbs { Verbs }
 import ./access { Lines, Orders, Viewer, Writer }
 import ./change_orders { Issued }
-import ./context { contexts_in }
+import ./context { contexts_in, with_contexts }
 import ./language { Language }
 import ./library { Library }
 import ./line { Line, Source, Status }
@@ -86,7 +86,8 @@ fn place_order(writer: Writer, edit tx: Tx, new: NewOrder) -> Created<Order> {
 
   library =
     Library.around(edit tx, writer.wordings().read_only(), sources.map(source => source.wording_id))
-  added = pricing.add_lines(writer, edit tx, library, order, sources, contexts_in(passages))
+  wanted = with_contexts(sources, contexts_in(passages))
+  added = pricing.add_lines(writer, edit tx, library, order, wanted, cancelled: [])
   total = added.sum(each => each.price)
   tx.must_change("update {writer.orders()} set first_total = {total} where id = {order.id}")
 

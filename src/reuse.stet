@@ -2,9 +2,10 @@
 import sql { Row }
 import server/db { Tx }
 import ./access { Writer }
+import ./context { Wanted }
 import ./language { Language }
 import ./line { Line, Source }
-import ./memory { AcceptedLine, Choice, Memory, Rejection, Wanted }
+import ./memory { AcceptedLine, Choice, Memory, Rejection }
 import ./pricing { Terms }
 
 const text_hash: Sql = "sha256(convert_to(translation.text, 'UTF8'))"
