@@ -10,8 +10,9 @@ import server/row
 import server/verbs { Verbs }
 import ./access { ChangeItems, ChangeOrders, Editable, Reviewer, Viewer, Writer }
 import ./changes { Action, Changed, Draft }
-import ./context { contexts_in, with_contexts }
+import ./context { Wanted, contexts_in, with_contexts }
 import ./discounts
+import ./language { Language }
 import ./library { Library }
 import ./line { Line, Source }
 import ./pricing { Terms }
@@ -45,7 +46,7 @@ pub fn follow_edit(
 
   (edited, contexts) = (Edit.between(before, after), contexts_in(after))
   keys = (edited.dropped + edited.introduced).map(source => source.key)
-  library = library_for(writer, edit tx, edited)
+  library = library_for(writer, edit tx, going: edited.dropped, coming: edited.introduced)
   var issued = List<Issued>()
   for order in orders {
     plan = edited.plan(tx.all<Line>("""
@@ -54,93 +55,114 @@ pub fn follow_edit(
         and key = any({keys}::text[])
       order by id
       """))
-
-    // This comes first, so that a wording that's never translated earns its successor no discount.
-    cancel(writer, edit tx, plan.cancelled)
-    wanted = with_contexts(plan.added, contexts)
-    added = pricing.add_lines(writer, edit tx, library, order, wanted, plan.cancelled)
-    repriced = discounts.reprice(writer, edit tx, library, order.language, plan.cancelled, added)
+    new_work = NewWork { order, wanted: with_contexts(plan.added, contexts) }
+    changed = change_lines(writer, edit tx, library, order.language, plan.cancelled, new_work)
 
     // A line from an order that has been closed is no concern of this one's agency.
     kept = plan.kept.filter(each => each.order_id == order.id)
     restored = plan.restored.filter(each => each.order_id == order.id)
-    issued += issue(edit tx, writer.change_orders(), writer.change_items(), Changed {
-      cancelled: plan.cancelled,
-      repriced,
-      kept,
-      restored,
-      added,
-    })
+    shown = Changed { ..changed, kept, restored }
+    issued += issue(edit tx, writer.change_orders(), writer.change_items(), shown)
   }
 
   issued
 }
 
-// Cancels some of a closed order's lines, though their source hasn't changed. If the manual has
-// been ordered again, the open order gets those passages that it still has.
-pub fn withdraw(writer: Writer, edit tx: Tx, order: Terms, lines: [Line]) -> List<Issued> {
-  open = open_order_for(edit tx, writer.orders().read_only(), order)
-  var passages = List<Source>()
-  if open is not none {
-    passages = manuals.current_sources(edit tx, writer.passages().read_only(), order.manual_id)
-  }
-
-  freed = Set.of(lines.map(each => each.source))
-  edited = Edit { dropped: freed.keys(), introduced: passages.filter(source => freed.has(source)) }
-  library = library_for(writer, edit tx, edited)
-  cancel(writer, edit tx, lines)
-  repriced = discounts.reprice(writer, edit tx, library, order.language, lines, [])
-  var added = List<Line>()
-  if open is some(next) {
-    wanted = with_contexts(edited.introduced, contexts_in(passages))
-    added = pricing.add_lines(writer, edit tx, library, next, wanted, cancelled: [])
-  }
-
-  changed = Changed { cancelled: lines, repriced, added }
+// Cancels a closed order's unfinished lines, though their source hasn't changed.
+pub fn follow_closing(
+  writer: Writer,
+  edit tx: Tx,
+  order: Terms,
+  unfinished: [Line],
+) -> List<Issued> {
+  freed = unfinished.map(each => each.source)
+  new_work = work_for_open_order(
+    edit tx,
+    writer.orders().read_only(),
+    writer.passages().read_only(),
+    order,
+    freed,
+  )
+  coming = new_work.map(work => work.wanted.map(each => each.source)) else []
+  library = library_for(writer, edit tx, going: freed, coming: coming)
+  changed = change_lines(writer, edit tx, library, order.language, unfinished, new_work)
   issue(edit tx, writer.change_orders(), writer.change_items(), changed)
 }
 
-// It's for the same manual and language as `order`, and may be that one.
-fn open_order_for(edit tx: Tx, orders: sql.Rows<access.Orders>, order: Terms) -> Terms? {
-  tx.one<Terms>("""
-    select * from {orders}
-    where manual_id = {order.manual_id} and language = {order.language} and is_open
-    """)
-}
-
-// Cancels an order's rejected reused lines, and gives their passages to the agency of the manual's
-// open order. That's the same one, unless an acceptance has been taken back since it was closed.
-pub fn replace_reused(
+// Cancels an order's rejected reused lines, and replaces them. A reviewer can't call
+// `change_lines`, and needs less of it: these lines have left the reviewers' queue, and earned no
+// discount.
+pub fn follow_rejection(
   reviewer: Reviewer,
   edit tx: Tx,
   order_id: Int,
   rejected: [Line],
   comment: Str,
 ) {
+  order = row.required(tx.find<Terms>(reviewer.orders(), order_id))
+  freed = rejected.map(each => each.source)
+  new_work = work_for_open_order(edit tx, reviewer.orders(), reviewer.passages(), order, freed)
+
   ids = rejected.map(each => each.id)
   tx.must_change("""
     update {reviewer.lines()} set status = 'cancelled', reuse_rejection = {comment}
     where id = any({ids})
     """)
-
-  own = row.required(tx.find<Terms>(reviewer.orders(), order_id))
-  open = open_order_for(edit tx, reviewer.orders(), own)
   var added = List<Line>()
-  if open is some(order) {
-    sources = Set.of(rejected.map(each => each.source))
-    wanted = manuals.find_current(edit tx, reviewer.passages(), order.manual_id, sources)
-    added = pricing.add_replacements(reviewer, edit tx, order, wanted, comment)
+  if new_work is some(work) {
+    added = pricing.add_replacements(reviewer, edit tx, work.order, work.wanted, comment)
   }
 
   changed = Changed { cancelled: rejected, repriced: [], added }
   _ = issue(edit tx, reviewer.change_orders(), reviewer.change_items(), changed)
 }
 
-fn library_for(writer: Writer, edit tx: Tx, edited: Edit) -> Library {
-  dropped = edited.dropped.map(source => source.wording_id)
-  introduced = edited.introduced.map(source => source.wording_id)
-  discounted = discounts.wordings_based_on(writer, edit tx, dropped)
-  Library.around(edit tx, writer.wordings().read_only(), introduced + discounted)
+// The passages that an open order gains.
+data NewWork { order: Terms, wanted: List<Wanted> }
+
+// When an order loses lines, the manual's open order in that language gets those of their passages
+// that the manual still has. That may be the same order. With none, they wait for the next.
+fn work_for_open_order(
+  edit tx: Tx,
+  orders: sql.Rows<access.Orders>,
+  passages: sql.Rows<access.Passages>,
+  losing: Terms,
+  freed: [Source],
+) -> NewWork? {
+  order = try tx.one<Terms>("""
+    select * from {orders}
+    where manual_id = {losing.manual_id} and language = {losing.language} and is_open
+    """)
+  wanted = manuals.find_current(edit tx, passages, order.manual_id, Set.of(freed))
+  NewWork { order, wanted }
+}
+
+// It can price the passages that are coming, and reprice what rests on those that are going.
+fn library_for(writer: Writer, edit tx: Tx, going: [Source], coming: [Source]) -> Library {
+  discounted = discounts.wordings_based_on(writer, edit tx, going.map(source => source.wording_id))
+  new = coming.map(source => source.wording_id)
+  Library.around(edit tx, writer.wordings().read_only(), new + discounted)
+}
+
+// Cancelling comes first, so that a wording that's never translated earns its successor no
+// discount. Repricing comes last, since a renumbered line keeps others' discounts alive, and may
+// lose its own.
+fn change_lines(
+  writer: Writer,
+  edit tx: Tx,
+  library: Library,
+  language: Language,
+  cancelled: [Line],
+  new_work: NewWork?,
+) -> Changed {
+  cancel(writer, edit tx, cancelled)
+  var added = List<Line>()
+  if new_work is some(work) {
+    added = pricing.add_lines(writer, edit tx, library, work.order, work.wanted, cancelled)
+  }
+
+  repriced = discounts.reprice(writer, edit tx, library, language, cancelled, added)
+  Changed { cancelled, repriced, added }
 }
 
 fn cancel(writer: Writer, edit tx: Tx, lines: [Line]) {

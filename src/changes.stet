@@ -1,4 +1,4 @@
-// Works out the change orders for what an edit, or the closing of an order, has done to lines.
+// Works out the change orders for what an edit, a closing or a rejection has done to lines.
 import json { Json }
 import sql { Row }
 import ./line { Line }

@@ -119,7 +119,7 @@ fn close_order(writer: Writer, edit tx: Tx, id: Int) -> Closed {
 
   unfinished = cancelled_by_closing(lines)
     else fail error.conflict("Some deliveries haven't been reviewed.", code: "review_pending")
-  Closed { change_orders: change_orders.withdraw(writer, edit tx, order, unfinished) }
+  Closed { change_orders: change_orders.follow_closing(writer, edit tx, order, unfinished) }
 }
 
 // Returns none if the order can't be closed yet.

@@ -127,7 +127,7 @@ fn reject(reviewer: Reviewer, edit tx: Tx, ids: [Int], lines: [Line], comment: C
 
   reused = lines.filter(each => each.kind is :reused)
   for order_id, rejected in reused.group_by(each => each.order_id) {
-    change_orders.replace_reused(reviewer, edit tx, order_id, rejected, comment)
+    change_orders.follow_rejection(reviewer, edit tx, order_id, rejected, comment)
   }
 }
 
