@@ -353,7 +353,7 @@ pub fn Viewer.lines_to_review(self) -> sql.Rows<Lines> {
   Lines.rows().read_only().where("language = any({@profile.languages}::text[])")
 }
 
-pub data Accepted is Row {
+pub data AcceptedWork is Row {
   rank: Int,  // its line's
   language: Language,
   wording_id: Int,
@@ -361,9 +361,9 @@ pub data Accepted is Row {
   translation: Text,
 }
 
-// The team's translation memory, whichever agency made it. An agency sees just the entry that earns
-// us a discount on one of its lines, and its reused lines' copies.
-pub fn Viewer.accepted_translations(self) -> sql.Rows<Accepted> {
+// Each accepted line's source and translation, whichever agency made it. An agency sees just the
+// one that earns us a discount on one of its lines, and its reused lines' copies.
+pub fn Viewer.accepted_work(self) -> sql.Rows<AcceptedWork> {
   """
     select {line.rank} as rank, language, wording_id,
       wording.text as source, translation.text as translation

@@ -7,13 +7,17 @@ import ./line { Source }
 pub data AcceptedLine is Row { id: Int, wording_id: Int, context: Context?, text_hash: List<u8> }
 
 // A translation that was rejected or taken back, and where.
-pub data Rejection is Row { wording_id: Int, context: Context?, text_hash: List<u8> }
+pub data RejectedText is Row { wording_id: Int, context: Context?, text_hash: List<u8> }
 
 // What one language's reviewers have said of some wordings.
 pub data Memory {
   accepted: List<AcceptedLine>,
-  rejections: Set<Rejection>,  // in any manual
-  rejected: Set<Source>,       // one manual's passages that have had a rejection
+
+  // From any manual. A copy of one of these has to be reviewed.
+  rejected_texts: Set<RejectedText>,
+
+  // One manual's passages that have had any translation rejected. Reuse never fills these.
+  barred_passages: Set<Source>,
 }
 
 pub data Choice { line_id: Int, skips_review: Bool }
@@ -23,7 +27,7 @@ pub fn Memory.choose(self, wanted: [Wanted]) -> List<Choice?> {
   claim result.size == wanted.size
   claim every at in 0..wanted.size {
     (result[at] is not none)
-      == (not @rejected.has(wanted[at].source)
+      == (not @barred_passages.has(wanted[at].source)
         and any each in @accepted { each.wording_id == wanted[at].source.wording_id })
   }
 
@@ -60,8 +64,9 @@ pub fn Memory.choose(self, wanted: [Wanted]) -> List<Choice?> {
   }
 
   latest = latest_lines(@accepted)
-  doubted = Set.of(@accepted.filter(each => @rejections.has(each.rejection())).map(each => each.id))
-  wanted.map(each => if @rejected.has(each.source) {
+  doubted =
+    Set.of(@accepted.filter(each => @rejected_texts.has(each.as_rejected())).map(each => each.id))
+  wanted.map(each => if @barred_passages.has(each.source) {
     none
   } else {
     choose_for(each, latest, doubted)
@@ -78,17 +83,17 @@ spec fn Memory.is_in_context(self, choice: Choice, wanted: Wanted) -> Bool {
 
 spec fn Memory.was_rejected(self, choice: Choice) -> Bool {
   any each in @accepted {
-    each.id == choice.line_id and any rejection in @rejections {
-      rejection.wording_id == each.wording_id
-        and rejection.context == each.context
-        and rejection.text_hash == each.text_hash
+    each.id == choice.line_id and any text in @rejected_texts {
+      text.wording_id == each.wording_id
+        and text.context == each.context
+        and text.text_hash == each.text_hash
     }
   }
 }
 
-// The rejection that would contradict this acceptance.
-fn AcceptedLine.rejection(self) -> Rejection {
-  Rejection { wording_id: @wording_id, context: @context, text_hash: @text_hash }
+// What `rejected_texts` has if a reviewer has contradicted this acceptance.
+fn AcceptedLine.as_rejected(self) -> RejectedText {
+  RejectedText { wording_id: @wording_id, context: @context, text_hash: @text_hash }
 }
 
 fn choose_for(wanted: Wanted, latest: Map<Search, Int>, doubted: Set<Int>) -> Choice? {

@@ -13,8 +13,8 @@ test "the same context comes first, and then the latest line, however the rows a
   ]
   memory = Memory {
     accepted: if each(true, false) { accepted } else { accepted.reversed() },
-    rejections: Set(),
-    rejected: Set.of([Source { key: "r", wording_id: 7 }]),
+    rejected_texts: Set(),
+    barred_passages: Set.of([Source { key: "r", wording_id: 7 }]),
   }
 
   expect memory.choose([
@@ -34,19 +34,19 @@ test "the same context comes first, and then the latest line, however the rows a
 }
 
 test "a rejection counts only for its own wording, context and text" {
-  same = Rejection { wording_id: 7, context: 5, text_hash: [2] }
+  same = RejectedText { wording_id: 7, context: 5, text_hash: [2] }
   rejection = each(
     same,
-    Rejection { ..same, wording_id: 8 },
-    Rejection { ..same, context: 6 },
-    Rejection { ..same, context: none },
-    Rejection { ..same, text_hash: [1] },
+    RejectedText { ..same, wording_id: 8 },
+    RejectedText { ..same, context: 6 },
+    RejectedText { ..same, context: none },
+    RejectedText { ..same, text_hash: [1] },
   )
   accepted: List<AcceptedLine> = [
     AcceptedLine { id: 1, wording_id: 7, context: 5, text_hash: [1] },
     AcceptedLine { id: 2, wording_id: 7, context: 5, text_hash: [2] },
   ]
-  memory = Memory { accepted, rejections: Set.of([rejection]), rejected: Set() }
+  memory = Memory { accepted, rejected_texts: Set.of([rejection]), barred_passages: Set() }
   expect memory.choose([wanted("a", 7, 5)])
     == [Choice { line_id: 2, skips_review: rejection != same }]
 }

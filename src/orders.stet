@@ -209,10 +209,10 @@ fn list_lines(
       select * from {viewer.translations()} where line_id = line.id order by id desc limit 1
     ) latest on true
     left join lateral (
-      select * from {viewer.accepted_translations()} memory
-      where memory.language = line.language and memory.wording_id = line.based_on
-        and memory.rank < {line.rank} and line.status <> 'cancelled'
-      order by memory.rank limit 1
+      select * from {viewer.accepted_work()} accepted
+      where accepted.language = line.language and accepted.wording_id = line.based_on
+        and accepted.rank < {line.rank} and line.status <> 'cancelled'
+      order by accepted.rank limit 1
     ) earlier on true
     """
   tx.page<LineView>(views, "id", paging.page())

@@ -5,7 +5,7 @@ import ./access { Writer }
 import ./context { Wanted }
 import ./language { Language }
 import ./line { Line, Source }
-import ./memory { AcceptedLine, Choice, Memory, Rejection }
+import ./memory { AcceptedLine, Choice, Memory, RejectedText }
 import ./pricing { Terms }
 
 const text_hash: Sql = "sha256(convert_to(translation.text, 'UTF8'))"
@@ -23,24 +23,23 @@ pub fn choose(writer: Writer, edit tx: Tx, order: Terms, wanted: [Wanted]) -> Li
       group by wording_id, context) latest
     """)
 
-  rejected = rejected_in(writer, order.language, wording_ids)
-  rejections =
-    tx.all<Rejection>("select distinct wording_id, context, text_hash from {rejected} rejected")
-  passages = tx.all<Source>(
-    "select key, wording_id from {rejected} rejected where manual_id = {order.manual_id}"
+  rejections = rejections_of(writer, order.language, wording_ids)
+  texts = tx.all<RejectedText>(
+    "select distinct wording_id, context, text_hash from {rejections} rejection"
   )
-  Memory { accepted, rejections: Set.of(rejections), rejected: Set.of(passages) }.choose(wanted)
+  passages = tx.all<Source>(
+    "select key, wording_id from {rejections} rejection where manual_id = {order.manual_id}"
+  )
+  known = Memory { accepted, rejected_texts: Set.of(texts), barred_passages: Set.of(passages) }
+  known.choose(wanted)
 }
 
-data RejectedTranslation is Row { manual_id: Int, key: Text, rejection: Rejection }
+// A text that a reviewer rejected or took back, and the passage that it was for.
+data Rejection is Row { manual_id: Int, key: Text, text: RejectedText }
 
 // A rejection counts even once its line has been corrected or cancelled, or its order closed. The
 // `limit` has Postgres look each line up by its id, whatever its statistics say.
-fn rejected_in(
-  writer: Writer,
-  language: Language,
-  wording_ids: [Int],
-) -> sql.Rows<RejectedTranslation> {
+fn rejections_of(writer: Writer, language: Language, wording_ids: [Int]) -> sql.Rows<Rejection> {
   """
     select manual_id, key, wording_id, context, {text_hash} as text_hash
     from {writer.rejected_translations()},

@@ -54,17 +54,18 @@ Verdict is Row
 type Comment = Text where it.char_count() <= 2_000
 data Review is Json { verdict: Verdict, comment: Comment = "" }
 
-data Delivered is Row { id: Int, line_id: Int, verdict: Verdict?, is_withdrawn: Bool }
+// An agency delivered it, or else it's a reused line's copy.
+data Translation is Row { id: Int, line_id: Int, verdict: Verdict?, is_withdrawn: Bool }
 
 // A review names a translation and not its line, so it can't land on a later one that the reviewer
 // hasn't read.
 fn review(reviewer: Reviewer, edit tx: Tx, id: Int, new: Review) {
-  delivered = error.found(tx.find<Delivered>(reviewer.translations(), id))
-  if delivered.verdict is not none {
+  translation = error.found(tx.find<Translation>(reviewer.translations(), id))
+  if translation.verdict is not none {
     fail error.conflict("That translation has been reviewed.", code: "already_reviewed")
   }
 
-  if delivered.is_withdrawn {
+  if translation.is_withdrawn {
     fail error.conflict("An edit has cancelled that translation's line.", code: "cancelled")
   }
 
@@ -72,12 +73,17 @@ fn review(reviewer: Reviewer, edit tx: Tx, id: Int, new: Review) {
     :accepted => {
       save_verdict(reviewer, edit tx, "id = {id}", new)
       tx.must_change(
-        "update {reviewer.lines()} set status = 'accepted' where id = {delivered.line_id}"
+        "update {reviewer.lines()} set status = 'accepted' where id = {translation.line_id}"
       )
     }
     :rejected => {
-      rejected = row.required(tx.find<Line>(reviewer.lines(), delivered.line_id))
-      reject(reviewer, edit tx, [id], [rejected], new.comment)
+      its_line = row.required(tx.find<Line>(reviewer.lines(), translation.line_id))
+      reject(
+        reviewer,
+        edit tx,
+        [TranslatedLine { translation_id: id, line: its_line }],
+        new.comment,
+      )
     }
   }
 }
@@ -85,22 +91,23 @@ fn review(reviewer: Reviewer, edit tx: Tx, id: Int, new: Review) {
 data TakeBack is Json { comment: Comment = "" }
 
 fn take_back_acceptance(reviewer: Reviewer, edit tx: Tx, id: Int, new: TakeBack) {
-  delivered = error.found(tx.find<Delivered>(reviewer.translations(), id))
-  its_line = row.required(tx.find<Line>(reviewer.lines(), delivered.line_id))
-  if take_back.refusal(delivered.verdict == :accepted, its_line) is some(refusal) {
+  translation = error.found(tx.find<Translation>(reviewer.translations(), id))
+  its_line = row.required(tx.find<Line>(reviewer.lines(), translation.line_id))
+  if take_back.refusal(translation.verdict == :accepted, its_line) is some(refusal) {
     fail match refusal {
       :not_accepted => error.conflict("That translation isn't accepted.", code: "not_accepted")
       :already_billed => error.conflict("That translation has been billed.", code: "already_billed")
     }
   }
 
-  copies = take_back.unsupported(twins_of(reviewer, edit tx, delivered))
-  ids = [id] + copies.map(each => each.translation_id)
-  reject(reviewer, edit tx, ids, [its_line] + copies.map(each => each.line), new.comment)
+  copies = take_back.unsupported(twins_of(reviewer, edit tx, translation))
+  rejected = [TranslatedLine { translation_id: id, line: its_line }]
+    + copies.map(each => TranslatedLine { translation_id: each.translation_id, line: each.line })
+  reject(reviewer, edit tx, rejected, new.comment)
 }
 
 // The `limit` has Postgres look each translation up by its line, whatever its statistics say.
-fn twins_of(reviewer: Reviewer, edit tx: Tx, accepted: Delivered) -> List<Twin> {
+fn twins_of(reviewer: Reviewer, edit tx: Tx, accepted: Translation) -> List<Twin> {
   tx.all<Twin>("""
     select line.*, latest.id as translation_id, latest.reviewer_id is not null as has_reviewer
     from {reviewer.lines()}, lateral (
@@ -114,25 +121,32 @@ fn twins_of(reviewer: Reviewer, edit tx: Tx, accepted: Delivered) -> List<Twin> 
     """)
 }
 
-// `ids` are those of the lines' translations.
-fn reject(reviewer: Reviewer, edit tx: Tx, ids: [Int], lines: [Line], comment: Comment) {
+data TranslatedLine { translation_id: Int, line: Line }
+
+// An agency corrects its own line, and a reused line is replaced.
+fn reject(reviewer: Reviewer, edit tx: Tx, rejected: [TranslatedLine], comment: Comment) {
   if comment.is_blank() {
     fail error.bad_request("A rejection needs a comment, for the agency.", code: "comment_needed")
   }
 
+  ids = rejected.map(each => each.translation_id)
   save_verdict(reviewer, edit tx, "id = any({ids})", Review { verdict: :rejected, comment })
-  for rejected in lines.filter(each => each.kind is not :reused) {
-    tx.must_change("update {reviewer.lines()} set status = 'rejected' where id = {rejected.id}")
+  var reused_by_order = Map<Int, List<Line>>()
+  for each in rejected {
+    if each.line.kind is :reused {
+      reused_by_order.get_or_insert(each.line.order_id, []).push(each.line)
+    } else {
+      tx.must_change("update {reviewer.lines()} set status = 'rejected' where id = {each.line.id}")
+    }
   }
 
-  reused = lines.filter(each => each.kind is :reused)
-  for order_id, rejected in reused.group_by(each => each.order_id) {
-    change_orders.follow_rejection(reviewer, edit tx, order_id, rejected, comment)
+  for order_id, lines in reused_by_order {
+    change_orders.follow_rejection(reviewer, edit tx, order_id, lines, comment)
   }
 }
 
 // This takes a condition, since a list of one id would make each acceptance slower.
-fn save_verdict(reviewer: Reviewer, edit tx: Tx, which: sql.Fragment<Delivered>, new: Review) {
+fn save_verdict(reviewer: Reviewer, edit tx: Tx, which: sql.Fragment<Translation>, new: Review) {
   tx.must_change("""
     update {reviewer.translations()}
     set verdict = {new.verdict}, comment = {new.comment}, reviewer_id = {reviewer.id},
