@@ -174,6 +174,25 @@ pub Reviewer is verbs.Caller<Credential> {
   }
 }
 
+// `turns.change` takes any of these, and has to know the account before the caller is admitted.
+pub trait WritingCaller: verbs.Caller<Credential> { account_id(by: Self.By) -> Int }
+
+pub Admin is WritingCaller {
+  fn account_id(by: SignedIn<Credential>) -> Int { by.id.account_id }
+}
+
+pub Writer is WritingCaller {
+  fn account_id(by: SignedIn<Credential>) -> Int { by.id.account_id }
+}
+
+pub Agent is WritingCaller {
+  fn account_id(by: SignedIn<Credential>) -> Int { by.id.account_id }
+}
+
+pub Reviewer is WritingCaller {
+  fn account_id(by: SignedIn<Credential>) -> Int { by.id.account_id }
+}
+
 // ## Tables
 
 pub type Accounts {}

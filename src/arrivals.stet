@@ -6,18 +6,15 @@ import sql
 import tasks
 import server/http { SignedIn }
 import ./access { Credential, Sender }
+import ./deliveries
 
-// ## What a write does to undelivered work
+// ## Writes that can cancel undelivered work
 
-pub type Effect = delivers(Sender) | edits_manual(Int) | closes_order(Int)
+pub type Effect = edits_manual(Int) | closes_order(Int)
 
 type Call = http.Call<SignedIn<Credential>>
 
 // A route names one of these. Each is none if the path's `:id` isn't a number.
-pub fn delivers(call: Call) -> Effect? {
-  :delivers(Sender { account_id: call.by.id.account_id, order_id: try id_in(call) })
-}
-
 pub fn edits_manual(call: Call) -> Effect? { :edits_manual(try id_in(call)) }
 pub fn closes_order(call: Call) -> Effect? { :closes_order(try id_in(call)) }
 pub fn has_no_effect<B>(_call: http.Call<B>) -> Effect? { none }
@@ -26,16 +23,22 @@ fn id_in(call: Call) -> Int? { call.sent().opt_param("id")?.to_int() }
 
 // ## Waiting
 
-// Calls `write` once no earlier delivery is left whose work it could cancel. The request's body has
-// been read by now, so a stalled upload is never waited for.
-pub fn in_order<R, E>(effect: Effect?, write: fn() -> R fails E) -> R {
+// Calls `write` once no earlier delivery is left whose work it could cancel. A delivery waits for
+// none. The request's body has been read by now, so a stalled upload is never waited for.
+pub fn in_order<R, E>(
+  request: http.Request,
+  account_id: Int,
+  effect: Effect?,
+  write: fn() -> R fails E,
+) -> R {
   from write
 
+  if deliveries.order_delivered_to(request) is some(order_id) {
+    _ticket = Arrivals.add(:queued(Sender { account_id, order_id }))
+    return write()
+  }
+
   match effect else return write() {
-    :delivers(sender) => {
-      _ticket = Arrivals.add(:queued(sender))
-      return write()
-    }
     :edits_manual(id) => wait_for_deliveries("manual_id = {id}")
     :closes_order(id) => wait_for_deliveries("id = {id}")
   }
@@ -43,24 +46,31 @@ pub fn in_order<R, E>(effect: Effect?, write: fn() -> R fails E) -> R {
   write()
 }
 
+// What the database is asked about a caller before its body is read: its token in main.stet, and
+// ahead of a large body, its role in turns.stet. `wait_for_deliveries` takes a round for each case,
+// so each call of `while_checking` needs one of its own.
+pub type Check = token | role
+
 // A delivery that has arrived may still wait for the database to say who sent it.
-pub fn while_checking<R, E>(request: http.Request, check_caller: fn() -> R fails E) -> R {
+pub fn while_checking<R, E>(
+  what: Check,
+  request: http.Request,
+  check_caller: fn() -> R fails E,
+) -> R {
   from check_caller
 
-  if not request.path.ends_with("/deliveries") { return check_caller() }
-  _ticket = Arrivals.add(:being_checked)
+  if deliveries.order_delivered_to(request) is none { return check_caller() }
+  _ticket = Arrivals.add(:being_checked(what))
   check_caller()
 }
-
-// A caller is checked for its token, and ahead of a large body, for its role.
-const checks_before_body = 2
 
 // This is ample for reading a body that was only waiting for those checks.
 const time_to_read = 100ms
 
 fn wait_for_deliveries(orders: sql.Where<access.Orders>) {
-  for _ in 0..checks_before_body {
-    checks = Arrivals.find([:being_checked])
+  // A delivery that passes one check may be in the next by the following round.
+  for _ in Check.all {
+    checks = Arrivals.find(Check.all.map(what => Delivery.being_checked(what)))
     if checks.is_empty() { break }
     wait_for(checks)
     _ = tasks.sleep(time_to_read)
@@ -82,7 +92,7 @@ fn wait_for(tickets: [tasks.Notify]) {
 
 pub locked port Arrivals = UnderWay { add, remove, find, has }
 
-type Delivery = being_checked | queued(Sender)
+type Delivery = being_checked(Check) | queued(Sender)
 
 unique type Ticket { ended: tasks.Notify } cleanup Arrivals.remove(ended)
 

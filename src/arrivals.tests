@@ -56,6 +56,8 @@ test "a closing doesn't overtake the deliveries that are waiting" {
 }
 
 test "a closing doesn't overtake a delivery that's behind its agency's invoice" {
+  // The router takes each of these spellings.
+  path = each("/orders/1/deliveries", "/orders/%31/deliveries?x=/", "/%6frders/+01/%64eliveries")
   with_server(() => {
     team = Team()
     job = team.start(["a: {stop}"])
@@ -64,7 +66,8 @@ test "a closing doesn't overtake a delivery that's behind its agency's invoice" 
         () => team.lingua.invoice("N1", [(1, 3.00)]),
         () => {
           wait(100ms)
-          deliver(team, job, 1, "TS")
+          receipt = team.lingua.client.post(path, `{"translations":[{"line_id":1,"text":"TS"}]}`)
+          expect receipt.text_at("translations.0.outcome") == "received"
         },
         () => {
           wait(3s)

@@ -10,10 +10,19 @@ import ./access { Agent }
 import ./line { Line, Status }
 import ./pricing { Terms }
 import ./turns
-import ./arrivals
 
 pub fn add_routes(edit router: http.Router<access.Credential>) {
-  turns.change(edit router, "POST /orders/:id/deliveries", deliver, effect: arrivals.delivers)
+  turns.change(edit router, "POST /orders/:id/deliveries", deliver)
+}
+
+// Returns none unless the request is for the route above. arrivals.stet has to know that while the
+// caller signs in, which is before the library names the route, so this reads the path as that
+// does.
+pub fn order_delivered_to(request: http.Request) -> Int? {
+  if request.method != "POST" { return none }
+  segments = request.path.split('/').filter_map(segment => segment.percent_decode())
+  ["", "orders", id, "deliveries"] = segments else return none
+  id.to_int()
 }
 
 type Outcome = received | not_ordered | cancelled | in_review | already_accepted

@@ -22,20 +22,18 @@ import ./reviews
 import ./deliveries
 import ./orders
 import ./manuals
+import ./route_limits
 import ./turns
 import ./arrivals
 
 // Whatever its kind of caller, a write's handler runs only once its transaction has the lock.
 claim before turns.run_handler(_, _, _, _) inside verbs.change_once { Tx.lock returned _ }
 
-// For the routes that take, price or send a whole manual. Only accounts can call them.
-const whole_manual = http.Options { max_body: 16 << 20, memory: 1 << 30, cpu: 60s, time_limit: 5m }
-
 fn add_routes(edit router: http.Router<access.Credential>) {
   accounts.add_routes(edit router)
   agencies.add_routes(edit router)
   reviews.add_routes(edit router)
-  router.with(whole_manual, group => {
+  router.with(route_limits.whole_manual, group => {
     manuals.add_routes(edit group)
     orders.add_routes(edit group)
     deliveries.add_routes(edit group)
@@ -66,7 +64,7 @@ pub fn main() {
   // Writes take turns, by the lock in access.stet, so each sees all that the last one saved.
   var opened = db.open_from_settings(db.all_read_committed())
 
-  // Pricing computes between statements, for as long as `whole_manual` lets it.
+  // Pricing computes between statements, for as long as route_limits.stet lets it.
   opened.idle_transaction_timeout = 90s
   opened.migrate<database.Migrations>()
 
@@ -81,6 +79,7 @@ pub fn main() {
           port,
           http_config,
           request => arrivals.while_checking(
+            :token,
             request.without_body(),
             () => access.sign_in(request, admin_token),
           ),

@@ -12,6 +12,7 @@ import ./access { Reviewer, Viewer }
 import ./change_orders
 import ./language { Language }
 import ./line { Line }
+import ./route_limits
 import ./take_back { Twin }
 import ./turns
 
@@ -20,7 +21,7 @@ pub fn add_routes(edit router: http.Router<access.Credential>) {
   turns.change(edit router, "POST /translations/:id/review", review)
 
   // A translation may have been reused in any number of manuals.
-  router.with(http.Options { memory: 1 << 30, cpu: 60s, time_limit: 5m }, group => {
+  router.with(route_limits.long_work, group => {
     turns.change(edit group, "POST /translations/:id/take-back", take_back_acceptance)
   })
 }

@@ -10,7 +10,7 @@ import server/repeats
 import server/row_ids { Searchable }
 import server/slots
 import server/verbs { Caller, Outcome }
-import ./access { Credential }
+import ./access { Credential, WritingCaller }
 import ./arrivals
 
 type Router = http.Router<Credential>
@@ -19,9 +19,9 @@ type Router = http.Router<Credential>
 const max_connected = 2
 
 // Like the library's `change`. Accounts take turns in the queue, so one can't crowd out the rest,
-// and a write waits for as long as its route's time limit allows. A route that delivers work, or
-// can cancel an agency's, has to give its `effect`.
-pub inline fn change<W: Caller<Credential>, A: record of Input, O: Owned + Searchable + Outcome of Recorded>(
+// and a write waits for as long as its route's time limit allows. A route that can cancel an
+// agency's undelivered work has to give its `effect`.
+pub inline fn change<W: WritingCaller, A: record of Input, O: Owned + Searchable + Outcome of Recorded>(
   edit router: Router,
   route: Route<W, A>,
   handler: pure fn(W, edit Tx, ..A) -> O fails error.Error | json.Error allowing marks.InTx,
@@ -33,6 +33,8 @@ pub inline fn change<W: Caller<Credential>, A: record of Input, O: Owned + Searc
   router.writes(route.planned, before_body: call => admit_early<W>(call), steps: call => {
     sent = repeats.key_sent(call, key)
     arrivals.in_order(
+      call.request,
+      W.account_id(call.by),
       effect(call),
       () => slots.run_when_free("writes", () => max_connected, forever, () => {
         verbs.change_once<Router, W, A, O>(call, sent, key, (caller, tx) => {
@@ -57,7 +59,7 @@ pub inline fn run_handler<W: Caller<Credential>, A: record of Input, O: Owned>(
 
 // So that a caller with the wrong role isn't left to upload a large body.
 fn admit_early<W: Caller<Credential>>(call: http.Call<W.By>) {
-  arrivals.while_checking(call.request, () => W.Tx.by_itself(tx => {
+  arrivals.while_checking(:role, call.request, () => W.Tx.by_itself(tx => {
     _ = W.admit(call.verified(), call.inputs<W.Given>(), edit tx)
   }))
 }
