@@ -1,7 +1,8 @@
 import keys
 import server/access_test { Customer }
 import server/scenarios
-import ./scenes { Team, admin, with_server }
+import ./jobs { Team }
+import ./scenes { admin, with_server }
 
 with scenarios
 with Keys, keys.KeyChecks = scenes.test_keys()
@@ -11,19 +12,19 @@ fn set_up_agency(name: Str) -> Customer {
   // A reviewer's queue rightly has every agency's work in their language, which the test would take
   // for a leak when the set-up reads it. So each agency has a language of its own.
   language = name.first_bytes(2)
-  agency = scenes.add_agency(name)
+  agency = jobs.add_agency(name)
   agency.set_rates(language)
   team = Team {
-    writer: scenes.add_writer("{name} writer"),
-    reviewer: scenes.add_reviewer_of("{name} reviewer", [language, "{language}-ch"]),
-    lingua: agency,
+    writer: jobs.add_writer("{name} writer"),
+    reviewer: jobs.add_reviewer_of("{name} reviewer", [language, "{language}-ch"]),
+    agency,
   }
 
-  manual = scenes.write_manual(team.writer, ["a: {name} one", "b: {name} two", "c: {name} three"])
+  manual = jobs.write_manual(team.writer, ["a: {name} one", "b: {name} two", "c: {name} three"])
   order = team.order(manual, language, agency).int_at("id")
   first = agency.client.get("/orders/{order}/lines").int_at("items.0.id")
   _ = agency.deliver(order, [first, first + 1])
-  _ = scenes.revise(team.writer, manual, ["a: {name} one", "c: {name} four"])
+  _ = jobs.revise(team.writer, manual, ["a: {name} one", "c: {name} four"])
   _ = agency.invoice("{name} 1", [(first, 2.00)])
   team.accept([first])
 
@@ -61,7 +62,7 @@ test "each role is let in to just the routes that README.md gives it" {
   with_server(() => {
     team = Team()
     _ = team.start(["a: Wait."])
-    callers = [admin(), team.writer, team.reviewer, team.lingua.client]
+    callers = [admin(), team.writer, team.reviewer, team.agency.client]
     for route in scenarios.served_routes() {
       let_in = callers.filter(caller => scenes.call_at_once(caller, [route]) != [403])
       expect let_in.map(caller => caller.name).join(" ") == who_may(route.0, route.1)

@@ -1,7 +1,8 @@
 import keys
 import tasks
 import server/scenarios { anonymous, wait }
-import ./scenes { add_agency, add_reviewer, add_writer, admin, with_server }
+import ./jobs { add_agency, add_reviewer, add_writer }
+import ./scenes { admin, with_server }
 
 with scenarios
 with Keys, keys.KeyChecks = scenes.test_keys()
@@ -49,7 +50,7 @@ test "an account has just what its role needs" {
 
 test "an admin whose token is being revoked can't get a new one" {
   with_server(() => {
-    (eve, path) = (scenes.add_admin("eve"), "/accounts/2/token")
+    (eve, path) = (jobs.add_admin("eve"), "/accounts/2/token")
     scenes.during_slow_write(() => {
       (revoked, renewed) = tasks.all(
         () => admin().delete(path),
@@ -69,7 +70,7 @@ test "no write that's waiting for its turn outlasts its token" {
   (method, role) = (each("DELETE", "POST"), each(Role.all))
   with_server(() => {
     leaver = match role {
-      :admin => scenes.add_admin("eve")
+      :admin => jobs.add_admin("eve")
       :writer => add_writer("eve")
       :reviewer => add_reviewer("eve", "de")
       :agency => add_agency("eve").client

@@ -1,6 +1,7 @@
 import keys
 import server/scenarios { anonymous }
-import ./scenes { add_reviewer, add_writer, admin, with_server }
+import ./jobs { add_reviewer, add_writer }
+import ./scenes { admin, with_server }
 
 with scenarios
 with Keys, keys.KeyChecks = scenes.test_keys()
@@ -15,7 +16,7 @@ test "the admin adds an agency, once for each name" {
 
 test "writers see every agency, an agency only itself, and a reviewer none" {
   with_server(() => {
-    (_, verba) = (scenes.add_agency("lingua"), scenes.add_agency("verba"))
+    (_, verba) = (jobs.add_agency("lingua"), jobs.add_agency("verba"))
     expect add_writer("wanda").get("/agencies").int_at("items.size") == 2
     expect verba.client.get("/agencies").json_at("items") == `[{"id":2,"name":"verba"}]`
     expect add_reviewer("rolf", "de").get("/agencies").status() == 403
@@ -24,7 +25,7 @@ test "writers see every agency, an agency only itself, and a reviewer none" {
 
 test "an admin sets an agency's rates, which other agencies can't see" {
   with_server(() => {
-    (lingua, verba) = (scenes.add_agency("lingua"), scenes.add_agency("verba"))
+    (lingua, verba) = (jobs.add_agency("lingua"), jobs.add_agency("verba"))
     (path, rates) = ("/agencies/{lingua.id}/rates", `{"new":0.2,"similar":0.125,"repeat":0}`)
     expect admin().put("{path}/pt-br", `{"new":9,"similar":8,"repeat":7}`).status() == 204
     expect admin().put("{path}/pt-BR", rates).status() == 204
@@ -39,7 +40,7 @@ test "an admin sets an agency's rates, which other agencies can't see" {
 
 test "rates that make no sense are refused" {
   with_server(() => {
-    lingua = scenes.add_agency("lingua")
+    lingua = jobs.add_agency("lingua")
     for rates in [
       `{"new":0.2,"similar":0.2,"repeat":0.2}`,
       `{"new":0.2,"similar":0.3,"repeat":0}`,

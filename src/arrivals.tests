@@ -5,25 +5,23 @@ import sim
 import tasks
 import server/scenarios { Reply, TestClient, wait }
 import server/test_db
-import ./jobs { change_order, deliver }
-import ./scenes { Job, Team, admin, during_slow_write, revise, with_server }
+import ./jobs { Job, Team, change_order, deliver, revise }
+import ./samples { first_rates, manual_a, stop }
+import ./scenes { admin, during_slow_write, with_server }
 
 with scenarios
 with Keys, keys.KeyChecks = scenes.test_keys()
 
-const stop = "Stop the motor."
-
 // During a slow write, the agency sends two batches, and then `write` is called. Both are received.
 fn behind_two_batches(write: concurrent fn(Team, Job)) -> (Team, Job) {
-  team = Team()
-  _ = admin().put("/agencies/1/rates/de", `{"new":0.20,"similar":0.10,"repeat":0.02}`)
-  job = team.start(["a: {stop}", "b: Open the red valve."])
+  team = Team(first_rates)
+  job = team.start(manual_a)
   during_slow_write(() => {
     _ = tasks.all(
-      () => deliver(team, job, 1, "TS"),
+      () => deliver(job, 1, "TS"),
       () => {
         wait(100ms)
-        deliver(team, job, 2, "TO")
+        deliver(job, 2, "TO")
       },
       () => {
         wait(3s)
@@ -43,7 +41,7 @@ test "an edit doesn't overtake the deliveries that are waiting" {
 
     expect change_order(a, 1) == ["0.40", "b kept 0.00", "b added 0.40"]
     team.accept([2])
-    expect team.lingua.invoice("N1", [(2, 0.80)]).text_at("status") == "approved"
+    expect team.agency.invoice("N1", [(2, 0.80)]).text_at("status") == "approved"
   })
 }
 
@@ -63,10 +61,10 @@ test "a closing doesn't overtake a delivery that's behind its agency's invoice" 
     job = team.start(["a: {stop}"])
     during_slow_write(() => {
       _ = tasks.all(
-        () => team.lingua.invoice("N1", [(1, 3.00)]),
+        () => team.agency.invoice("N1", [(1, 3.00)]),
         () => {
           wait(100ms)
-          receipt = team.lingua.client.post(path, `{"translations":[{"line_id":1,"text":"TS"}]}`)
+          receipt = team.agency.client.post(path, `{"translations":[{"line_id":1,"text":"TS"}]}`)
           expect receipt.text_at("translations.0.outcome") == "received"
         },
         () => {
@@ -92,7 +90,7 @@ fn numbered(word: Str) -> List<Text> { List.filled_by(lines_per_job, at => "{at}
 fn Sent.send(self, number: Int) -> Reply {
   match @write {
     :batch(padding) => {
-      item = scenes.TestTranslation {
+      item = jobs.TestTranslation {
         line_id: (@job.order - 1) * lines_per_job + number + 1,
         text: "T",
       }
@@ -102,7 +100,7 @@ fn Sent.send(self, number: Int) -> Reply {
     }
     :invoice => @by.post("/invoices", `{"number":"N","total":1,"lines":[{"line_id":1,"amount":1}]}`)
     :rewrite => {
-      body = json.object().int("based_on", 1).put("passages", scenes.passages(numbered("New")))
+      body = json.object().int("based_on", 1).put("passages", jobs.passages(numbered("New")))
       @by.put("/manuals/{@job.manual}/passages", body.finish())
     }
     :closing => @by.post("/orders/{@job.order}/close", "")
@@ -113,10 +111,10 @@ fn draw_writes(edit rng: random.Rng, team: Team, ordered: [Job]) -> List<Sent> {
   List.filled_by(lines_per_job, number => {
     writer = if rng.below(2) == 0 { team.writer } else { admin() }
     (write, by) = match rng.below(number + 5) {
-      0..=1 => (Write.batch(0), team.lingua.client)
-      2 => (Write.batch(100_000), team.lingua.client)
-      3 => (Write.batch(100_000 * rng.below(2)), team.lingua.client.with_slow_body(2500ms))
-      4 => (Write.invoice, team.lingua.client)
+      0..=1 => (Write.batch(0), team.agency.client)
+      2 => (Write.batch(100_000), team.agency.client)
+      3 => (Write.batch(100_000 * rng.below(2)), team.agency.client.with_slow_body(2500ms))
+      4 => (Write.invoice, team.agency.client)
       else => (if rng.below(2) == 0 { Write.rewrite } else { Write.closing }, writer)
     }
 
@@ -136,7 +134,9 @@ test "whatever else is waiting, a batch is received if it arrived before its job
         wait(own.at)
         reply = own.send(number)
         is_late = writes.any(other => {
-          other.write is :rewrite | :closing and other.job == own.job and other.at <= own.ends_at()
+          other.write is :rewrite | :closing
+            and other.job.order == own.job.order
+            and other.at <= own.ends_at()
         })
 
         expect reply.status() < 500
@@ -162,7 +162,7 @@ test "a closing doesn't overtake a delivery whose token is still being looked up
         () => scenes.hold_lock("lock table account", 2500ms),
         () => {
           wait(1s)
-          Sent { write: :batch(padding), job, by: team.lingua.client, at: 1s }.send(0)
+          Sent { write: :batch(padding), job, by: team.agency.client, at: 1s }.send(0)
         },
         () => {
           wait(2s)
@@ -190,7 +190,7 @@ test "a stalled upload holds up no edit or closing" {
     stalled = Sent {
       write: :batch(padding),
       job,
-      by: team.lingua.client.with_slow_body(40s),
+      by: team.agency.client.with_slow_body(40s),
       at: 0s,
     }
 
@@ -222,7 +222,7 @@ test "a token can be revoked while a closing waits for that agency's flood of ba
   with_server(() => {
     team = Team()
     job = team.start(["a: {stop}"])
-    flood(team.lingua.client, job, 0s, () => {
+    flood(team.agency.client, job, 0s, () => {
       wait(1s)
       _ = tasks.all(
         () => tasks.map_index(3, _ => close(job)),
@@ -239,11 +239,11 @@ test "a token can be revoked while a closing waits for that agency's flood of ba
 
 test "a closing waits for no batch that's later, for another order or from another agency" {
   with_server(() => {
-    (team, verba) = (Team(), scenes.add_agency("verba"))
+    (team, verba) = (Team(), jobs.add_agency("verba"))
     (job, other) = (team.start(["a: {stop}"]), team.start(["a: {stop}"]))
     (client, flooded, after) = match each(0..3) {
-      0 => (team.lingua.client, job, 1500ms)
-      1 => (team.lingua.client, other, 0s)
+      0 => (team.agency.client, job, 1500ms)
+      1 => (team.agency.client, other, 0s)
       else => (verba.client, job, 0s)
     }
 

@@ -1,7 +1,8 @@
 import keys
 import tasks
 import server/scenarios { Reply }
-import ./scenes { Team, add_agency, admin, describe, describe_lines, revise, with_server }
+import ./jobs { Team, TestRates, add_agency, describe_lines, revise }
+import ./scenes { admin, describe, with_server }
 
 with scenarios
 with Keys, keys.KeyChecks = scenes.test_keys()
@@ -15,7 +16,7 @@ test "an edit cancels what hasn't been delivered, and keeps what has" {
   with_server(() => {
     team = Team()
     job = team.start(["a: Open the red valve.", "b: Drain the oil tank.", "c: Wait.", "d: Stop."])
-    _ = team.lingua.deliver(job.order, [1])
+    _ = team.agency.deliver(job.order, [1])
     revised = revise(team.writer, job.manual, [
       "a: Open the blue valve.",
       "b: Drain the water tank.",
@@ -29,14 +30,14 @@ test "an edit cancels what hasn't been delivered, and keeps what has" {
       "a added 2.00", "b added 4.00", "e added 0.10",
     ]
 
-    listed = team.lingua.client.get("/orders/{job.order}/change-orders")
+    listed = team.agency.client.get("/orders/{job.order}/change-orders")
     expect describe(listed, "items", ["number", "amount"]) == ["1 1.10"]
     order = team.writer.get("/orders/{job.order}")
     expect order.json_at("first_total") == "10.00" and order.json_at("total") == "11.10"
 
-    late = team.lingua.deliver(job.order, [2, 4])
+    late = team.agency.deliver(job.order, [2, 4])
     expect describe(late, "translations", ["outcome"]) == ["cancelled", "received"]
-    lines = team.lingua.client.get("/orders/{job.order}/lines?status=delivered")
+    lines = team.agency.client.get("/orders/{job.order}/lines?status=delivered")
     expect describe(lines, "items", ["key", "is_current"]) == ["a false", "d true"]
     expect add_agency("verba").client.get("/change-orders/1").status() == 404
   })
@@ -46,7 +47,7 @@ test "going back to a wording that was delivered costs nothing" {
   with_server(() => {
     team = Team()
     job = team.start(["a: Wait."])
-    _ = team.lingua.deliver(job.order, [1])
+    _ = team.agency.deliver(job.order, [1])
     expect items_of(revise(team.writer, job.manual, ["a: Go."]), 0)
       == ["a kept 0.00", "a added 1.00"]
     expect items_of(revise(team.writer, job.manual, ["a: Wait."]), 0)
@@ -58,9 +59,9 @@ test "each language gets a change order at its order's rates, and a move gets no
   with_server(() => {
     team = Team()
     job = team.start(["a: Wait."])
-    rates = `{"new":3,"similar":2,"repeat":1}`
-    for language in ["de", "fr"] { _ = admin().put("/agencies/1/rates/{language}", rates) }
-    _ = team.order(job.manual, "fr", team.lingua)
+    rates = TestRates { new: 3, similar: 2, repeat: 1 }
+    for language in ["de", "fr"] { team.agency.set_rates(language, rates) }
+    _ = team.order(job.manual, "fr", team.agency)
 
     revised = revise(team.writer, job.manual, ["a: Wait.", "b: Go."])
     expect describe(revised, "change_orders", ["order_id", "amount"]) == ["1 1.00", "2 3.00"]
@@ -74,7 +75,7 @@ test "a delivery that races an edit is either kept or refused" {
     job = team.start(["a: Wait."])
     replies = simulate(only: [], () => tasks.map_index(2, i => {
       if i == 0 {
-        team.lingua.deliver(job.order, [1])
+        team.agency.deliver(job.order, [1])
       } else {
         revise(team.writer, job.manual, ["a: Go."])
       }
@@ -91,7 +92,7 @@ test "when the passage with the full rate is cancelled, its first repeat takes t
     team = Team()
     first = team.start(["a: Open the red valve.", "z: Stop."])
     second = team.start(["b: Open the red valve.", "c: Open the red valve."])
-    _ = team.lingua.deliver(second.order, [3])
+    _ = team.agency.deliver(second.order, [3])
 
     revised = revise(team.writer, first.manual, ["z: Stop."])
     expect items_of(revised, 0) == ["a cancelled -4.00"]
@@ -118,7 +119,7 @@ test "one edit can both reprice a line and keep it" {
   with_server(() => {
     team = Team()
     job = team.start(["a: Wait.", "b: Wait.", "z: Stop."])
-    _ = team.lingua.deliver(job.order, [2])
+    _ = team.agency.deliver(job.order, [2])
     expect items_of(revise(team.writer, job.manual, ["z: Stop."]), 0)
       == ["a cancelled -1.00", "b kept 0.00", "b repriced 0.90"]
   })
@@ -128,7 +129,7 @@ test "one edit can both reprice a line and restore it" {
   with_server(() => {
     team = Team()
     job = team.start(["a: Wait.", "b: Wait."])
-    _ = team.lingua.deliver(job.order, [2])
+    _ = team.agency.deliver(job.order, [2])
     _ = revise(team.writer, job.manual, ["a: Wait."])
     expect items_of(revise(team.writer, job.manual, ["b: Wait."]), 0)
       == ["a cancelled -1.00", "b repriced 0.90", "b restored 0.00"]
@@ -139,10 +140,10 @@ test "a cancellation on another agency's order reprices a line at its own order'
   with_server(() => {
     (team, verba) = (Team(), add_agency("verba"))
     first = team.start(["a: Open the red valve."])
-    manual = scenes.write_manual(team.writer, ["b: Open the red valve."])
-    _ = admin().put("/agencies/{verba.id}/rates/de", `{"new":3,"similar":2,"repeat":1}`)
+    manual = jobs.write_manual(team.writer, ["b: Open the red valve."])
+    verba.set_rates("de", TestRates { new: 3, similar: 2, repeat: 1 })
     second = team.order(manual, "de", verba).int_at("id")
-    _ = admin().put("/agencies/{verba.id}/rates/de", `{"new":9,"similar":8,"repeat":7}`)
+    verba.set_rates("de", TestRates { new: 9, similar: 8, repeat: 7 })
 
     closed = team.writer.post("/orders/{first.order}/close", "")
     expect describe(closed, "change_orders", ["order_id", "amount"]) == ["1 -4.00", "2 8.00"]

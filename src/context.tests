@@ -1,7 +1,8 @@
 import keys
 import server/scenarios
 import server/test_db
-import ./scenes { Team, revise, with_server }
+import ./jobs { Team, revise }
+import ./scenes { with_server }
 
 with scenarios
 with Keys, keys.KeyChecks = scenes.test_keys()
@@ -10,12 +11,12 @@ test "a line keeps the context that it was added in, whether by an order or an e
   with_server(() => {
     team = Team()
     job = team.start(["a: Wait.", "b: Go."])
-    _ = team.lingua.deliver(job.order, [1, 2])
+    _ = team.agency.deliver(job.order, [1, 2])
     team.accept([1, 2])
     _ = revise(team.writer, job.manual, ["b: Go.", "c: Stop.", "a: Wait."])
     _ = team.writer.post("/orders/{job.order}/close", "")
     _ = revise(team.writer, job.manual, ["b: Go.", "a: Wait.", "c: Stop."])
-    _ = team.order(job.manual, "de", team.lingua)
+    _ = team.order(job.manual, "de", team.agency)
 
     expect test_db.rows("""
       select key, case context when 0 then 'first' else text end

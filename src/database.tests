@@ -5,7 +5,8 @@ import server/scenarios
 import server/test_db
 import ./main
 import ./rates { Money }
-import ./scenes { Team, with_server }
+import ./jobs { Team, TestRates, add_german_agency }
+import ./scenes { with_server }
 
 with scenarios
 with Keys, keys.KeyChecks = scenes.test_keys()
@@ -15,14 +16,14 @@ with Keys, keys.KeyChecks = scenes.test_keys()
 fn set_up_lines() {
   team = Team()
   job = team.start(["a: Wait.", "b: Wait.", "c: Go.", "d: Stop."])
-  _ = team.lingua.deliver(job.order, [1, 3, 4])
+  _ = team.agency.deliver(job.order, [1, 3, 4])
   team.accept([1, 4])
-  expect team.lingua.invoice("N1", [(1, 1.00)]).text_at("status") == "approved"
+  expect team.agency.invoice("N1", [(1, 1.00)]).text_at("status") == "approved"
 
   second = team.start(["e: Look.", "f: Listen."])
-  _ = team.lingua.deliver(second.order, [5])
+  _ = team.agency.deliver(second.order, [5])
   team.reject([5])
-  expect scenes.revise(team.writer, second.manual, ["e: Look."]).status() == 200
+  expect jobs.revise(team.writer, second.manual, ["e: Look."]).status() == 200
 }
 
 fn refusal_of(statement: sql.Statement) -> Text { refusal_of_all([statement]) }
@@ -129,7 +130,7 @@ test "the database lets only the closing of its order cancel a rejected line" {
     expect_refusal("line_is_kept", "delete from line where id = 2")
 
     expect scenes.admin().post("/orders/2/close", "").status() == 200
-    expect scenes.describe_lines(2) == ["e new 1.00 cancelled", "f new 1.00 cancelled"]
+    expect jobs.describe_lines(2) == ["e new 1.00 cancelled", "f new 1.00 cancelled"]
     expect_refusal("closed_is_final", "update translation_order set is_open = true where id = 2")
   })
 }
@@ -148,7 +149,7 @@ fn refusal_of_invoice(agency_id: Int, status: Str, total: Money, line_ids: [Int]
 test "the database bills a line only by its own agency's approved invoice, at its price" {
   with_server(() => {
     set_up_lines()
-    (rule, verba) = ("invoice_matches_its_lines", scenes.add_agency("verba"))
+    (rule, verba) = ("invoice_matches_its_lines", jobs.add_agency("verba"))
     expect refusal_of_invoice(verba.id, "approved", 1.00, [4]).contains(rule)
     expect refusal_of_invoice(1, "disputed", 1.00, [4]).contains(rule)
     expect refusal_of_invoice(1, "approved", 1.01, [4]).contains(rule)
@@ -206,7 +207,7 @@ test "the database guards a first total of 0.00 like any other" {
   with_server(() => {
     team = Team()
     _ = team.start(["a: Wait."])
-    _ = scenes.admin().put("/agencies/1/rates/de", `{"new":1,"similar":0.5,"repeat":0}`)
+    team.agency.set_rates("de", TestRates { new: 1, similar: 0.5, repeat: 0 })
     free = team.start(["a: Wait."])
     expect team.writer.get("/orders/{free.order}").json_at("first_total") == "0.00"
 
@@ -259,19 +260,14 @@ const old_hashes: Sql = "update wording set hash = sha256(convert_to(text, 'UTF8
 
 test "a line that's older than contexts is reused, but never without a review" {
   test_db.run(main.main, Migrations.steps[..16], inserts: [old_job, old_hashes], () => {
-    verba = scenes.add_agency("verba")
-    verba.set_rates("de")
-    team = Team {
-      writer: scenes.admin(),
-      reviewer: scenes.add_reviewer("rolf", "de"),
-      lingua: verba,
-    }
+    verba = add_german_agency("verba")
+    team = Team { writer: scenes.admin(), reviewer: jobs.add_reviewer("rolf", "de"), agency: verba }
 
     old_order = team.writer.get("/orders/1")
     expect old_order.json_at("reuse") == "false" and old_order.json_at("saved") == "0.00"
 
     job = team.start(["a: Wait."], reuse: true)
-    expect scenes.describe_lines(job.order) == ["a reused 0.00 delivered"]
+    expect jobs.describe_lines(job.order) == ["a reused 0.00 delivered"]
     expect team.reviewer.get("/translations/pending").text_at("items.0.translation") == "Warten."
   })
 }
@@ -290,7 +286,7 @@ fn refusal_of_accepting_by(name: Str) -> Text {
 test "the database takes a verdict only from a reviewer of the line's language" {
   with_server(() => {
     set_up_lines()
-    _ = scenes.add_reviewer("fleur", "fr")
+    _ = jobs.add_reviewer("fleur", "fr")
     for name in ["fleur", "lingua", "wanda", "admin", "nobody"] {
       expect refusal_of_accepting_by(name).contains("judged_by_own_reviewer")
     }
@@ -398,7 +394,7 @@ fn refusal_of_taking_back(id: Int, status: Str = "rejected", by: Str = "rolf") -
 test "the database lets an unbilled acceptance be taken back by its own reviewers, for good" {
   with_server(() => {
     set_up_lines()
-    _ = scenes.add_reviewer("fleur", "fr")
+    _ = jobs.add_reviewer("fleur", "fr")
     for name in ["fleur", "lingua", "wanda", "admin", "nobody"] {
       expect refusal_of_taking_back(4, by: name).contains("judged_by_own_reviewer")
     }

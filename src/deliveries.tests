@@ -1,7 +1,8 @@
 import keys
 import tasks
 import server/scenarios
-import ./scenes { Team, add_agency, describe, describe_lines, with_server }
+import ./jobs { Team, add_agency, describe_lines }
+import ./scenes { describe, with_server }
 
 with scenarios
 with Keys, keys.KeyChecks = scenes.test_keys()
@@ -11,13 +12,13 @@ test "a batch is matched to the order's lines, item by item" {
     team = Team()
     job = team.start(["a: Wait.", "b: Go."])
     other = team.start(["c: Stop."])
-    receipt = team.lingua.deliver(job.order, [1, 1, 3, 99])
+    receipt = team.agency.deliver(job.order, [1, 1, 3, 99])
     expect describe(receipt, "translations", ["line_id", "outcome"])
       == ["1 received", "1 in_review", "3 not_ordered", "99 not_ordered"]
     expect describe_lines(job.order) == ["a new 1.00 delivered", "b new 1.00 ordered"]
     expect describe_lines(other.order) == ["c new 1.00 ordered"]
 
-    waiting = team.lingua.client.get("/orders/{job.order}/lines?status=delivered")
+    waiting = team.agency.client.get("/orders/{job.order}/lines?status=delivered")
     expect describe(waiting, "items", ["source", "translation"]) == ["Wait. Translation 1"]
   })
 }
@@ -30,7 +31,7 @@ test "only the order's agency delivers, and never a blank" {
       ("/orders/{job.order}/deliveries", `{"translations":[{"line_id":1,"text":" "}]}`)
     expect add_agency("verba").deliver(job.order, [1]).status() == 404
     expect team.writer.post(path, blank).status() == 403
-    expect team.lingua.client.post(path, blank).status() == 400
+    expect team.agency.client.post(path, blank).status() == 400
     expect describe_lines(job.order) == ["a new 1.00 ordered"]
   })
 }
@@ -40,7 +41,7 @@ test "a line that's delivered twice at once is received once" {
     team = Team()
     job = team.start(["a: Wait."])
     outcomes = tasks.map_index(2, _ => {
-      team.lingua.deliver(job.order, [1]).text_at("translations.0.outcome")
+      team.agency.deliver(job.order, [1]).text_at("translations.0.outcome")
     })
 
     expect outcomes.sorted() == ["in_review", "received"]

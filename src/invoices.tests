@@ -1,15 +1,16 @@
 import keys
 import tasks
 import server/scenarios
-import ./scenes { Team, TestAgency, add_agency, describe, describe_lines, revise, with_server }
+import ./jobs { Team, TestAgency, add_agency, describe_lines, revise }
+import ./scenes { describe, with_server }
 
 with scenarios
 with Keys, keys.KeyChecks = scenes.test_keys()
 
 // Lines 1 and 2 cost 1.00 each, and the first has been accepted.
-fn half_done(team: Team) -> scenes.Job {
+fn half_done(team: Team) -> jobs.Job {
   job = team.start(["a: Wait.", "b: Go."])
-  _ = team.lingua.deliver(job.order, [1, 2])
+  _ = team.agency.deliver(job.order, [1, 2])
   team.accept([1])
   job
 }
@@ -18,18 +19,18 @@ test "a disputed invoice bills nothing, and an approved one can't be sent again"
   with_server(() => {
     team = Team()
     job = half_done(team)
-    disputed = team.lingua.invoice("N1", [(1, 1.00), (2, 1.00)])
+    disputed = team.agency.invoice("N1", [(1, 1.00), (2, 1.00)])
     expect disputed.text_at("status") == "disputed" and disputed.json_at("payable") == "1.00"
     expect describe(disputed, "lines", ["finding"]) == ["ok", "not_accepted"]
     expect team.writer.get("/invoices/1").body == disputed.body
     expect team.writer.get("/orders/{job.order}").json_at("billed") == "0.00"
 
-    expect describe(team.lingua.invoice("N1", [(1, 1.01)]), "lines", ["finding", "price"])
+    expect describe(team.agency.invoice("N1", [(1, 1.01)]), "lines", ["finding", "price"])
       == ["wrong_amount 1.00"]
-    expect team.lingua.invoice("N1", [(1, 1.00)]).text_at("status") == "approved"
-    expect team.lingua.invoice("N1", [(1, 1.00)]).text_at("code") == "number_used"
-    expect team.lingua.invoice("N2", [(1, 1.00)]).text_at("lines.0.finding") == "already_billed"
-    expect team.lingua.invoice("N2", [(1, -1.00)]).status() == 400
+    expect team.agency.invoice("N1", [(1, 1.00)]).text_at("status") == "approved"
+    expect team.agency.invoice("N1", [(1, 1.00)]).text_at("code") == "number_used"
+    expect team.agency.invoice("N2", [(1, 1.00)]).text_at("lines.0.finding") == "already_billed"
+    expect team.agency.invoice("N2", [(1, -1.00)]).status() == 400
     expect team.writer.get("/orders/{job.order}").json_at("billed") == "1.00"
     expect team.writer.get("/invoices?status=approved").int_at("items.size") == 1
   })
@@ -39,16 +40,16 @@ test "work that was delivered before its source changed is paid for" {
   with_server(() => {
     team = Team()
     job = team.start(["a: Wait.", "b: Go.", "c: Stop.", "d: Look."])
-    _ = team.lingua.deliver(job.order, [1, 2, 3])
+    _ = team.agency.deliver(job.order, [1, 2, 3])
     team.accept([1])
     team.reject([3])
     _ = revise(team.writer, job.manual, ["e: Listen."])
 
-    _ = team.lingua.deliver(job.order, [3])
+    _ = team.agency.deliver(job.order, [3])
     team.accept([2, 3])
-    expect team.lingua.invoice("N1", [(1, 1.00), (2, 1.00), (3, 1.00)]).text_at("status")
+    expect team.agency.invoice("N1", [(1, 1.00), (2, 1.00), (3, 1.00)]).text_at("status")
       == "approved"
-    expect team.lingua.invoice("N2", [(4, 1.00)]).text_at("lines.0.finding") == "cancelled"
+    expect team.agency.invoice("N2", [(4, 1.00)]).text_at("lines.0.finding") == "cancelled"
   })
 }
 
@@ -56,9 +57,9 @@ test "a line keeps its price once it's been billed" {
   with_server(() => {
     team = Team()
     job = team.start(["a: Wait.", "b: Wait."])
-    _ = team.lingua.deliver(job.order, [2])
+    _ = team.agency.deliver(job.order, [2])
     team.accept([2])
-    expect team.lingua.invoice("N1", [(2, 0.10)]).text_at("status") == "approved"
+    expect team.agency.invoice("N1", [(2, 0.10)]).text_at("status") == "approved"
     _ = revise(team.writer, job.manual, ["b: Wait."])
     expect describe_lines(job.order) == ["a new 1.00 cancelled", "b repeat 0.10 accepted"]
   })
@@ -70,7 +71,7 @@ test "an agency can't bill another's work, or see its prices and invoices" {
     _ = half_done(team)
     expect verba.invoice("N1", [(1, 1.00)]).json_at("lines")
       == `[{"line_id":1,"amount":1.00,"finding":"not_ordered"}]`
-    expect team.lingua.client.get("/invoices/1").status() == 404
+    expect team.agency.client.get("/invoices/1").status() == 404
     expect team.reviewer.get("/invoices").status() == 403
   })
 }
@@ -79,7 +80,7 @@ test "of two invoices for the same work at once, one is approved" {
   with_server(() => {
     team = Team()
     _ = half_done(team)
-    statuses = tasks.map_index(2, i => team.lingua.invoice("N{i}", [(1, 1.00)]).text_at("status"))
+    statuses = tasks.map_index(2, i => team.agency.invoice("N{i}", [(1, 1.00)]).text_at("status"))
     expect statuses.sorted() == ["approved", "disputed"]
   })
 }
@@ -90,8 +91,8 @@ test "an invoice that's sent again under its idempotency key is approved once, w
     team = Team()
     job = half_done(team)
     keyed = TestAgency {
-      ..team.lingua,
-      client: team.lingua.client.with_header("idempotency-key", "k"),
+      ..team.agency,
+      client: team.agency.client.with_header("idempotency-key", "k"),
     }
 
     _ = simulate(() => keyed.invoice("N1", [(1, 1.00)]))

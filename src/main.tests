@@ -6,7 +6,8 @@ import random
 import server/scenarios
 import server/test_db
 import ./rates { Money, Rate }
-import ./scenes { Team, TestAgency, describe, with_server }
+import ./jobs { Team, TestAgency, deliver, review, totals }
+import ./scenes { describe, with_server }
 
 with scenarios
 with Keys, keys.KeyChecks = scenes.test_keys()
@@ -227,7 +228,7 @@ fn Run.edit_manual(edit self) {
     }
   }
 
-  expect scenes.revise(@team.writer, manual + 1, written(passages)).status() == 200
+  expect jobs.revise(@team.writer, manual + 1, written(passages)).status() == 200
 }
 
 // Random edits seldom bring back a passage whose reuse was rejected.
@@ -235,7 +236,7 @@ fn Run.renumber_and_undo(edit self) {
   manual = @rng.below(2)
   before = copy @model.manuals[manual]
   for passages in [before.map(each => Passage { ..each, key: each.key + 3 }), before] {
-    expect scenes.revise(@team.writer, manual + 1, written(passages)).status() == 200
+    expect jobs.revise(@team.writer, manual + 1, written(passages)).status() == 200
     @model.manuals[manual] = passages
     @model.settle()
   }
@@ -257,7 +258,7 @@ fn Run.renumber(edit self) {
 
   totals = @totals()
   were_undelivered = @model.are_undelivered(manual, before.filter(each => not passages.has(each)))
-  expect scenes.revise(@team.writer, manual + 1, written(passages)).status() == 200
+  expect jobs.revise(@team.writer, manual + 1, written(passages)).status() == 200
   @model.manuals[manual] = passages
   @model.settle()
 
@@ -419,7 +420,7 @@ fn Model.take_back(edit self, at: Int) {
 fn Run.take_back(edit self) {
   for id in @pick_lines(line => line.status == "accepted") {
     translation = latest_translation(id) else continue
-    reply = scenes.take_back(@team.reviewer, translation)
+    reply = jobs.take_back(@team.reviewer, translation)
     if @model.lines[id - 1].status != "accepted" {
       expect reply.status() == 409 and reply.text_at("code") == "not_accepted"
     } else if @model.lines[id - 1].is_billed {
@@ -662,10 +663,10 @@ fn play(seed: Int, may_reuse: Bool, may_take_back: Bool = false) {
 fn take_steps(seed: Int, may_reuse: Bool, is_narrow: Bool, step: fn(edit Run)) {
   rng = random.new(seed)
   with_server(() => {
-    team = Team { ..Team(), reviewer: scenes.add_reviewer_of("rita", languages) }
-    agencies: List<TestAgency> = [team.lingua, scenes.add_agency("verba")]
+    team = Team { ..Team(), reviewer: jobs.add_reviewer_of("rita", languages) }
+    agencies: List<TestAgency> = [team.agency, jobs.add_agency("verba")]
     first = List.filled_by(3, key => Passage { key, text: key })
-    for _ in 0..2 { _ = scenes.write_manual(team.writer, written(first)) }
+    for _ in 0..2 { _ = jobs.write_manual(team.writer, written(first)) }
 
     model = Model { manuals: [first, first] }
     var run = Run { team, agencies, model, rng, may_reuse, is_narrow }

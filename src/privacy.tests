@@ -5,7 +5,8 @@ import keys
 import server/scenarios { TestClient }
 import server/two_worlds
 import ./rates { Money }
-import ./scenes { Team, TestAgency, admin, describe, with_server }
+import ./jobs { Team, TestAgency, add_german_agency }
+import ./scenes { admin, describe, with_server }
 
 with scenarios
 with Keys, keys.KeyChecks = scenes.test_keys()
@@ -13,15 +14,14 @@ with Keys, keys.KeyChecks = scenes.test_keys()
 data Rivals { team: Team, lingua: TestAgency, verba: TestAgency }
 
 fn Rivals.new() -> Rivals {
-  (team, verba) = (Team(), scenes.add_agency("verba"))
-  verba.set_rates("de")
-  Rivals { lingua: team.lingua, team, verba }
+  (team, verba) = (Team(), add_german_agency("verba"))
+  Rivals { lingua: team.agency, team, verba }
 }
 
 fn Rivals.outsiders(self) -> List<TestClient> { [@verba.client, @team.reviewer] }
 
 fn Rivals.order_from_verba(self, written: [Text]) {
-  expect @team.order(scenes.write_manual(@team.writer, written), "de", @verba).status() == 201
+  expect @team.order(jobs.write_manual(@team.writer, written), "de", @verba).status() == 201
 }
 
 // Lingua's order has lines 1 to 4, of which it finishes two. Verba's has 5 to 7, at a discount.
@@ -34,7 +34,7 @@ fn Rivals.share_texts(self) {
 
 // An edit and then a closing cancel the rest of Lingua's work, and each reprices a line of Verba's.
 fn Rivals.finish(self) {
-  _ = scenes.revise(@team.writer, 1, ["a: Wait.", "b: Wait.", "d: Stop."])
+  _ = jobs.revise(@team.writer, 1, ["a: Wait.", "b: Wait.", "d: Stop."])
   _ = @team.writer.post("/orders/1/close", "")
   expect describe(@verba.client.get("/orders/2/change-orders"), "items", ["amount"])
     == ["2.00", "0.90"]
@@ -48,14 +48,13 @@ fn Rivals.finish(self) {
   expect @verba.invoice("N1", [(5, 0.10), (6, 4.00)]).text_at("status") == "approved"
 
   // Then an order of Verba's reuses its own work and Lingua's, and one of those is rejected.
-  reusing = Team { ..@team, lingua: @verba }
-  job = reusing.start(["p: Wait.", "q: Wait.", "r: Go.", "s: Wait."], reuse: true)
+  job = @team.start(["p: Wait.", "q: Wait.", "r: Go.", "s: Wait."], reuse: true, agency: @verba)
   @team.reject([11])
   expect describe(@verba.client.get("/orders/{job.order}/lines"), "items", ["translation"])
     == ["Translation 5", "Translation 2", "null", "Translation 5", "null"]
 
   // An acceptance of Lingua's is taken back, and Verba's copy goes with it.
-  expect scenes.take_back(@team.reviewer, 2).status() == 204
+  expect jobs.take_back(@team.reviewer, 2).status() == 204
   expect describe(@verba.client.get("/orders/{job.order}/change-orders"), "items", ["amount"])
     == ["0.10", "0.10"]
 }

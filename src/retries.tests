@@ -2,8 +2,9 @@
 import json
 import keys
 import server/scenarios { TestClient }
-import ./jobs { comment_on, lines_of, queue }
-import ./scenes { Job, Team, TestAgency, TestTranslation, admin, describe, with_server }
+import ./jobs { Team, TestAgency, TestTranslation, comment_on, lines_of, queue }
+import ./samples { first_rates, manual_a }
+import ./scenes { describe, with_server }
 
 with scenarios
 with Keys, keys.KeyChecks = scenes.test_keys()
@@ -12,17 +13,11 @@ fn with_key(client: TestClient, key: Str) -> TestClient {
   client.with_header("idempotency-key", key)
 }
 
-fn order_manual_a() -> (Team, Job) {
-  team = Team()
-  _ = admin().put("/agencies/1/rates/de", `{"new":0.20,"similar":0.10,"repeat":0.02}`)
-  job = team.start(["a: Stop the motor.", "b: Open the red valve."])
-  (team, job)
-}
-
 test "a batch that's sent again under its key doesn't put a rejected text back in review" {
   with_server(() => {
-    (team, a) = order_manual_a()
-    keyed = TestAgency { ..team.lingua, client: with_key(team.lingua.client, "batch") }
+    team = Team(first_rates)
+    a = team.start(manual_a)
+    keyed = TestAgency { ..team.agency, client: with_key(team.agency.client, "batch") }
     batch = [TestTranslation { line_id: 2, text: "TO" }]
     first = keyed.deliver_texts(a.order, batch)
     rejection = `{"verdict":"rejected","comment":"Wrong valve"}`
@@ -30,8 +25,8 @@ test "a batch that's sent again under its key doesn't put a rejected text back i
 
     again = keyed.deliver_texts(a.order, batch)
     expect first.status() == 201 and again.status() == 201 and again.body == first.body
-    expect lines_of(team, a)[1] == "b new 0.80 rejected TO"
-    expect comment_on(team, a, 1) == `"Wrong valve"` and queue(team) == []
+    expect lines_of(a)[1] == "b new 0.80 rejected TO"
+    expect comment_on(a, 1) == `"Wrong valve"` and queue(team) == []
   })
 }
 
@@ -42,9 +37,10 @@ fn expect_same_reply_twice(send: fn() -> scenarios.Reply) {
 
 test "an edit or a closing that's sent again under its key issues one change order" {
   with_server(() => {
-    (team, a) = order_manual_a()
+    team = Team(first_rates)
+    a = team.start(manual_a)
     path = "/manuals/{a.manual}/passages"
-    without_b = scenes.passages(["a: Stop the motor."])
+    without_b = jobs.passages(manual_a[..1])
     body = json.object().int("based_on", 1).put("passages", without_b).finish()
     expect_same_reply_twice(() => with_key(team.writer, "edit").put(path, body))
     expect team.writer.put(path, body).text_at("code") == "stale_revision"

@@ -1,40 +1,39 @@
 import keys
 import tasks
 import server/scenarios
-import ./jobs { blockers, change_order, comment_on, deliver, lines_of, queue, shipped, totals }
-import ./scenes { Job, Team, admin, describe, describe_lines, with_server, write_manual }
+import ./jobs {
+  Job, Team, TestRates, add_german_agency, blockers, change_order, comment_on, deliver,
+  describe_lines, lines_of, queue, shipped, totals,
+}
+import ./samples { finish_manual_a, first_rates, open, stop }
+import ./scenes { describe, with_server }
 
 with scenarios
 with Keys, keys.KeyChecks = scenes.test_keys()
 
-const stop = "Stop the motor."
-const open = "Open the red valve."
 const wait = "Wait for two full minutes."
 const drain = "Drain it."
 
-const manual_a: List<Text> = ["a: {stop}", "b: {open}", "c: {wait}"]
-const manual_b: List<Text> = ["a: {stop}", "b: {open}", "c: {drain}", "d: {wait}"]
+const original: List<Text> = ["a: {stop}", "b: {open}", "c: {wait}"]
+const sister: List<Text> = ["a: {stop}", "b: {open}", "c: {drain}", "d: {wait}"]
 
-// One agency has translated manual A, on lines 1 to 3. The scene's team has a second agency.
-fn after_manual_a(scene: fn(Team)) {
+// Lingua has translated the original manual, on lines 1 to 3. The scene's team orders from Verba.
+fn after_original(scene: fn(Team)) {
   with_server(() => {
-    (team, verba) = (Team(), scenes.add_agency("verba"))
-    for path in ["/agencies/1/rates/de", "/agencies/2/rates/de", "/agencies/2/rates/fr"] {
-      _ = admin().put(path, `{"new":0.20,"similar":0.10,"repeat":0.02}`)
-    }
-
-    job = team.start(manual_a)
+    (team, verba) = (Team(first_rates), add_german_agency("verba", first_rates))
+    verba.set_rates("fr", first_rates)
+    job = team.start(original)
     expect totals(job) == "total 2.40, saved 0.00"
-    for at, text in ["TS", "TO", "TW"] { deliver(team, job, at + 1, text) }
+    for at, text in ["TS", "TO", "TW"] { deliver(job, at + 1, text) }
     team.accept([1, 2, 3])
-    scene(Team { ..team, lingua: verba })
+    scene(Team { ..team, agency: verba })
   })
 }
 
 test "an order reuses accepted translations, and those in a new context are reviewed" {
-  after_manual_a(team => {
-    job = team.start(manual_b, reuse: true)
-    expect lines_of(team, job) == [
+  after_original(team => {
+    job = team.start(sister, reuse: true)
+    expect lines_of(job) == [
       "a reused 0.00 accepted TS",
       "b reused 0.00 accepted TO",
       "c new 0.40 ordered null",
@@ -42,22 +41,22 @@ test "an order reuses accepted translations, and those in a new context are revi
     ]
     expect queue(team) == ["d TW true"]
     expect totals(job) == "total 0.40, saved 0.24"
-    expect team.lingua.client.get("/orders/{job.order}").json_at("reuse") == "true"
+    expect team.agency.client.get("/orders/{job.order}").json_at("reuse") == "true"
     expect blockers(job) == ["c awaiting_delivery", "d awaiting_review"]
 
-    deliver(team, job, 6, "TD")
+    deliver(job, 6, "TD")
     expect queue(team) == ["d TW true", "c TD false"]
     team.accept([6, 7])
     expect shipped(job) == ["TS", "TO", "TD", "TW"]
 
     // TW has now been accepted in that context too.
-    expect shipped(team.start(manual_b, reuse: true)) == ["TS", "TO", "TD", "TW"]
+    expect shipped(team.start(sister, reuse: true)) == ["TS", "TO", "TD", "TW"]
   })
 }
 
 test "nothing is reused unless that's asked for, or from another language" {
-  after_manual_a(team => {
-    job = team.start(manual_b)
+  after_original(team => {
+    job = team.start(sister)
     expect describe_lines(job.order) == [
       "a repeat 0.06 ordered",
       "b repeat 0.08 ordered",
@@ -67,56 +66,56 @@ test "nothing is reused unless that's asked for, or from another language" {
     expect totals(job) == "total 0.64, saved 0.00"
     expect team.writer.get("/orders/{job.order}").json_at("reuse") == "false"
 
-    french = team.order(job.manual, "fr", team.lingua, reuse: true).int_at("id")
-    expect totals(Job { ..job, order: french }) == "total 2.80, saved 0.00"
+    french = team.place(job.manual, "fr", team.agency, reuse: true)
+    expect totals(french) == "total 2.80, saved 0.00"
   })
 }
 
 test "a line that's with the agency never becomes reused" {
-  after_manual_a(team => {
-    deliver(team, team.start(manual_b, reuse: true), 6, "TD")
+  after_original(team => {
+    deliver(team.start(sister, reuse: true), 6, "TD")
     job = team.start(["a: {drain}"], reuse: true)
     expect describe_lines(job.order) == ["a repeat 0.04 ordered"]
     team.accept([6])
     expect describe_lines(job.order) == ["a repeat 0.04 ordered"]
 
-    _ = scenes.revise(team.writer, job.manual, ["b: {drain}", "a: {drain}"])
+    _ = jobs.revise(team.writer, job.manual, ["b: {drain}", "a: {drain}"])
     expect describe_lines(job.order) == ["a repeat 0.04 ordered", "b reused 0.00 delivered"]
   })
 }
 
 test "each reused line's saving is rounded by itself, at its order's rates" {
-  after_manual_a(team => {
-    _ = admin().put("/agencies/2/rates/de", `{"new":1,"similar":0.5,"repeat":0.005}`)
-    job = team.start(manual_a, reuse: true)
-    team.lingua.set_rates("de")
+  after_original(team => {
+    team.agency.set_rates("de", TestRates { new: 1, similar: 0.5, repeat: 0.005 })
+    job = team.start(original, reuse: true)
+    team.agency.set_rates("de")
     expect totals(job) == "total 0.00, saved 0.07"
   })
 }
 
 test "an agency can't deliver or bill a reused line, and the original is still paid for" {
-  after_manual_a(team => {
-    job = team.start(manual_b, reuse: true)
-    expect describe(team.lingua.deliver(job.order, [4, 6, 7]), "translations", ["outcome"])
+  after_original(team => {
+    job = team.start(sister, reuse: true)
+    expect describe(team.agency.deliver(job.order, [4, 6, 7]), "translations", ["outcome"])
       == ["already_accepted", "received", "in_review"]
     team.accept([6])
-    _ = team.start(manual_b, reuse: true)
+    _ = team.start(sister, reuse: true)
 
-    disputed = team.lingua.invoice("N1", [(4, 0.00), (6, 0.40), (7, 0.10)])
+    disputed = team.agency.invoice("N1", [(4, 0.00), (6, 0.40), (7, 0.10)])
     expect describe(disputed, "lines", ["finding"]) == ["not_ordered", "ok", "not_ordered"]
     expect disputed.text_at("status") == "disputed" and disputed.json_at("payable") == "0.40"
-    expect team.lingua.invoice("N1", [(6, 0.40)]).text_at("status") == "approved"
+    expect team.agency.invoice("N1", [(6, 0.40)]).text_at("status") == "approved"
   })
 }
 
 const renumbered: List<Text> = ["p1: {drain}", "p2: {stop}", "p3: {open}", "p4: {wait}"]
 
 test "renumbering holds up only what's new or in a new context, and can be undone" {
-  after_manual_a(team => {
-    job = team.start(manual_a, reuse: true)
+  after_original(team => {
+    job = team.start(original, reuse: true)
     expect blockers(job) == [] and shipped(job) == ["TS", "TO", "TW"]
 
-    _ = scenes.revise(team.writer, job.manual, renumbered)
+    _ = jobs.revise(team.writer, job.manual, renumbered)
     expect change_order(job, 1) == [
       "0.40", "a kept 0.00", "b kept 0.00", "c kept 0.00",
       "p1 added 0.40", "p2 added 0.00", "p3 added 0.00", "p4 added 0.00",
@@ -124,52 +123,52 @@ test "renumbering holds up only what's new or in a new context, and can be undon
     expect blockers(job) == ["p1 awaiting_delivery", "p2 awaiting_review"]
     waiting = team.reviewer.get("/translations/pending").int_at("items.0.id")
 
-    _ = scenes.revise(team.writer, job.manual, manual_a)
+    _ = jobs.revise(team.writer, job.manual, original)
     expect change_order(job, 2) == [
       "-0.40", "a restored 0.00", "b restored 0.00", "c restored 0.00",
       "p1 cancelled -0.40", "p2 cancelled 0.00", "p3 kept 0.00", "p4 kept 0.00",
     ]
     expect queue(team) == []
     for verdict in ["accepted", "rejected"] {
-      expect scenes.review(team.reviewer, waiting, verdict).status() == 409
+      expect jobs.review(team.reviewer, waiting, verdict).status() == 409
     }
 
-    expect team.lingua.deliver(job.order, [8]).text_at("translations.0.outcome") == "cancelled"
+    expect team.agency.deliver(job.order, [8]).text_at("translations.0.outcome") == "cancelled"
     expect blockers(job) == [] and totals(job) == "total 0.00, saved 0.42"
 
     // That wasn't a rejection, so p2 can be reused again.
-    _ = scenes.revise(team.writer, job.manual, renumbered)
+    _ = jobs.revise(team.writer, job.manual, renumbered)
     expect queue(team) == ["p2 TS true"]
   })
 }
 
 const wrong_tense = `{"verdict":"rejected","comment":"Wrong tense"}`
 
-// Orders manual B, and rejects its d. Line 8 replaces that.
+// Orders the sister manual, and rejects its d. Line 8 replaces that.
 fn reject_d(team: Team) -> Job {
-  job = team.start(manual_b, reuse: true)
+  job = team.start(sister, reuse: true)
   expect team.reviewer.post("/translations/6/review", wrong_tense).status() == 204
   job
 }
 
 test "a rejected reused line is replaced by a repeat, and its passage is never reused again" {
-  after_manual_a(team => {
+  after_original(team => {
     job = reject_d(team)
     expect change_order(job, 1) == ["0.10", "d cancelled 0.00", "d added 0.10"]
-    expect lines_of(team, job)[3..] == ["d reused 0.00 cancelled TW", "d repeat 0.10 ordered null"]
-    expect comment_on(team, job, 4) == `"Wrong tense"`
+    expect lines_of(job)[3..] == ["d reused 0.00 cancelled TW", "d repeat 0.10 ordered null"]
+    expect comment_on(job, 4) == `"Wrong tense"`
     expect totals(job) == "total 0.50, saved 0.14"
     expect blockers(job) == ["c awaiting_delivery", "d awaiting_delivery"] and queue(team) == []
 
-    _ = scenes.revise(team.writer, job.manual, manual_b[..3])
+    _ = jobs.revise(team.writer, job.manual, sister[..3])
     expect change_order(job, 2) == ["-0.10", "d cancelled -0.10"]
-    _ = scenes.revise(team.writer, job.manual, manual_b)
+    _ = jobs.revise(team.writer, job.manual, sister)
     expect describe_lines(job.order)[5..] == ["d repeat 0.10 ordered"]
 
     // Nor is it on another order, in a context that it was accepted in. Another key is, though.
     _ = team.writer.post("/orders/{job.order}/close", "")
-    _ = scenes.revise(team.writer, job.manual, ["b: {open}", "d: {wait}", "e: {wait}"])
-    next = team.order(job.manual, "de", team.lingua, reuse: true).int_at("id")
+    _ = jobs.revise(team.writer, job.manual, ["b: {open}", "d: {wait}", "e: {wait}"])
+    next = team.order(job.manual, "de", team.agency, reuse: true).int_at("id")
     expect describe_lines(next) == ["d repeat 0.10 ordered", "e reused 0.00 delivered"]
     expect describe_lines(team.start(["d: {wait}"], reuse: true).order)
       == ["d reused 0.00 delivered"]
@@ -177,48 +176,48 @@ test "a rejected reused line is replaced by a repeat, and its passage is never r
 }
 
 test "a wholly reused order takes the same context's translation, or else the latest" {
-  after_manual_a(team => {
+  after_original(team => {
     earlier = reject_d(team)
-    deliver(team, earlier, 8, "TW2")
-    expect comment_on(team, earlier, 4) == "null"
+    deliver(earlier, 8, "TW2")
+    expect comment_on(earlier, 4) == "null"
     team.accept([8])
 
     job = team.start(["x: {open}", "y: {wait}", "z: {wait}"], reuse: true)
-    expect lines_of(team, job)
+    expect lines_of(job)
       == ["x reused 0.00 delivered TO", "y reused 0.00 accepted TW", "z reused 0.00 delivered TW2"]
     expect team.writer.get("/orders/{job.order}").json_at("first_total") == "0.00"
     expect totals(job) == "total 0.00, saved 0.28"
     expect team.writer.post("/orders/{job.order}/close", "").status() == 409
-    expect describe(team.lingua.deliver(job.order, [10, 11]), "translations", ["outcome"])
+    expect describe(team.agency.deliver(job.order, [10, 11]), "translations", ["outcome"])
       == ["already_accepted", "in_review"]
 
-    invoice = team.lingua.invoice("N1", [(10, 0.00)])
+    invoice = team.agency.invoice("N1", [(10, 0.00)])
     expect invoice.text_at("status") == "disputed"
     expect invoice.text_at("lines.0.finding") == "not_ordered"
   })
 }
 
 test "a reused line's replacement has the context that its passage has by then" {
-  after_manual_a(team => {
-    job = team.start(manual_b, reuse: true)
-    _ = scenes.revise(team.writer, job.manual, manual_b.reversed())
+  after_original(team => {
+    job = team.start(sister, reuse: true)
+    _ = jobs.revise(team.writer, job.manual, sister.reversed())
     team.reject([7])
-    deliver(team, job, 8, "TW2")
+    deliver(job, 8, "TW2")
     team.accept([8])
     expect shipped(team.start(["x: {wait}"], reuse: true)) == ["TW2"]
   })
 }
 
 test "if two rejections and an edit race for a reused line, it's replaced at most once" {
-  after_manual_a(team => {
-    job = team.start(manual_b, reuse: true)
-    reviewers = [team.reviewer, scenes.add_reviewer("rita", "de")]
+  after_original(team => {
+    job = team.start(sister, reuse: true)
+    reviewers = [team.reviewer, jobs.add_reviewer("rita", "de")]
     statuses = simulate(only: [], () => tasks.map_index(3, at => {
       if at < 2 {
         _ = reviewers[at].get("/translations/pending")
         reviewers[at].post("/translations/6/review", wrong_tense).status()
       } else {
-        scenes.revise(team.writer, job.manual, manual_b[..3]).status()
+        jobs.revise(team.writer, job.manual, sister[..3]).status()
       }
     }))
 
@@ -233,17 +232,10 @@ test "if two rejections and an edit race for a reused line, it's replaced at mos
 
 test "a regional variant neither reuses its language's translations nor repeats them" {
   with_server(() => {
-    team = Team { ..Team(), reviewer: scenes.add_reviewer("paulo", "pt") }
-    for language in ["pt", "pt-BR"] {
-      _ = admin().put("/agencies/1/rates/{language}", `{"new":0.20,"similar":0.10,"repeat":0.02}`)
-    }
-
-    manual = write_manual(team.writer, ["a: {stop}", "b: {open}"])
-    portuguese = Job { manual, order: team.order(manual, "pt", team.lingua).int_at("id") }
-    for at, text in ["TS", "TO"] { deliver(team, portuguese, at + 1, text) }
-    team.accept([1, 2])
-
-    brazilian = team.order(manual, "pt-BR", team.lingua, reuse: true).int_at("id")
+    team = Team { ..Team(), reviewer: jobs.add_reviewer("paulo", "pt") }
+    for language in ["pt", "pt-BR"] { team.agency.set_rates(language, first_rates) }
+    manual = finish_manual_a(team, "pt").manual
+    brazilian = team.order(manual, "pt-BR", team.agency, reuse: true).int_at("id")
     expect describe_lines(brazilian) == ["a new 0.60 ordered", "b new 0.80 ordered"]
   })
 }

@@ -1,6 +1,7 @@
 import keys
 import server/scenarios
-import ./scenes { Team, admin, describe, revise, with_server }
+import ./jobs { Team, revise }
+import ./scenes { admin, describe, with_server }
 
 with scenarios
 with Keys, keys.KeyChecks = scenes.test_keys()
@@ -13,7 +14,7 @@ test "each passage that holds a language up is listed, with the reason" {
   with_server(() => {
     team = Team()
     job = team.start(["a: Wait.", "b: Go.", "c: Stop.", "d: Wait."])
-    _ = team.lingua.deliver(job.order, [1, 2, 3])
+    _ = team.agency.deliver(job.order, [1, 2, 3])
     team.accept([1])
     team.reject([2])
     expect blockers_of(job.manual) == ["b rejected", "c awaiting_review", "d awaiting_delivery"]
@@ -21,7 +22,7 @@ test "each passage that holds a language up is listed, with the reason" {
       == ["a not_ordered", "b not_ordered", "c not_ordered", "d not_ordered"]
     expect team.reviewer.get("/manuals/{job.manual}/readiness").body
       == `{"revision":1,"passages":4,"languages":[{"language":"de","is_ready":false,"blocked":3}]}`
-    expect team.lingua.client.get("/manuals/{job.manual}/readiness").status() == 403
+    expect team.agency.client.get("/manuals/{job.manual}/readiness").status() == 403
   })
 }
 
@@ -30,7 +31,7 @@ test "a manual ships only while its exact wording has been accepted" {
     team = Team()
     job = team.start(["a: Wait.", "b: Go."])
     translation = "/manuals/{job.manual}/translations/de"
-    _ = team.lingua.deliver(job.order, [1, 2])
+    _ = team.agency.deliver(job.order, [1, 2])
     team.accept([1, 2])
     expect team.writer.get("/manuals/{job.manual}/readiness/de").json_at("is_ready") == "true"
 
@@ -38,7 +39,7 @@ test "a manual ships only while its exact wording has been accepted" {
     expect blockers_of(job.manual) == ["a awaiting_delivery"]
     expect team.writer.get(translation).text_at("code") == "not_ready"
 
-    _ = team.lingua.deliver(job.order, [3])
+    _ = team.agency.deliver(job.order, [3])
     team.accept([3])
     expect describe(team.writer.get(translation), "passages", ["key", "text"])
       == ["b Translation 2", "a Translation 3"]
@@ -58,9 +59,9 @@ test "each translated passage has the id that its reviewer accepted" {
   with_server(() => {
     team = Team()
     job = team.start(["a: Wait.", "b: Go."])
-    _ = team.lingua.deliver(job.order, [2, 1])
+    _ = team.agency.deliver(job.order, [2, 1])
     team.reject([1])
-    _ = team.lingua.deliver(job.order, [1])
+    _ = team.agency.deliver(job.order, [1])
     expect describe(team.reviewer.get("/translations/pending"), "items", ["key", "id"])
       == ["b 1", "a 3"]
 

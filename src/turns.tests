@@ -1,7 +1,8 @@
 import keys
 import tasks
 import server/scenarios { wait }
-import ./scenes { Team, admin, with_server }
+import ./jobs { Team }
+import ./scenes { admin, with_server }
 
 with scenarios
 with Keys, keys.KeyChecks = scenes.test_keys()
@@ -12,7 +13,7 @@ test "a manual's readiness can be read while an agency's invoices wait for a slo
     job = team.start(["a: Wait."])
     scenes.during_slow_write(() => {
       _ = tasks.all(
-        () => tasks.map_index(20, at => team.lingua.invoice("N{at}", [(1, 1.00)])),
+        () => tasks.map_index(20, at => team.agency.invoice("N{at}", [(1, 1.00)])),
         () => {
           wait(2s)
           report = team.writer.with_timeout(2s).get("/manuals/{job.manual}/readiness")
@@ -26,7 +27,7 @@ test "a manual's readiness can be read while an agency's invoices wait for a slo
 test "no read waits for writes, whichever route they pile up on" {
   with_server(() => {
     team = Team()
-    callers = [admin(), team.lingua.client, team.reviewer]
+    callers = [admin(), team.agency.client, team.reviewer]
     reads = scenarios.served_routes().filter(((method, _)) => method == "GET")
     _ = team.start(["a: Wait."])
     for route in scenes.write_routes() {
@@ -49,7 +50,7 @@ test "no read waits for writes, whichever route they pile up on" {
 
 test "an agency that floods the queue can't keep its token from being revoked" {
   with_server(() => {
-    lingua = scenes.add_agency("lingua")
+    lingua = jobs.add_agency("lingua")
     invoice: (Text, Text) = ("POST", "/invoices")
     flood = List.filled(40, invoice)
     scenes.during_slow_write(() => {
