@@ -5,7 +5,7 @@ import sim
 import tasks
 import server/scenarios { Reply, TestClient, wait }
 import server/test_db
-import ./jobs { Job, Team, change_order, deliver, revise }
+import ./jobs { Job, Team, change_order, close, deliver, revise }
 import ./samples { first_rates, manual_a, stop }
 import ./scenes { admin, during_slow_write, with_server }
 
@@ -47,9 +47,7 @@ test "an edit doesn't overtake the deliveries that are waiting" {
 
 test "a closing doesn't overtake the deliveries that are waiting" {
   with_server(() => {
-    _ = behind_two_batches((team, job) => {
-      expect team.writer.post("/orders/{job.order}/close", "").status() == 409
-    })
+    _ = behind_two_batches((team, job) => { expect close(team.writer, job.order).status() == 409 })
   })
 }
 
@@ -69,7 +67,7 @@ test "a closing doesn't overtake a delivery that's behind its agency's invoice" 
         },
         () => {
           wait(3s)
-          expect team.writer.post("/orders/{job.order}/close", "").status() == 409
+          expect close(team.writer, job.order).status() == 409
         },
       )
     })
@@ -103,7 +101,7 @@ fn Sent.send(self, number: Int) -> Reply {
       body = json.object().int("based_on", 1).put("passages", jobs.passages(numbered("New")))
       @by.put("/manuals/{@job.manual}/passages", body.finish())
     }
-    :closing => @by.post("/orders/{@job.order}/close", "")
+    :closing => close(@by, @job.order)
   }
 }
 
@@ -148,8 +146,6 @@ test "whatever else is waiting, a batch is received if it arrived before its job
   })
 }
 
-fn close(job: Job) -> Reply { admin().post("/orders/{job.order}/close", "") }
-
 test "a closing doesn't overtake a delivery whose token is still being looked up" {
   padding = each(0, 100_000)
   with_server(() => {
@@ -166,7 +162,7 @@ test "a closing doesn't overtake a delivery whose token is still being looked up
         },
         () => {
           wait(2s)
-          close(job)
+          close(admin(), job.order)
         },
       ),
     )
@@ -177,7 +173,8 @@ test "a closing doesn't overtake a delivery whose token is still being looked up
 
 fn time_to_edit_and_close(job: Job) -> Duration {
   began = Clock.monotonic()
-  expect revise(admin(), job.manual, ["a: Go."]).status() == 200 and close(job).status() == 200
+  expect revise(admin(), job.manual, ["a: Go."]).status() == 200
+    and close(admin(), job.order).status() == 200
   Clock.monotonic() - began
 }
 
@@ -225,7 +222,7 @@ test "a token can be revoked while a closing waits for that agency's flood of ba
     flood(team.agency.client, job, 0s, () => {
       wait(1s)
       _ = tasks.all(
-        () => tasks.map_index(3, _ => close(job)),
+        () => tasks.map_index(3, _ => close(admin(), job.order)),
         () => {
           wait(1s)
           expect admin().delete("/accounts/2/token").status() == 204
@@ -251,7 +248,7 @@ test "a closing waits for no batch that's later, for another order or from anoth
     flood(client, flooded, after, () => {
       wait(1s)
       (closed, revoked) = tasks.all(
-        () => team.writer.post("/orders/{job.order}/close", ""),
+        () => close(team.writer, job.order),
         () => {
           wait(1s)
           admin().delete("/accounts/3/token")

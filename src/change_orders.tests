@@ -1,16 +1,11 @@
 import keys
 import tasks
-import server/scenarios { Reply }
-import ./jobs { Team, TestRates, add_agency, describe_lines, revise }
-import ./scenes { admin, describe, with_server }
+import server/scenarios
+import ./jobs { Team, TestRates, add_agency, change_order, close, describe_lines, issued, revise }
+import ./scenes { describe, with_server }
 
 with scenarios
 with Keys, keys.KeyChecks = scenes.test_keys()
-
-fn items_of(reply: Reply, at: Int) -> List<Text> {
-  id = reply.int_at("change_orders.{at}.id")
-  describe(admin().get("/change-orders/{id}"), "items", ["key", "action", "amount"])
-}
 
 test "an edit cancels what hasn't been delivered, and keeps what has" {
   with_server(() => {
@@ -25,8 +20,9 @@ test "an edit cancels what hasn't been delivered, and keeps what has" {
     ])
 
     // The old b was never translated, so the new one isn't priced as similar to it.
-    expect items_of(revised, 0) == [
-      "a kept 0.00", "b cancelled -4.00", "c cancelled -1.00",
+    expect issued(revised) == ["1 1.10"]
+    expect change_order(job, 1) == [
+      "1.10", "a kept 0.00", "b cancelled -4.00", "c cancelled -1.00",
       "a added 2.00", "b added 4.00", "e added 0.10",
     ]
 
@@ -48,10 +44,10 @@ test "going back to a wording that was delivered costs nothing" {
     team = Team()
     job = team.start(["a: Wait."])
     _ = team.agency.deliver(job.order, [1])
-    expect items_of(revise(team.writer, job.manual, ["a: Go."]), 0)
-      == ["a kept 0.00", "a added 1.00"]
-    expect items_of(revise(team.writer, job.manual, ["a: Wait."]), 0)
-      == ["a restored 0.00", "a cancelled -1.00"]
+    expect issued(revise(team.writer, job.manual, ["a: Go."])) == ["1 1.00"]
+    expect change_order(job, 1) == ["1.00", "a kept 0.00", "a added 1.00"]
+    expect issued(revise(team.writer, job.manual, ["a: Wait."])) == ["1 -1.00"]
+    expect change_order(job, 2) == ["-1.00", "a restored 0.00", "a cancelled -1.00"]
   })
 }
 
@@ -64,7 +60,7 @@ test "each language gets a change order at its order's rates, and a move gets no
     _ = team.order(job.manual, "fr", team.agency)
 
     revised = revise(team.writer, job.manual, ["a: Wait.", "b: Go."])
-    expect describe(revised, "change_orders", ["order_id", "amount"]) == ["1 1.00", "2 3.00"]
+    expect issued(revised) == ["1 1.00", "2 3.00"]
     expect revise(team.writer, job.manual, ["b: Go.", "a: Wait."]).json_at("change_orders") == "[]"
   })
 }
@@ -95,8 +91,9 @@ test "when the passage with the full rate is cancelled, its first repeat takes t
     _ = team.agency.deliver(second.order, [3])
 
     revised = revise(team.writer, first.manual, ["z: Stop."])
-    expect items_of(revised, 0) == ["a cancelled -4.00"]
-    expect items_of(revised, 1) == ["b repriced 3.60"]
+    expect issued(revised) == ["1 -4.00", "2 3.60"]
+    expect change_order(first, 1) == ["-4.00", "a cancelled -4.00"]
+    expect change_order(second, 1) == ["3.60", "b repriced 3.60"]
     expect describe_lines(second.order) == ["b new 4.00 delivered", "c repeat 0.40 ordered"]
   })
 }
@@ -106,12 +103,12 @@ test "passages that are only similar to each other don't both keep their discoun
     team = Team()
     rest: List<Text> = ["b: Open the blue valve.", "c: Open the green valve."]
     job = team.start(["a: Open the red valve.", rest[0], rest[1]])
-    expect items_of(revise(team.writer, job.manual, rest), 0)
-      == ["a cancelled -4.00", "b repriced 2.00"]
+    expect issued(revise(team.writer, job.manual, rest)) == ["1 -2.00"]
+    expect change_order(job, 1) == ["-2.00", "a cancelled -4.00", "b repriced 2.00"]
 
     // c's discount now rests on b.
-    expect items_of(revise(team.writer, job.manual, rest[1..]), 0)
-      == ["b cancelled -4.00", "c repriced 2.00"]
+    expect issued(revise(team.writer, job.manual, rest[1..])) == ["1 -2.00"]
+    expect change_order(job, 2) == ["-2.00", "b cancelled -4.00", "c repriced 2.00"]
   })
 }
 
@@ -120,8 +117,8 @@ test "one edit can both reprice a line and keep it" {
     team = Team()
     job = team.start(["a: Wait.", "b: Wait.", "z: Stop."])
     _ = team.agency.deliver(job.order, [2])
-    expect items_of(revise(team.writer, job.manual, ["z: Stop."]), 0)
-      == ["a cancelled -1.00", "b kept 0.00", "b repriced 0.90"]
+    expect issued(revise(team.writer, job.manual, ["z: Stop."])) == ["1 -0.10"]
+    expect change_order(job, 1) == ["-0.10", "a cancelled -1.00", "b kept 0.00", "b repriced 0.90"]
   })
 }
 
@@ -131,8 +128,9 @@ test "one edit can both reprice a line and restore it" {
     job = team.start(["a: Wait.", "b: Wait."])
     _ = team.agency.deliver(job.order, [2])
     _ = revise(team.writer, job.manual, ["a: Wait."])
-    expect items_of(revise(team.writer, job.manual, ["b: Wait."]), 0)
-      == ["a cancelled -1.00", "b repriced 0.90", "b restored 0.00"]
+    expect issued(revise(team.writer, job.manual, ["b: Wait."])) == ["1 -0.10"]
+    expect change_order(job, 2)
+      == ["-0.10", "a cancelled -1.00", "b repriced 0.90", "b restored 0.00"]
   })
 }
 
@@ -145,8 +143,8 @@ test "a cancellation on another agency's order reprices a line at its own order'
     second = team.order(manual, "de", verba).int_at("id")
     verba.set_rates("de", TestRates { new: 9, similar: 8, repeat: 7 })
 
-    closed = team.writer.post("/orders/{first.order}/close", "")
-    expect describe(closed, "change_orders", ["order_id", "amount"]) == ["1 -4.00", "2 8.00"]
+    closed = close(team.writer, first.order)
+    expect issued(closed) == ["1 -4.00", "2 8.00"]
     expect describe_lines(second) == ["b new 12.00 ordered"]
   })
 }

@@ -1,7 +1,7 @@
 import keys
 import server/scenarios
 import server/test_db
-import ./jobs { Team, revise }
+import ./jobs { Team, close, revise }
 import ./scenes { with_server }
 
 with scenarios
@@ -14,7 +14,7 @@ test "a line keeps the context that it was added in, whether by an order or an e
     _ = team.agency.deliver(job.order, [1, 2])
     team.accept([1, 2])
     _ = revise(team.writer, job.manual, ["b: Go.", "c: Stop.", "a: Wait."])
-    _ = team.writer.post("/orders/{job.order}/close", "")
+    _ = close(team.writer, job.order)
     _ = revise(team.writer, job.manual, ["b: Go.", "a: Wait.", "c: Stop."])
     _ = team.order(job.manual, "de", team.agency)
 

@@ -5,7 +5,7 @@ import server/scenarios
 import server/test_db
 import ./main
 import ./rates { Money }
-import ./jobs { Team, TestRates, add_german_agency }
+import ./jobs { Team, TestRates, add_german_agency, close }
 import ./scenes { with_server }
 
 with scenarios
@@ -129,7 +129,7 @@ test "the database lets only the closing of its order cancel a rejected line" {
     )
     expect_refusal("line_is_kept", "delete from line where id = 2")
 
-    expect scenes.admin().post("/orders/2/close", "").status() == 200
+    expect close(scenes.admin(), 2).status() == 200
     expect jobs.describe_lines(2) == ["e new 1.00 cancelled", "f new 1.00 cancelled"]
     expect_refusal("closed_is_final", "update translation_order set is_open = true where id = 2")
   })
@@ -250,7 +250,7 @@ const old_job: Sql = """
 
 test "a job that began before these rules goes on under them" {
   test_db.run(main.main, Migrations.steps[..16], inserts: [old_job], () => {
-    expect scenes.admin().post("/orders/1/close", "").json_at("change_orders.0.amount") == "-1.00"
+    expect close(scenes.admin(), 1).json_at("change_orders.0.amount") == "-1.00"
     expect test_db.rows("select line_total from translation_order") == [["1.00"]]
     expect test_db.rows("select item_total from change_order") == [["-1.00"], ["-1.00"]]
   })

@@ -110,6 +110,8 @@ pub fn Team.start(self, written: [Text], reuse: Bool = false, agency: TestAgency
   @place(write_manual(@writer, written), "de", agency else @agency, reuse)
 }
 
+pub fn close(by: TestClient, order: Int) -> Reply { by.post("/orders/{order}/close", "") }
+
 // ## Deliveries, reviews and invoices
 
 pub data TestTranslation is Json { line_id: Int, text: Text }
@@ -185,12 +187,28 @@ pub fn queue(team: Team) -> List<Text> {
   describe(team.reviewer.get("/translations/pending"), "items", ["key", "translation", "reused"])
 }
 
-pub fn blockers(job: Job) -> List<Text> {
-  describe(admin().get("/manuals/{job.manual}/readiness/de"), "blockers", ["key", "reason"])
+pub fn blockers(job: Job, language: Str = "de") -> List<Text> {
+  describe(admin().get("/manuals/{job.manual}/readiness/{language}"), "blockers", ["key", "reason"])
 }
 
 pub fn shipped(job: Job) -> List<Text> {
   describe(admin().get("/manuals/{job.manual}/translations/de"), "passages", ["text"])
+}
+
+// The order and amount of each change order that an edit's or a closing's reply names.
+pub fn issued(reply: Reply) -> List<Text> {
+  for at, id in describe(reply, "change_orders", ["id"]) {
+    shown = admin().get("/change-orders/{id}")
+    for field in ["order_id", "number", "amount"] {
+      expect shown.json_at(field) == reply.json_at("change_orders.{at}.{field}")
+    }
+  }
+
+  describe(reply, "change_orders", ["order_id", "amount"])
+}
+
+pub fn change_order_amounts(job: Job) -> List<Text> {
+  describe(admin().get("/orders/{job.order}/change-orders"), "items", ["amount"])
 }
 
 // Its amount, and then its items.

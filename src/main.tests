@@ -6,7 +6,7 @@ import random
 import server/scenarios
 import server/test_db
 import ./rates { Money, Rate }
-import ./jobs { Team, TestAgency, deliver, review, totals }
+import ./jobs { Team, TestAgency, close, deliver, review, totals }
 import ./scenes { describe, with_server }
 
 with scenarios
@@ -320,7 +320,7 @@ fn Run.close(edit self, at: Int) {
   edit order = @model.orders[at]
   is_waiting = @model.lines.any(line => line.order.id == order.id and line.status == "delivered")
   has_work = @model.lines.any(line => line.order.id == order.id and line.is_wanted())
-  status = @team.writer.post("/orders/{order.id}/close", "").status()
+  status = close(@team.writer, order.id).status()
   expect status == if (order.is_open or has_work) and not is_waiting { 200 } else { 409 }
   if status != 200 { return }
 

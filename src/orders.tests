@@ -1,7 +1,7 @@
 import keys
 import tasks
 import server/scenarios
-import ./jobs { Team, add_agency, add_german_agency, describe_lines, write_manual }
+import ./jobs { Team, add_agency, add_german_agency, close, describe_lines, write_manual }
 import ./scenes { with_server }
 
 with scenarios
@@ -70,15 +70,14 @@ test "closing an order cancels what wasn't accepted, and another agency can take
   with_server(() => {
     (team, verba) = (Team(), add_german_agency("verba"))
     job = team.start(["a: Wait.", "b: Go.", "c: Stop."])
-    close = "/orders/{job.order}/close"
     _ = team.agency.deliver(job.order, [1, 2])
     team.accept([1])
-    expect team.writer.post(close, "").text_at("code") == "review_pending"
-    expect team.agency.client.post(close, "").status() == 403
+    expect close(team.writer, job.order).text_at("code") == "review_pending"
+    expect close(team.agency.client, job.order).status() == 403
 
     team.reject([2])
-    expect team.writer.post(close, "").json_at("change_orders.0.amount") == "-2.00"
-    expect team.writer.post(close, "").text_at("code") == "already_closed"
+    expect close(team.writer, job.order).json_at("change_orders.0.amount") == "-2.00"
+    expect close(team.writer, job.order).text_at("code") == "already_closed"
     expect team.agency.deliver(job.order, [2]).text_at("translations.0.outcome") == "cancelled"
 
     next = team.order(job.manual, "de", verba).int_at("id")
@@ -86,7 +85,7 @@ test "closing an order cancels what wasn't accepted, and another agency can take
 
     // Only the open order follows an edit.
     revised = jobs.revise(team.writer, job.manual, ["a: Wait here.", "b: Go.", "c: Stop."])
-    expect scenes.describe(revised, "change_orders", ["order_id", "amount"]) == ["{next} 2.00"]
+    expect jobs.issued(revised) == ["{next} 2.00"]
   })
 }
 
@@ -96,7 +95,7 @@ test "a manual that's been translated isn't ordered again" {
     job = team.start(["a: Wait."])
     _ = team.agency.deliver(job.order, [1])
     team.accept([1])
-    expect team.writer.post("/orders/{job.order}/close", "").json_at("change_orders") == "[]"
+    expect close(team.writer, job.order).json_at("change_orders") == "[]"
     expect team.order(job.manual, "de", team.agency).text_at("code") == "nothing_to_order"
     expect team.writer.get("/orders").int_at("items.size") == 1
   })

@@ -5,7 +5,7 @@ import keys
 import server/scenarios { TestClient }
 import server/two_worlds
 import ./rates { Money }
-import ./jobs { Team, TestAgency, add_german_agency }
+import ./jobs { Team, TestAgency, add_german_agency, close }
 import ./scenes { admin, describe, with_server }
 
 with scenarios
@@ -35,7 +35,7 @@ fn Rivals.share_texts(self) {
 // An edit and then a closing cancel the rest of Lingua's work, and each reprices a line of Verba's.
 fn Rivals.finish(self) {
   _ = jobs.revise(@team.writer, 1, ["a: Wait.", "b: Wait.", "d: Stop."])
-  _ = @team.writer.post("/orders/1/close", "")
+  _ = close(@team.writer, 1)
   expect describe(@verba.client.get("/orders/2/change-orders"), "items", ["amount"])
     == ["2.00", "0.90"]
   expect @verba.client.get("/orders/2/lines").text_at("items.0.earlier_source") == "Wait."
@@ -111,7 +111,7 @@ test "what an agency's discount comes to rest on doesn't show which lines anothe
     _ = rivals.lingua.deliver(1, [1, 2, 3, 5, 6])
     rivals.team.accept([1, 2, 3, 5, 6])
     expect rivals.lingua.invoice("N1", billed).text_at("status") == "approved"
-    expect rivals.team.writer.post("/orders/1/close", "").status() == 200
+    expect close(rivals.team.writer, 1).status() == 200
     expect rivals.verba.client.get("/orders/2/lines").text_at("items.0.earlier_source")
       == "Oil the red valve"
   })
@@ -128,7 +128,7 @@ test "an agency whose job was taken away isn't shown its successor's translation
     _ = lingua.deliver(job.order, [3])
     team.accept([3])
     expect lingua.invoice("N1", [(3, 2.00)]).text_at("status") == "approved"
-    expect team.writer.post("/orders/{job.order}/close", "").status() == 200
+    expect close(team.writer, job.order).status() == 200
 
     _ = verba.deliver(team.order(job.manual, "de", verba).int_at("id"), [4, 5])
     team.accept([4, 5])

@@ -1,6 +1,8 @@
 import keys
-import server/scenarios { Reply }
-import ./jobs { Team, TestAgency, change_order, deliver, describe_lines, revise, totals }
+import server/scenarios
+import ./jobs {
+  Team, TestAgency, change_order, close, deliver, describe_lines, issued, revise, totals,
+}
 import ./samples { add_second_agency, first_rates, manual_a, open, stop }
 import ./scenes { describe, with_server }
 
@@ -13,14 +15,12 @@ fn with_two_agencies(scene: fn(Team, TestAgency)) {
   with_server(() => scene(Team(first_rates), add_second_agency()))
 }
 
-fn issued(reply: Reply) -> List<Text> { describe(reply, "change_orders", ["order_id", "amount"]) }
-
 test "a renumbered passage keeps the full rate, until it's removed" {
   with_two_agencies((team, verba) => {
     (a, other) = (team.start(manual_a), team.start(["x: {open}"], agency: verba))
     deliver(other, 3, "TO")
     team.accept([3])
-    _ = team.writer.post("/orders/{other.order}/close", "")
+    _ = close(team.writer, other.order)
 
     expect issued(revise(team.writer, a.manual, ["a: {stop}", "c: {open}"])) == ["1 0.00"]
     expect change_order(a, 1) == ["0.00", "b cancelled -0.80", "c added 0.80"]
@@ -41,7 +41,7 @@ test "a renumbered passage keeps its discount, and is just as early when that's 
     expect describe_lines(a.order)[2..] == ["c similar 0.40 ordered", "d repeat 0.08 ordered"]
     expect totals(a) == "total 1.08, saved 0.00"
 
-    _ = team.writer.post("/orders/{first.order}/close", "")
+    _ = close(team.writer, first.order)
     expect describe_lines(a.order)[2..] == ["c new 0.80 ordered", "d repeat 0.08 ordered"]
     expect describe_lines(other.order) == ["x repeat 0.08 ordered"]
   })

@@ -2,9 +2,11 @@
 import json
 import keys
 import server/scenarios { TestClient }
-import ./jobs { Team, TestAgency, TestTranslation, comment_on, lines_of, queue }
+import ./jobs {
+  Team, TestAgency, TestTranslation, change_order_amounts, close, comment_on, lines_of, queue,
+}
 import ./samples { first_rates, manual_a }
-import ./scenes { describe, with_server }
+import ./scenes { with_server }
 
 with scenarios
 with Keys, keys.KeyChecks = scenes.test_keys()
@@ -45,11 +47,8 @@ test "an edit or a closing that's sent again under its key issues one change ord
     expect_same_reply_twice(() => with_key(team.writer, "edit").put(path, body))
     expect team.writer.put(path, body).text_at("code") == "stale_revision"
 
-    expect_same_reply_twice(
-      () => with_key(team.writer, "closing").post("/orders/{a.order}/close", "")
-    )
-    expect team.writer.post("/orders/{a.order}/close", "").text_at("code") == "already_closed"
-    expect describe(team.writer.get("/orders/{a.order}/change-orders"), "items", ["amount"])
-      == ["-0.80", "-0.60"]
+    expect_same_reply_twice(() => close(with_key(team.writer, "closing"), a.order))
+    expect close(team.writer, a.order).text_at("code") == "already_closed"
+    expect change_order_amounts(a) == ["-0.80", "-0.60"]
   })
 }

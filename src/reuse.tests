@@ -2,7 +2,7 @@ import keys
 import tasks
 import server/scenarios
 import ./jobs {
-  Job, Team, TestRates, add_german_agency, blockers, change_order, comment_on, deliver,
+  Job, Team, TestRates, add_german_agency, blockers, change_order, close, comment_on, deliver,
   describe_lines, lines_of, queue, shipped, totals,
 }
 import ./samples { finish_manual_a, first_rates, open, stop }
@@ -166,7 +166,7 @@ test "a rejected reused line is replaced by a repeat, and its passage is never r
     expect describe_lines(job.order)[5..] == ["d repeat 0.10 ordered"]
 
     // Nor is it on another order, in a context that it was accepted in. Another key is, though.
-    _ = team.writer.post("/orders/{job.order}/close", "")
+    _ = close(team.writer, job.order)
     _ = jobs.revise(team.writer, job.manual, ["b: {open}", "d: {wait}", "e: {wait}"])
     next = team.order(job.manual, "de", team.agency, reuse: true).int_at("id")
     expect describe_lines(next) == ["d repeat 0.10 ordered", "e reused 0.00 delivered"]
@@ -187,7 +187,7 @@ test "a wholly reused order takes the same context's translation, or else the la
       == ["x reused 0.00 delivered TO", "y reused 0.00 accepted TW", "z reused 0.00 delivered TW2"]
     expect team.writer.get("/orders/{job.order}").json_at("first_total") == "0.00"
     expect totals(job) == "total 0.00, saved 0.28"
-    expect team.writer.post("/orders/{job.order}/close", "").status() == 409
+    expect close(team.writer, job.order).status() == 409
     expect describe(team.agency.deliver(job.order, [10, 11]), "translations", ["outcome"])
       == ["already_accepted", "in_review"]
 

@@ -1,14 +1,10 @@
 import keys
 import server/scenarios
-import ./jobs { Team, revise }
-import ./scenes { admin, describe, with_server }
+import ./jobs { Team, blockers, close, revise }
+import ./scenes { describe, with_server }
 
 with scenarios
 with Keys, keys.KeyChecks = scenes.test_keys()
-
-fn blockers_of(manual: Int, language: Str = "de") -> List<Text> {
-  describe(admin().get("/manuals/{manual}/readiness/{language}"), "blockers", ["key", "reason"])
-}
 
 test "each passage that holds a language up is listed, with the reason" {
   with_server(() => {
@@ -17,8 +13,8 @@ test "each passage that holds a language up is listed, with the reason" {
     _ = team.agency.deliver(job.order, [1, 2, 3])
     team.accept([1])
     team.reject([2])
-    expect blockers_of(job.manual) == ["b rejected", "c awaiting_review", "d awaiting_delivery"]
-    expect blockers_of(job.manual, "fr")
+    expect blockers(job) == ["b rejected", "c awaiting_review", "d awaiting_delivery"]
+    expect blockers(job, "fr")
       == ["a not_ordered", "b not_ordered", "c not_ordered", "d not_ordered"]
     expect team.reviewer.get("/manuals/{job.manual}/readiness").body
       == `{"revision":1,"passages":4,"languages":[{"language":"de","is_ready":false,"blocked":3}]}`
@@ -36,7 +32,7 @@ test "a manual ships only while its exact wording has been accepted" {
     expect team.writer.get("/manuals/{job.manual}/readiness/de").json_at("is_ready") == "true"
 
     _ = revise(team.writer, job.manual, ["b: Go.", "a: Wait!"])
-    expect blockers_of(job.manual) == ["a awaiting_delivery"]
+    expect blockers(job) == ["a awaiting_delivery"]
     expect team.writer.get(translation).text_at("code") == "not_ready"
 
     _ = team.agency.deliver(job.order, [3])
@@ -49,9 +45,9 @@ test "a manual ships only while its exact wording has been accepted" {
       == ["a Translation 1"]
 
     // With no open order, an edit orders nothing.
-    _ = team.writer.post("/orders/{job.order}/close", "")
+    _ = close(team.writer, job.order)
     _ = revise(team.writer, job.manual, ["a: Wait there."])
-    expect blockers_of(job.manual) == ["a not_ordered"]
+    expect blockers(job) == ["a not_ordered"]
   })
 }
 

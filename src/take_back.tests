@@ -1,9 +1,9 @@
 import keys
 import tasks
-import server/scenarios { Reply }
+import server/scenarios
 import ./jobs {
-  Job, Team, add_german_agency, blockers, change_order, comment_on, deliver, describe_lines,
-  lines_of, queue, shipped, take_back, totals,
+  Job, Team, add_german_agency, blockers, change_order, change_order_amounts, close, comment_on,
+  deliver, describe_lines, issued, lines_of, queue, shipped, take_back, totals,
 }
 import ./samples { add_second_agency, after_manual_a, b_translation, manual_a, open, stop }
 import ./scenes { admin, describe }
@@ -20,10 +20,6 @@ fn refusal_for(team: Team, translation: Int) -> Text {
   "{reply.status()} {reply.text_at("code")}"
 }
 
-fn count_change_orders(job: Job) -> Int {
-  admin().get("/orders/{job.order}/change-orders").int_at("items.size")
-}
-
 test "an agency's line that's taken back is rejected, at the same price" {
   after_manual_a((team, a) => {
     expect shipped_id(a, 1) == b_translation
@@ -33,7 +29,7 @@ test "an agency's line that's taken back is rejected, at the same price" {
 
     order = team.writer.get("/orders/{a.order}")
     expect order.json_at("total") == "1.40" and order.json_at("accepted") == "0.60"
-    expect count_change_orders(a) == 0
+    expect change_order_amounts(a) == []
     expect queue(team) == [] and blockers(a) == ["b rejected"]
     expect team.writer.get("/manuals/{a.manual}/translations/de").status() == 409
   })
@@ -135,8 +131,6 @@ test "a billed acceptance can't be taken back, though a disputed one or a copy c
   })
 }
 
-fn close(job: Job) -> Reply { admin().post("/orders/{job.order}/close", "") }
-
 test "an outdated reused line that's taken back isn't replaced, nor reused if its wording returns" {
   after_manual_a((team, _) => {
     b = team.start(manual_a, reuse: true)
@@ -155,7 +149,7 @@ test "a closed order gains no work when a reused line is taken back, and the nex
   after_manual_a((team, _) => {
     b = team.start(manual_a, reuse: true)
     (first, second) = (shipped_id(b, 0), shipped_id(b, 1))
-    expect close(b).status() == 200
+    expect close(admin(), b.order).status() == 200
     expect take_back(team.reviewer, second).status() == 204
     expect change_order(b, 1) == ["0.00", "b cancelled 0.00"] and blockers(b) == ["b not_ordered"]
 
@@ -173,7 +167,7 @@ test "copies that nobody has reviewed go with the acceptance, and so do their co
   after_manual_a((team, _) => {
     b = team.start(manual_a + ["c: {open}"], reuse: true)
     c = team.start(manual_a, reuse: true)
-    expect close(c).status() == 200 and queue(team) == ["c TO true"]
+    expect close(admin(), c.order).status() == 200 and queue(team) == ["c TO true"]
 
     expect take_back(team.reviewer, b_translation).status() == 204
     expect change_order(b, 1)
@@ -242,7 +236,7 @@ test "the full rate passes over a copy that outlasts its original" {
     copied = review_a_copy(team)
     repeat = team.start(["y: {open}"])
     _ = take_back(team.reviewer, b_translation)
-    expect describe(close(a), "change_orders", ["amount"]) == ["-0.80", "0.72"]
+    expect describe(close(admin(), a.order), "change_orders", ["amount"]) == ["-0.80", "0.72"]
     expect describe_lines(repeat.order) == ["y new 0.80 ordered"]
 
     _ = take_back(team.reviewer, shipped_id(copied, 0))
@@ -255,7 +249,7 @@ test "a copy's replacement is no repeat if no agency has its wording any more" {
   after_manual_a((team, a) => {
     copied = review_a_copy(team)
     _ = take_back(team.reviewer, b_translation)
-    _ = close(a)
+    _ = close(admin(), a.order)
     _ = team.start(["w: {other}"])
 
     waiting = team.start(["a: {stop}", "y: {open}", "z: {open}"], reuse: true)
@@ -269,7 +263,7 @@ test "a copy that outlasts its original earns no discount for a line that's adde
   after_manual_a((team, a) => {
     _ = review_a_copy(team)
     _ = take_back(team.reviewer, b_translation)
-    _ = close(a)
+    _ = close(admin(), a.order)
     job = team.start(["x: {open}", "y: Open the blue valve."], reuse: true)
     expect describe_lines(job.order) == ["x reused 0.00 accepted", "y new 0.80 ordered"]
   })
@@ -277,15 +271,15 @@ test "a copy that outlasts its original earns no discount for a line that's adde
 
 test "an agency corrects and bills a line that's taken back after its order was closed" {
   after_manual_a((team, a) => {
-    expect close(a).status() == 200
+    expect close(admin(), a.order).status() == 200
     expect take_back(team.reviewer, b_translation).status() == 204
     expect blockers(a) == ["b rejected"]
 
     deliver(a, 2, "TO2")
-    expect close(a).text_at("code") == "review_pending"
+    expect close(admin(), a.order).text_at("code") == "review_pending"
     team.accept([2])
-    expect close(a).text_at("code") == "already_closed"
-    expect shipped(a) == ["TS", "TO2"] and count_change_orders(a) == 0
+    expect close(admin(), a.order).text_at("code") == "already_closed"
+    expect shipped(a) == ["TS", "TO2"] and change_order_amounts(a) == []
     expect team.agency.invoice("N1", [(2, 0.80)]).text_at("status") == "approved"
   })
 }
@@ -293,11 +287,12 @@ test "an agency corrects and bills a line that's taken back after its order was 
 test "closing an order again frees a passage that its agency hasn't corrected" {
   after_manual_a((team, a) => {
     verba = add_german_agency("verba")
-    _ = close(a)
+    _ = close(admin(), a.order)
     _ = take_back(team.reviewer, b_translation)
     expect team.order(a.manual, "de", verba).text_at("code") == "nothing_to_order"
 
-    expect close(a).status() == 200 and change_order(a, 1) == ["-0.80", "b cancelled -0.80"]
+    expect close(admin(), a.order).status() == 200
+      and change_order(a, 1) == ["-0.80", "b cancelled -0.80"]
     expect describe_lines(team.order(a.manual, "de", verba).int_at("id")) == ["b new 4.00 ordered"]
   })
 }
@@ -391,7 +386,7 @@ test "reuse never fills a passage whose agency's translation was taken back" {
     b = deliver_manual_b(team)
     team.accept([3, 4])
     _ = take_back(team.reviewer, b_translation)
-    _ = close(a)
+    _ = close(admin(), a.order)
 
     next = team.order(a.manual, "de", add_second_agency(), reuse: true).int_at("id")
     expect describe_lines(next) == ["b repeat 0.08 ordered"]
@@ -404,7 +399,7 @@ test "reuse never fills a passage whose agency's translation was rejected" {
     b = deliver_manual_b(team)
     team.accept([3])
     team.reject([4])
-    _ = close(b)
+    _ = close(admin(), b.order)
 
     next = team.order(b.manual, "de", team.agency, reuse: true).int_at("id")
     expect describe_lines(next) == ["b repeat 0.08 ordered"] and shipped(a) == ["TS", "TO"]
@@ -428,22 +423,18 @@ const waiting_passage = "c: Wait for two full minutes."
 
 // Closes A's order, rewrites A and orders it from a second agency. Then TO is taken back.
 fn take_back_behind_next_order(team: Team, a: Job, written: [Text], reuse: Bool = false) -> Job {
-  _ = close(a)
+  _ = close(admin(), a.order)
   _ = jobs.revise(team.writer, a.manual, written)
   next = team.place(a.manual, "de", add_second_agency(), reuse)
   expect take_back(team.reviewer, b_translation).status() == 204
   next
 }
 
-fn close_for_changes(job: Job) -> List<Text> {
-  describe(close(job), "change_orders", ["order_id", "amount"])
-}
-
 test "closing an order again adds its passage to the manual's open order" {
   after_manual_a((team, a) => {
     next = take_back_behind_next_order(team, a, manual_a + [waiting_passage])
     expect totals(next) == "total 2.50, saved 0.00"
-    expect close_for_changes(a) == ["1 -0.80", "2 2.00"]
+    expect issued(close(admin(), a.order)) == ["1 -0.80", "2 2.00"]
     expect describe_lines(next.order) == ["c new 2.50 ordered", "b new 2.00 ordered"]
     expect totals(a) == "total 0.60, saved 0.00" and totals(next) == "total 4.50, saved 0.00"
 
@@ -459,7 +450,7 @@ test "closing an order again adds its passage to the manual's open order" {
 test "closing an order again adds no passage that the manual has lost" {
   after_manual_a((team, a) => {
     _ = take_back_behind_next_order(team, a, ["a: {stop}", each("b: Drain it.", waiting_passage)])
-    expect close_for_changes(a) == ["1 -0.80"]
+    expect issued(close(admin(), a.order)) == ["1 -0.80"]
   })
 }
 
@@ -470,7 +461,7 @@ test "closing an order again can both reprice the open order and add to it, and 
     deliver(other, 4, "TO2")
     team.accept([4])
 
-    expect close_for_changes(a) == ["1 -0.80", "2 1.08", "3 0.32"]
+    expect issued(close(admin(), a.order)) == ["1 -0.80", "2 1.08", "3 0.32"]
     expect change_order(next, 1) == ["1.08", "c repriced 1.00", "b added 0.08"]
   })
 }
