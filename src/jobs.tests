@@ -195,6 +195,10 @@ pub fn shipped(job: Job) -> List<Text> {
   describe(admin().get("/manuals/{job.manual}/translations/de"), "passages", ["text"])
 }
 
+pub fn shipped_id(job: Job, at: Int) -> Int {
+  admin().get("/manuals/{job.manual}/translations/de").int_at("passages.{at}.translation_id")
+}
+
 // The order and amount of each change order that an edit's or a closing's reply names.
 pub fn issued(reply: Reply) -> List<Text> {
   for at, id in describe(reply, "change_orders", ["id"]) {

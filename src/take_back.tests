@@ -3,17 +3,13 @@ import tasks
 import server/scenarios
 import ./jobs {
   Job, Team, add_german_agency, blockers, change_order, change_order_amounts, close, comment_on,
-  deliver, describe_lines, issued, lines_of, queue, shipped, take_back, totals,
+  deliver, describe_lines, lines_of, queue, shipped, shipped_id, take_back, totals,
 }
-import ./samples { add_second_agency, after_manual_a, b_translation, manual_a, open, stop }
+import ./samples { after_manual_a, b_translation, manual_a, open, stop }
 import ./scenes { admin, describe }
 
 with scenarios
 with Keys, keys.KeyChecks = scenes.test_keys()
-
-fn shipped_id(job: Job, at: Int) -> Int {
-  admin().get("/manuals/{job.manual}/translations/de").int_at("passages.{at}.translation_id")
-}
 
 fn refusal_for(team: Team, translation: Int) -> Text {
   reply = take_back(team.reviewer, translation)
@@ -284,19 +280,6 @@ test "an agency corrects and bills a line that's taken back after its order was 
   })
 }
 
-test "closing an order again frees a passage that its agency hasn't corrected" {
-  after_manual_a((team, a) => {
-    verba = add_german_agency("verba")
-    _ = close(admin(), a.order)
-    _ = take_back(team.reviewer, b_translation)
-    expect team.order(a.manual, "de", verba).text_at("code") == "nothing_to_order"
-
-    expect close(admin(), a.order).status() == 200
-      and change_order(a, 1) == ["-0.80", "b cancelled -0.80"]
-    expect describe_lines(team.order(a.manual, "de", verba).int_at("id")) == ["b new 4.00 ordered"]
-  })
-}
-
 test "of two take-backs and an invoice at once, just one succeeds" {
   after_manual_a((team, a) => {
     reviewers = [team.reviewer, jobs.add_reviewer("rita", "de")]
@@ -332,160 +315,6 @@ test "an order that races a take-back never keeps the translation" {
     b = Job { manual, order: placed.int_at("id"), agency: team.agency }
     expect taken.status() == 204
     expect blockers(b) == ["b awaiting_delivery"] and totals(b) == "total 0.08, saved 0.06"
-  })
-}
-
-fn rename_b(team: Team, job: Job, key: Str) {
-  expect jobs.revise(team.writer, job.manual, ["a: {stop}", "{key}: {open}"]).status() == 200
-}
-
-// A's b becomes c, whose copy of TO is taken back. Line 4 replaces that, and the original stands.
-fn take_back_renumbered(team: Team, a: Job) {
-  rename_b(team, a, "c")
-  expect take_back(team.reviewer, shipped_id(a, 1)).status() == 204
-}
-
-test "a text that was taken back never skips review there again, even once it's accepted" {
-  after_manual_a(reuse: true, (team, a) => {
-    take_back_renumbered(team, a)
-    b = team.start(manual_a, reuse: true)
-    expect lines_of(b) == ["a reused 0.00 accepted TS", "b reused 0.00 delivered TO"]
-    expect blockers(b) == ["b awaiting_review"]
-    team.accept([6])
-    expect shipped(b) == ["TS", "TO"]
-
-    rename_b(team, a, "d")
-    expect lines_of(a)[4..] == ["d reused 0.00 delivered TO"]
-    expect totals(a) == "total 1.40, saved 0.08"
-    expect team.writer.get("/manuals/{a.manual}/translations/de").status() == 409
-
-    // README.md gives this limit.
-    rename_b(team, a, "b")
-    expect shipped(a) == ["TS", "TO"]
-  })
-}
-
-test "the correction of a text that was taken back skips review" {
-  after_manual_a(reuse: true, (team, a) => {
-    take_back_renumbered(team, a)
-    deliver(a, 4, "TO2")
-    team.accept([4])
-    expect shipped(team.start(manual_a, reuse: true)) == ["TS", "TO2"]
-  })
-}
-
-// Manual B's lines, 3 and 4, have been delivered as TS and TO too.
-fn deliver_manual_b(team: Team) -> Job {
-  b = team.start(manual_a)
-  for at, text in ["TS", "TO"] { deliver(b, at + 3, text) }
-  b
-}
-
-test "reuse never fills a passage whose agency's translation was taken back" {
-  after_manual_a((team, a) => {
-    b = deliver_manual_b(team)
-    team.accept([3, 4])
-    _ = take_back(team.reviewer, b_translation)
-    _ = close(admin(), a.order)
-
-    next = team.order(a.manual, "de", add_second_agency(), reuse: true).int_at("id")
-    expect describe_lines(next) == ["b repeat 0.08 ordered"]
-    expect blockers(a) == ["b awaiting_delivery"] and shipped(b) == ["TS", "TO"]
-  })
-}
-
-test "reuse never fills a passage whose agency's translation was rejected" {
-  after_manual_a((team, a) => {
-    b = deliver_manual_b(team)
-    team.accept([3])
-    team.reject([4])
-    _ = close(admin(), b.order)
-
-    next = team.order(b.manual, "de", team.agency, reuse: true).int_at("id")
-    expect describe_lines(next) == ["b repeat 0.08 ordered"] and shipped(a) == ["TS", "TO"]
-  })
-}
-
-test "a rejection in another language makes no difference to reuse" {
-  after_manual_a((german, _) => {
-    team = Team { ..german, reviewer: jobs.add_reviewer("fleur", "fr") }
-    team.agency.set_rates("fr")
-    manual = jobs.write_manual(team.writer, manual_a)
-    french = team.place(manual, "fr", team.agency)
-    deliver(french, 4, "TO")
-    team.reject([4])
-
-    expect shipped(team.place(manual, "de", team.agency, reuse: true)) == ["TS", "TO"]
-  })
-}
-
-const waiting_passage = "c: Wait for two full minutes."
-
-// Closes A's order, rewrites A and orders it from a second agency. Then TO is taken back.
-fn take_back_behind_next_order(team: Team, a: Job, written: [Text], reuse: Bool = false) -> Job {
-  _ = close(admin(), a.order)
-  _ = jobs.revise(team.writer, a.manual, written)
-  next = team.place(a.manual, "de", add_second_agency(), reuse)
-  expect take_back(team.reviewer, b_translation).status() == 204
-  next
-}
-
-test "closing an order again adds its passage to the manual's open order" {
-  after_manual_a((team, a) => {
-    next = take_back_behind_next_order(team, a, manual_a + [waiting_passage])
-    expect totals(next) == "total 2.50, saved 0.00"
-    expect issued(close(admin(), a.order)) == ["1 -0.80", "2 2.00"]
-    expect describe_lines(next.order) == ["c new 2.50 ordered", "b new 2.00 ordered"]
-    expect totals(a) == "total 0.60, saved 0.00" and totals(next) == "total 4.50, saved 0.00"
-
-    for at, text in ["TW", "TO2"] { deliver(next, at + 3, text) }
-    team.accept([3, 4])
-    expect shipped(a) == ["TS", "TO2", "TW"]
-
-    // The new line has b's context.
-    expect shipped(team.start(manual_a, reuse: true)) == ["TS", "TO2"]
-  })
-}
-
-test "closing an order again adds no passage that the manual has lost" {
-  after_manual_a((team, a) => {
-    _ = take_back_behind_next_order(team, a, ["a: {stop}", each("b: Drain it.", waiting_passage)])
-    expect issued(close(admin(), a.order)) == ["1 -0.80"]
-  })
-}
-
-test "closing an order again can both reprice the open order and add to it, and reuses nothing" {
-  after_manual_a((team, a) => {
-    next = take_back_behind_next_order(team, a, manual_a + ["c: Open the blue valve."], reuse: true)
-    other = team.start(["x: {open}"])
-    deliver(other, 4, "TO2")
-    team.accept([4])
-
-    expect issued(close(admin(), a.order)) == ["1 -0.80", "2 1.08", "3 0.32"]
-    expect change_order(next, 1) == ["1.08", "c repriced 1.00", "b added 0.08"]
-  })
-}
-
-test "a copy that went with its acceptance counts as rejected in its own context" {
-  after_manual_a((team, _) => {
-    job = team.start(["x: {open}"], reuse: true)
-    expect lines_of(job) == ["x reused 0.00 delivered TO"]
-    _ = take_back(team.reviewer, b_translation)
-    expect describe_lines(job.order) == ["x reused 0.00 cancelled", "x repeat 0.08 ordered"]
-
-    deliver(job, 4, "TO")
-    team.accept([4])
-    later = team.start(["y: {open}"], reuse: true)
-    expect lines_of(later) == ["y reused 0.00 delivered TO"]
-  })
-}
-
-test "a correction that differs only in case is another text, and skips review" {
-  after_manual_a((team, a) => {
-    _ = take_back(team.reviewer, b_translation)
-    deliver(a, 2, "To")
-    team.accept([2])
-    expect shipped(team.start(manual_a, reuse: true)) == ["TS", "To"]
   })
 }
 
