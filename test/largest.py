@@ -5,20 +5,15 @@ PASSAGES, WORDS (a passage's most) and LANGUAGES change its size, for timing by 
 """
 import os
 
-from service import ADMIN, add_account, call, rng, vocabulary, weights, with_server
+from jobs import (
+    accept_all, add_account, add_agency, blockers, draw_text, numbered, place_order, revise, rng,
+    vocabulary, write_manual,
+)
+from service import ADMIN, all_pages, call, with_server
 
 PASSAGES = int(os.environ.get("PASSAGES", 10_000))
 WORDS = int(os.environ.get("WORDS", 30))
 LANGUAGES = [f"de-{n}" for n in range(int(os.environ.get("LANGUAGES", 2)))]
-
-
-def all_pages(token, path):
-    page = call(token, "GET", path)
-    items = page["items"]
-    while page.get("next"):
-        page = call(token, "GET", f"{path}?after={page['next']}")
-        items += page["items"]
-    return items
 
 
 def draft_manual():
@@ -31,8 +26,8 @@ def draft_manual():
         elif draw < 0.3:
             texts.append(f"{rng.choice(texts)} {rng.choice(vocabulary)}")
         else:
-            texts.append(" ".join(rng.choices(vocabulary, cum_weights=weights, k=rng.randint(3, WORDS))))
-    return [{"key": f"p{n}", "text": text} for n, text in enumerate(texts)]
+            texts.append(draw_text(rng.randint(3, WORDS)))
+    return numbered(texts)
 
 
 def check_shipped(manual, passages):
@@ -44,31 +39,27 @@ def check_shipped(manual, passages):
     return ids
 
 
-def reuse_in_sister_manual(passages, agency_id, reviewer):
+def reuse_in_sister_manual(passages, agency, reviewer):
     """`passages` have all been accepted in the first language."""
-    manual = call(ADMIN, "POST", "/manuals", {"title": "Sister", "passages": passages})["id"]
-    wanted = {"manual_id": manual, "language": LANGUAGES[0], "agency_id": agency_id, "reuse": True}
-    order = call(ADMIN, "POST", "/orders", wanted)
+    manual = write_manual(passages)
+    order = place_order(manual, LANGUAGES[0], agency, reuse=True)
     assert order["first_total"] == 0 < order["saved"]
 
     # Edits changed what's just before the first two, after their first lines were added. The last
     # 20 were taken back, though the same texts have been accepted since.
-    waiting = all_pages(reviewer, "/translations/pending")
+    waiting = accept_all(reviewer)
     expected = [1, PASSAGES // 2, *range(PASSAGES - 20, PASSAGES)]
     assert [each["key"] for each in waiting] == [f"p{n}" for n in expected]
-    for pending in waiting:
-        call(reviewer, "POST", f"/translations/{pending['id']}/review", {"verdict": "accepted"})
 
     # Each passage gets a new key, and nearly all a new context. One is rejected, and then all go.
-    backward = [{"key": f"r{n}", "text": each["text"]} for n, each in enumerate(passages[::-1])]
-    call(ADMIN, "PUT", f"/manuals/{manual}/passages", {"based_on": 1, "passages": backward})
+    revise(manual, 1, numbered([each["text"] for each in reversed(passages)], "r"))
     waiting = all_pages(reviewer, "/translations/pending")
     assert len(waiting) > 0.99 * PASSAGES
     assert all(each["reused"] and each["translation"] == each["source"].upper() for each in waiting)
     rejection = {"verdict": "rejected", "comment": "Wrong tense"}
     call(reviewer, "POST", f"/translations/{waiting[-1]['id']}/review", rejection)
     assert call(ADMIN, "GET", f"/orders/{order['id']}")["total"] > 0
-    call(ADMIN, "PUT", f"/manuals/{manual}/passages", {"based_on": 2, "passages": passages})
+    revise(manual, 2, passages)
 
     assert all_pages(reviewer, "/translations/pending") == []
     shown = call(ADMIN, "GET", f"/orders/{order['id']}")
@@ -79,46 +70,37 @@ def reuse_in_sister_manual(passages, agency_id, reviewer):
 
 
 def run_job():
-    agency_id = call(ADMIN, "POST", "/agencies", {"name": "Lingua"})["id"]
-    agency = add_account(role="agency", agency_id=agency_id)
+    agency = add_agency("Lingua", LANGUAGES, new=0.21, similar=0.125, repeat=0.03)
     reviewer = add_account(role="reviewer", languages=LANGUAGES)
 
     passages = draft_manual()
-    manual = call(ADMIN, "POST", "/manuals", {"title": "Press", "passages": passages})["id"]
-    orders = []
-    for language in LANGUAGES:
-        rates = {"new": 0.21, "similar": 0.125, "repeat": 0.03}
-        call(ADMIN, "PUT", f"/agencies/{agency_id}/rates/{language}", rates)
-        wanted = {"manual_id": manual, "language": language, "agency_id": agency_id}
-        orders.append(call(ADMIN, "POST", "/orders", wanted)["id"])
+    manual = write_manual(passages)
+    orders = [place_order(manual, language, agency)["id"] for language in LANGUAGES]
 
-    def revise(based_on):
-        body = {"based_on": based_on, "passages": passages}
-        issued = call(ADMIN, "PUT", f"/manuals/{manual}/passages", body)["change_orders"]
+    def send_edit(based_on):
+        issued = revise(manual, based_on, passages)
         assert len(issued) == len(LANGUAGES), issued
-        return call(agency, "GET", f"/change-orders/{issued[0]['id']}")
+        return call(agency.token, "GET", f"/change-orders/{issued[0]['id']}")
 
     # Rewrite all of it, then half of it, and then one passage.
     passages = draft_manual()
-    assert len(revise(1)["items"]) == 2 * PASSAGES
+    assert len(send_edit(1)["items"]) == 2 * PASSAGES
     passages[: PASSAGES // 2] = draft_manual()[: PASSAGES // 2]
-    assert any(item["action"] == "repriced" for item in revise(2)["items"])
+    assert any(item["action"] == "repriced" for item in send_edit(2)["items"])
     passages[0]["text"] = "Open the red valve."
-    revise(3)
+    send_edit(3)
 
     order = f"/orders/{orders[0]}"
-    lines = [line for line in all_pages(agency, f"{order}/lines") if line["status"] == "ordered"]
+    lines = [line for line in all_pages(agency.token, f"{order}/lines") if line["status"] == "ordered"]
     assert len(lines) == PASSAGES
     at_full_rate = [line["source"] for line in lines if line["kind"] == "new"]
     assert len(at_full_rate) == len(set(at_full_rate))
 
     batch = [{"line_id": line["id"], "text": line["source"].upper()} for line in lines]
-    receipt = call(agency, "POST", f"{order}/deliveries", {"translations": batch})
+    receipt = call(agency.token, "POST", f"{order}/deliveries", {"translations": batch})
     assert all(item["outcome"] == "received" for item in receipt["translations"])
-    blockers = call(ADMIN, "GET", f"/manuals/{manual}/readiness/{LANGUAGES[0]}")["blockers"]
-    assert len(blockers) == PASSAGES
-    for pending in all_pages(reviewer, "/translations/pending"):
-        call(reviewer, "POST", f"/translations/{pending['id']}/review", {"verdict": "accepted"})
+    assert len(blockers(manual, LANGUAGES[0])) == PASSAGES
+    accept_all(reviewer)
 
     progress = call(ADMIN, "GET", f"/manuals/{manual}/readiness")["languages"]
     assert [each["language"] for each in progress if each["is_ready"]] == LANGUAGES[:1]
@@ -127,24 +109,23 @@ def run_job():
     # Proofreading finds mistakes in 20 passages, and the agency delivers those again.
     for translation in ids[-20:]:
         call(reviewer, "POST", f"/translations/{translation}/take-back", {"comment": "Wrong valve"})
-    receipt = call(agency, "POST", f"{order}/deliveries", {"translations": batch})
+    receipt = call(agency.token, "POST", f"{order}/deliveries", {"translations": batch})
     assert sum(item["outcome"] == "received" for item in receipt["translations"]) == 20
-    for pending in all_pages(reviewer, "/translations/pending"):
-        call(reviewer, "POST", f"/translations/{pending['id']}/review", {"verdict": "accepted"})
+    accept_all(reviewer)
     assert set(ids) - set(check_shipped(manual, passages)) == set(ids[-20:])
 
     total = sum(line["price"] for line in lines)
     charges = [{"line_id": line["id"], "amount": line["price"]} for line in lines]
-    invoice = call(agency, "POST", "/invoices", {"number": "1", "total": total, "lines": charges})
+    invoice = call(agency.token, "POST", "/invoices", {"number": "1", "total": total, "lines": charges})
     assert invoice["status"] == "approved"
-    shown = call(agency, "GET", order)
-    changes = sum(change["amount"] for change in all_pages(agency, f"{order}/change-orders"))
+    shown = call(agency.token, "GET", order)
+    changes = sum(change["amount"] for change in all_pages(agency.token, f"{order}/change-orders"))
     assert shown["billed"] == shown["total"] == shown["first_total"] + changes == total
 
     call(ADMIN, "POST", f"/orders/{orders[-1]}/close")
-    assert all_pages(agency, "/orders")[-1]["total"] == 0
+    assert all_pages(agency.token, "/orders")[-1]["total"] == 0
 
-    reuse_in_sister_manual(passages, agency_id, reviewer)
+    reuse_in_sister_manual(passages, agency, reviewer)
 
 
 with_server(run_job)

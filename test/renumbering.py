@@ -5,21 +5,11 @@ import json
 import os
 import time
 
-from service import ADMIN, add_account, call, rng, vocabulary, weights, with_server
+from jobs import add_account, add_agency, draw_text, numbered, place_order, revise, rng, write_manual
+from service import ADMIN, call, with_server
 
 PASSAGES = 10_000
-texts = [" ".join(rng.choices(vocabulary, cum_weights=weights, k=rng.randint(1, 30))) for _ in range(PASSAGES)]
-
-
-def numbered(prefix):
-    return [{"key": f"{prefix}{n}", "text": text} for n, text in enumerate(texts)]
-
-
-def order_from(agency, full_rate, passages):
-    agency_id = call(ADMIN, "POST", "/agencies", {"name": agency})["id"]
-    call(ADMIN, "PUT", f"/agencies/{agency_id}/rates/de", {"new": full_rate, "similar": 0.1, "repeat": 0.02})
-    manual = call(ADMIN, "POST", "/manuals", {"title": "Press", "passages": passages})["id"]
-    return call(ADMIN, "POST", "/orders", {"manual_id": manual, "language": "de", "agency_id": agency_id})
+texts = [draw_text(rng.randint(1, 30)) for _ in range(PASSAGES)]
 
 
 def send_batch(token, items):
@@ -31,19 +21,22 @@ def send_batch(token, items):
 
 
 def run_job():
-    orders = [order_from("Lingua", 0.2, numbered("a")), order_from("Verba", 0.5, numbered("x")[1_000:])]
-    writer, agency = add_account(role="writer"), add_account(role="agency", agency_id=1)
-    call(writer, "PUT", "/manuals/1/passages", {"based_on": 1, "passages": numbered("b")[::-1]})
+    lingua = add_agency("Lingua", ["de"], new=0.2, similar=0.1, repeat=0.02)
+    verba = add_agency("Verba", ["de"], new=0.5, similar=0.1, repeat=0.02)
+    manual, other = write_manual(numbered(texts, "a")), write_manual(numbered(texts, "x")[1_000:])
+    orders = [place_order(manual, "de", lingua), place_order(other, "de", verba)]
+    writer = add_account(role="writer")
+    revise(manual, 1, numbered(texts, "b")[::-1], writer)
     assert call(ADMIN, "GET", "/orders")["items"] == orders
 
     # These are large enough to queue behind each other, on several cores, while the edit is sent.
-    added = [item for item in call(agency, "GET", "/change-orders/1")["items"] if item["action"] == "added"]
+    added = [item for item in call(lingua.token, "GET", "/change-orders/1")["items"] if item["action"] == "added"]
     items = [{"line_id": item["line_id"], "text": item["source"].upper()} for item in added]
-    sent = [send_batch(agency, items[n::10]) for n in range(10)]
+    sent = [send_batch(lingua.token, items[n::10]) for n in range(10)]
     time.sleep(0.5)
-    call(writer, "PUT", "/manuals/1/passages", {"based_on": 2, "passages": numbered("b")[:1]})
+    revise(manual, 2, numbered(texts, "b")[:1], writer)
     assert all(each.getresponse().status == 201 for each in sent)
-    assert {item["action"] for item in call(agency, "GET", "/change-orders/2")["items"]} == {"kept"}
+    assert {item["action"] for item in call(lingua.token, "GET", "/change-orders/2")["items"]} == {"kept"}
 
 
 with_server(run_job)

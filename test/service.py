@@ -1,8 +1,6 @@
-"""What the scripts share: starting the built program, calling it, and words to write with."""
-import itertools
+"""Starts the built program and calls it. A helper that knows about translating belongs in jobs.py."""
 import json
 import os
-import random
 import subprocess
 import threading
 import time
@@ -11,10 +9,6 @@ import urllib.request
 from decimal import Decimal
 
 ADMIN = "a token for this test alone"
-
-rng = random.Random(1)
-vocabulary = [f"w{n}" for n in range(5_000)]
-weights = list(itertools.accumulate(1 / (n + 1) for n in range(len(vocabulary))))
 
 
 def call(token, method, path, body=None):
@@ -31,9 +25,13 @@ def call(token, method, path, body=None):
     return json.loads(reply, parse_float=Decimal) if reply else None
 
 
-def add_account(**account):
-    added = call(ADMIN, "POST", "/accounts", {"name": account["role"], **account})
-    return call(ADMIN, "POST", f"/accounts/{added['id']}/token")["token"]
+def all_pages(token, path):
+    page = call(token, "GET", path)
+    items = page["items"]
+    while page.get("next"):
+        page = call(token, "GET", f"{path}?after={page['next']}")
+        items += page["items"]
+    return items
 
 
 def wait_until_up():
