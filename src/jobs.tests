@@ -156,9 +156,15 @@ pub fn Team.reject(self, line_ids: [Int]) { @judge(line_ids, "rejected") }
 data TestCharge is Json { line_id: Int, amount: Money }
 data TestInvoice is Json { number: Text, total: Money, lines: List<TestCharge> }
 
-pub fn TestAgency.invoice(self, number: Str, charges: [(Int, Money)]) -> Reply {
+// Each charge is a line's id and an amount. A `surcharge` makes the total more than their sum.
+pub fn TestAgency.invoice(
+  self,
+  number: Str,
+  charges: [(Int, Money)],
+  surcharge: Money = 0,
+) -> Reply {
   lines = charges.map(((line_id, amount)) => TestCharge { line_id, amount })
-  total = lines.sum(charge => charge.amount)
+  total = lines.sum(charge => charge.amount) + surcharge
   @client.post("/invoices", json.encode(TestInvoice { number, total, lines }))
 }
 
