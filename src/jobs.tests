@@ -170,6 +170,8 @@ pub fn TestAgency.invoice(
 
 // ## What they see
 
+pub fn amount_in(text: Str) -> Money { Money.read(text) else panic("that's an amount") }
+
 pub fn describe_lines(order: Int) -> List<Text> {
   describe(admin().get("/orders/{order}/lines"), "items", ["key", "kind", "price", "status"])
 }
