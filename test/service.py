@@ -8,7 +8,7 @@ import urllib.error
 import urllib.request
 from decimal import Decimal
 
-ADMIN = "a token for this test alone"
+ADMIN = "a-token-for-this-test-alone"
 
 
 def call(token, method, path, body=None):
