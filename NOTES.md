@@ -18,7 +18,11 @@ README.md says what checks each of these, under the same numbers.
    another charges or has billed. Only a language's own reviewers judge its translations, or take
    back its acceptances.
    - Exception: an agency that sees an earlier translation or a copy go, or reads the comment on that
-     copy, can tell that the original was taken back, and so was unbilled.
+     copy, can tell that the original was taken back, and so was unbilled. A reviewer who's refused
+     a take-back learns that the line has been billed, but no amount.
+   - Exception: ids come from counters that all agencies share, so their gaps may show how busy the
+     others are. A discount shows that a like text was ordered before, and losing one shows that it
+     was cancelled.
 7. Once a token has been revoked or replaced, nothing more is saved with it, even by a request that
    was already waiting.
 8. A reused line carries a translation that one of its language's reviewers accepted for that exact
@@ -83,20 +87,15 @@ README.md says what checks each of these, under the same numbers.
   with it.
 - The line that replaces a rejected reused one takes its context from the manual as it is at the
   rejection. Only that line shows the comment, and not one that a later edit or order adds.
+- An agency is shown the accepted translation that one of its discounts rests on, and its source,
+  even if another agency made it. If there are several, it's the one that was ordered first. Work
+  that was ordered after the line is never shown, and a cancelled line shows none.
 - A reused line shows no `earlier_translation`, nor the comment on the translation that it copies.
   It still shows its translation once it's cancelled.
 
 ### Invoices
 - A disputed invoice bills nothing, and its number can be used again. An approved one's can't.
   Disputed invoices have no quota, and each is kept for good.
-
-### What a caller can learn
-- An agency is shown the accepted translation that one of its discounts rests on, and its source,
-  even if another agency made it. If there are several, it's the one that was ordered first. Work
-  that was ordered after the line is never shown, and a cancelled line shows none.
-- Ids come from counters that all agencies share, so their gaps may show how busy the others are. A
-  discount shows that a like text was ordered before, and losing one shows that it was cancelled.
-- A reviewer who's refused a take-back learns that the line has been billed, but no amount.
 
 ### Sizes
 - A manual, a batch or an invoice has 1 to 10,000 items, in up to 16 MiB. A passage has up to 5,000
